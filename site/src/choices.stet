@@ -1,0 +1,50 @@
+// What a choice is, and when some choices have settled a trade-off.
+import json { Json }
+import ./wishes { Wish }
+
+pub const turn_count = 20
+
+// On this turn, counted from 1, the person took the day with one wish and gave up the other.
+pub data Choice { turn: Int, chosen: Wish, passed: Wish } where chosen != passed
+pub Choice is Json
+
+pub fn Choice.weighs(self, a: Wish, b: Wish) -> Bool {
+  (@chosen == a and @passed == b) or (@chosen == b and @passed == a)
+}
+
+pub fn beats(choices: [Choice], winner: Wish, loser: Wish) -> Bool {
+  choices.any(choice => choice.chosen == winner and choice.passed == loser)
+}
+
+pub fn win_count(choices: [Choice], wish: Wish) -> Int {
+  choices.count(choice => choice.chosen == wish)
+}
+
+pub fn loss_count(choices: [Choice], wish: Wish) -> Int {
+  choices.count(choice => choice.passed == wish)
+}
+
+// Whether `upper` was chosen over `middle`, and `middle` over `lower`.
+pub fn goes_between(choices: [Choice], upper: Wish, middle: Wish, lower: Wish) -> Bool {
+  beats(choices, upper, middle) and beats(choices, middle, lower)
+}
+
+// One go-between is only a hint. If it counted as an answer, the question that can close a circle
+// would never be asked, and nobody would ever turn out to have a dilemma.
+fn is_implied(choices: [Choice], upper: Wish, lower: Wish) -> Bool {
+  Wish.all.any(
+    first => goes_between(choices, upper, first, lower)
+      and Wish.all.any(second => second != first and goes_between(choices, upper, second, lower))
+  )
+}
+
+// A trade-off is uncertain until it's answered outright, or two different go-betweens imply the
+// same answer.
+pub fn is_uncertain(choices: [Choice], a: Wish, b: Wish) -> Bool {
+  claim if result {
+    a != b and every choice in choices { not choice.weighs(a, b) }
+  }
+
+  is_answered = beats(choices, a, b) or beats(choices, b, a)
+  a != b and not is_answered and not is_implied(choices, a, b) and not is_implied(choices, b, a)
+}
