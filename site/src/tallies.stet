@@ -1,0 +1,58 @@
+// How each wish has fared. A tally holds the choices themselves, so whatever is said about a wish
+// has its evidence with it.
+import ./choices { Choice, win_count }
+import ./wishes { Wish }
+
+pub data Tally { wish: Wish, won: List<Choice>, lost: List<Choice> }
+
+pub fn tally(choices: [Choice], wish: Wish) -> Tally {
+  claim result.wish == wish and is_true_tally(choices, result)
+
+  Tally {
+    wish,
+    won: choices.filter(choice => choice.chosen == wish),
+    lost: choices.filter(choice => choice.passed == wish),
+  }
+}
+
+// Whether a tally cites every choice for and against its wish, and nothing else.
+pub spec fn is_true_tally(choices: [Choice], cited: Tally) -> Bool {
+  cited.won.size == choices.count(choice => choice.chosen == cited.wish)
+    and cited.lost.size == choices.count(choice => choice.passed == cited.wish)
+    and every choice: Choice {
+      cited.won.has(choice) == (choices.has(choice) and choice.chosen == cited.wish)
+        and cited.lost.has(choice) == (choices.has(choice) and choice.passed == cited.wish)
+    }
+}
+
+pub fn Tally.offers(self) -> Int { @won.size + @lost.size }
+
+pub fn Tally.margin(self) -> Int { @won.size - @lost.size }
+
+// How often `wish` was given up for one of `rivals`.
+pub fn defeats(choices: [Choice], wish: Wish, rivals: [Wish]) -> Int {
+  choices.count(choice => choice.passed == wish and rivals.has(choice.chosen))
+}
+
+// Of the rivals that were ever chosen, picks the one that lost least often to the others. What the
+// person said head to head comes first, and only then how each wish did against the rest.
+pub fn favorite_among(choices: [Choice], rivals: [Wish]) -> Wish? {
+  claim (result is none) == every wish in rivals { win_count(choices, wish) == 0 }
+  claim if result is some(favorite) {
+    rivals.has(favorite) and win_count(choices, favorite) > 0 and every wish in rivals {
+      if win_count(choices, wish) > 0 {
+        defeats(choices, favorite, rivals) <= defeats(choices, wish, rivals)
+      }
+    }
+  }
+
+  rivals
+    .filter(wish => win_count(choices, wish) > 0)
+    .min_by(
+      wish => (
+        defeats(choices, wish, rivals),
+        -tally(choices, wish).margin(),
+        -win_count(choices, wish),
+      )
+    )
+}
