@@ -1,0 +1,99 @@
+// Picks the next trade-off to ask about. The rule is that it has to be uncertain. The weights here
+// only say which of the uncertain ones would teach the most.
+import random
+import ./chains { chains_from }
+import ./choices { Choice, is_uncertain, turn_count }
+import ./enough_questions { something_is_uncertain }
+import ./tallies { defeats, tally }
+import ./wishes { Wish }
+
+// The wish that each of two days has, and that the other goes without.
+pub data Pair { left: Wish, right: Wish }
+
+// These turns go back to an answer that earlier ones only hinted at, which is how circles show up.
+const second_look_turns = [11, 14, 17, 20]
+
+// What the answers so far say about one wish.
+data Standing {
+  wish: Wish,
+  offers: Int,
+  margin: Int,
+  // It's still in the running for its facet.
+  is_contender: Bool,
+  was_just_shown: Bool,
+  chains: Map<Wish, List<Choice>>,
+}
+
+pub fn next_pair(choices: [Choice], seed: u32) -> Pair {
+  proved require choices.size < turn_count
+  claim is_uncertain(choices, result.left, result.right)
+
+  proof something_is_uncertain(choices)
+  var candidates = uncertain_pairs(choices)
+
+  // The shuffle breaks ties, and decides which side each wish appears on.
+  var rng = random.stream(seed, choices.size)
+  rng.shuffle(edit candidates)
+  standings = Map.of(Wish.all, wish => (wish, standing(choices, wish)))
+  turn = choices.size + 1
+  best = candidates.max_by(pair => worth(standings[pair.left], standings[pair.right], turn))
+  prove best is not none
+  best else panic("something is always uncertain")
+}
+
+fn uncertain_pairs(choices: [Choice]) -> List<Pair> {
+  claim every pair: Pair {
+    result.has(pair) == is_uncertain(choices, pair.left, pair.right)
+  }
+
+  all_pairs().filter(pair => is_uncertain(choices, pair.left, pair.right))
+}
+
+fn all_pairs() -> List<Pair> {
+  claim every pair: Pair { result.has(pair) }
+
+  Wish.all.flat_map(left => Wish.all.map(right => Pair { left, right }))
+}
+
+// A chain of choices between a pair's wishes, in either direction. It's empty if there's none.
+pub fn hint_for(choices: [Choice], pair: Pair) -> List<Choice> {
+  claim every choice in result { choices.has(choice) }
+
+  if chains_from(choices, pair.left).get(pair.right) is some(links) { return links }
+  chains_from(choices, pair.right).get(pair.left) else []
+}
+
+fn standing(choices: [Choice], wish: Wish) -> Standing {
+  record = tally(choices, wish)
+  Standing {
+    wish,
+    offers: record.offers(),
+    margin: record.margin(),
+    is_contender: defeats(choices, wish, wish.facet.wishes()) == 0,
+    was_just_shown: choices.last() is some(last) and (last.chosen == wish or last.passed == wish),
+    chains: chains_from(choices, wish),
+  }
+}
+
+fn worth(a: Standing, b: Standing, turn: Int) -> Int {
+  closeness = -6 * (a.margin - b.margin).abs()
+  a.appeal() + b.appeal() + closeness + rivalry(a, b) + openness(a, b, turn)
+}
+
+// Every wish gets a turn first. After that, the ones that are doing well matter most.
+fn Standing.appeal(self) -> Int {
+  if @offers == 0 { return 200 }
+  5 * @margin - 5 * @offers + 10 * Int(@is_contender) - 40 * Int(@was_just_shown)
+}
+
+// A day can have just one wish of each facet, so contenders for the same facet need to meet. They
+// wait until they've been seen, so that the first turns are bargains between facets.
+fn rivalry(a: Standing, b: Standing) -> Int {
+  if a.wish.facet != b.wish.facet { return 0 }
+  if a.offers > 0 and b.offers > 0 and a.is_contender and b.is_contender { 12 } else { -20 }
+}
+
+fn openness(a: Standing, b: Standing, turn: Int) -> Int {
+  hint = a.chains.get(b.wish) else b.chains.get(a.wish) else return 0
+  if second_look_turns.has(turn) and hint.size == 2 { 50 } else { -30 }
+}

@@ -1,0 +1,69 @@
+import ./dilemmas { dilemmas_in }
+import ./helpers { answers }
+import ./tallies { favorite_among }
+import ./wishes { Facet }
+
+// Plays a whole game, in which `takes_left` answers each pair.
+fn play(seed: u32, takes_left: fn(Pair, Int) -> Bool) -> List<Choice> {
+  var choices = List<Choice>()
+  for turn in 1..=turn_count {
+    pair = next_pair(choices, seed)
+    (chosen, passed) = if takes_left(pair, turn) {
+      (pair.left, pair.right)
+    } else {
+      (pair.right, pair.left)
+    }
+
+    choices.push(Choice { turn, chosen, passed })
+  }
+
+  choices
+}
+
+fn secret_order(seed: u32) -> List<Wish> {
+  var order = Wish.all.list(), rng = random.new(i128(seed) + 1000)
+  rng.shuffle(edit order)
+  order
+}
+
+fn rank(order: [Wish], wish: Wish) -> Int { order.find(wish) else panic("every wish is ranked") }
+
+fn play_by(order: [Wish], seed: u32) -> List<Choice> {
+  play(seed, (pair, _) => rank(order, pair.left) < rank(order, pair.right))
+}
+
+test "the first six turns bring in all twelve wishes" (seed: u32, sides: [Bool; 20]) {
+  opening = play(seed, (_, turn) => sides[turn - 1])[..6].list()
+  expect Wish.all.all(wish => tally(opening, wish).offers() == 1)
+}
+
+test "twenty turns usually find what someone secretly wants most in each facet" {
+  var facets_found = 0
+  for seed in 0..50 {
+    order = secret_order(u32(seed))
+    choices = play_by(order, u32(seed))
+    favorites = Facet.all.filter_map(facet => favorite_among(choices, facet.wishes()))
+    expect favorite_among(choices, favorites) == order[0]
+    facets_found += favorites.count(wish => order.first_where(it => it.facet == wish.facet) == wish)
+  }
+
+  expect facets_found >= 180
+}
+
+test "someone who keeps to one order is never told of a dilemma" (seed: u32) {
+  expect dilemmas_in(play_by(secret_order(seed), seed)).is_empty()
+}
+
+test "every game gives its player the chance to close a circle" (seed: u32) {
+  choices = play_by(secret_order(seed), seed)
+  expect any i in 0..choices.size {
+    hint_for(choices[..i], Pair { left: choices[i].chosen, right: choices[i].passed }).size == 2
+  }
+}
+
+test "a hint is the chain between a pair's wishes, whichever side they're on" {
+  choices = answers([(:craft, :friends), (:sea, :craft)])
+  expect hint_for(choices, Pair { left: :friends, right: :sea }) == [choices[1], choices[0]]
+  expect hint_for(choices, Pair { left: :sea, right: :friends }) == [choices[1], choices[0]]
+  expect hint_for(choices, Pair { left: :sea, right: :city }).is_empty()
+}
