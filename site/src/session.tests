@@ -1,0 +1,40 @@
+fn choose_left(edit session: Session) {
+  pair = session.pair() else return
+  session.choose(pair.left, pair.right)
+}
+
+test "a session ends after twenty choices, and reads back as it was saved" (seed: u32) {
+  var session = Session(seed)
+  for _ in 0..25 { choose_left(edit session) }
+  expect session.choices.size == 20 and session.pair() is none
+  expect json.try_decode<Session>(json.encode(session)) == session
+}
+
+test "answering the same pair twice counts once" {
+  var session = Session(1)
+  pair = session.pair() else panic("a new session has a pair")
+  session.choose(pair.right, pair.left)
+  session.choose(pair.left, pair.right)
+  expect session.choices == [Choice { turn: 1, chosen: pair.right, passed: pair.left }]
+}
+
+test "taking a choice back brings its pair back" {
+  var session = Session(1)
+  first_pair = session.pair()
+  choose_left(edit session)
+  session.take_back()
+  session.take_back()
+  expect session.pair() == first_pair
+}
+
+fn loads_with(second_choice: Str) -> Bool {
+  start = `{"seed":1,"choices":[{"turn":1,"chosen":"sea","passed":"city"},`
+  json.try_decode<Session>(start + second_choice + "]}") is not none
+}
+
+test "saved choices that break the rules aren't loaded" {
+  expect loads_with(`{"turn":2,"chosen":"care","passed":"sea"}`)
+  expect not loads_with(`{"turn":2,"chosen":"city","passed":"sea"}`)
+  expect not loads_with(`{"turn":2,"chosen":"care","passed":"care"}`)
+  expect not loads_with(`{"turn":7,"chosen":"care","passed":"sea"}`)
+}
