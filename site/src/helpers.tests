@@ -1,3 +1,5 @@
+import json
+import test_tabs { BrowserTab, css, open_blank_tab, wait }
 import ./choices { Choice }
 import ./wishes { Wish }
 
@@ -9,4 +11,22 @@ pub fn answers(pairs: [(Wish, Wish)]) -> List<Choice> {
   }
 
   choices
+}
+
+// Opens the page on a saved session that has these answers.
+pub fn open_after(pairs: [(Wish, Wish)], seed: u32 = 1) -> BrowserTab {
+  tab = open_blank_tab()
+  tab.set_frame_rate(4)
+  tab.store(:local, "somedays", "\{\"seed\":{seed},\"choices\":{json.encode(answers(pairs))}}")
+  tab.visit("/")
+  tab
+}
+
+// The labels of the wishes on offer, left and then right.
+pub fn offered(tab: BrowserTab) -> List<Text> { tab.texts(css(".option strong")) }
+
+// Clicks the "left" or the "right" day, and lets the kaleidoscope turn.
+pub fn pick(tab: BrowserTab, side: Str) {
+  tab.click(css(".option.{side}"))
+  wait(500ms)
 }

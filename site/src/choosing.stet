@@ -1,0 +1,33 @@
+// The screen on which the twenty choices are made.
+import ./choices { turn_count }
+import ./game
+import ./glimpse_card { GlimpseCard }
+import ./glimpses { Day, Occasion, days_for }
+import ./probe { Pair }
+import ./wishes { Wish }
+
+pub view Choosing(pair: Pair) {
+  live turn = game.choices.size + 1
+  live days = days_for(pair.left, pair.right, Occasion { seed: game.current.seed, turn: @turn })
+
+  <main class="choosing">
+    <hgroup>
+      <h2>"Which day would you rather wake up in?"</h2>
+      <p>
+        "Two ordinary days, ten years from now. Each has something that the other goes without."
+      </p>
+    </hgroup>
+    <Option side="left" day={@days.0} offered={pair.left} withheld={pair.right} turn={@turn}/>
+    <div class="middle">
+      <p class="turn" role="status">"Turn {@turn} of {turn_count}"</p>
+    </div>
+    <Option side="right" day={@days.1} offered={pair.right} withheld={pair.left} turn={@turn}/>
+  </main>
+}
+
+// The button stays from turn to turn, so that it keeps the keyboard's focus.
+view Option(side: Literal, day: Day, offered: Wish, withheld: Wish, turn: Int) {
+  <button class="plain option {side}" on.click={game.choose(offered, withheld)}>
+    <GlimpseCard key={(turn, offered)} day={day} offered={offered} withheld={withheld} turn={turn}/>
+  </button>
+}

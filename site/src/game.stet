@@ -1,0 +1,27 @@
+// The page's state: one session, which the browser keeps.
+import storage
+import ./session { Session }
+import ./wishes { Wish }
+
+// A second press within this time is a slip of the finger, since nobody has read the new pair yet.
+const turn_time = 500ms
+
+var first_seed = new_seed()
+live saved = storage.slot("somedays", Session(@first_seed))
+
+pub live current = @saved.value
+pub live choices = @current.choices
+pub live pair = @current.pair()
+
+fn new_seed() -> u32 { u32(Random.below(1 << 32)) }
+
+pub action choose(chosen: Wish, passed: Wish) {
+  skip if running
+
+  @saved.change(it => it.choose(chosen, passed))
+  await sleep(turn_time)
+}
+
+pub fn take_back() { @saved.change(it => it.take_back()) }
+
+pub fn start_over() { @saved.set(Session(new_seed())) }
