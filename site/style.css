@@ -10,19 +10,19 @@
   --dim: #b3a9cc;
   --brass: #e3bc72;
   --serif: "Iowan Old Style", "Palatino Linotype", Palatino, "Book Antiqua", Georgia, "Liberation Serif", serif;
-  --font-heading: var(--serif);
   --radius: 12px;
   background: var(--night);
 }
 
-body {
-  background: radial-gradient(70rem 42rem at 50% 22rem, #2b2058, transparent) no-repeat;
+h1, h2, h3 { font-family: var(--serif); font-weight: 400; letter-spacing: 0; }
+
+.page {
+  display: flex;
+  flex-direction: column;
+  min-height: 100dvh;
+  background: radial-gradient(70rem 42rem at 50% 24rem, #2b2058, transparent) no-repeat var(--night);
   color: var(--cream);
 }
-
-h1, h2, h3 { font-weight: 400; letter-spacing: 0; }
-
-.page { min-height: 100dvh; display: flex; flex-direction: column; }
 
 .masthead { display: flex; align-items: center; gap: 0.25rem; padding: 0.9rem 1.75rem; }
 .masthead h1 { margin: 0 auto 0 0; font-size: 1.3rem; }

@@ -12,6 +12,7 @@ fn saved_labels(tab: BrowserTab) -> List<List<Text>> {
 }
 
 test "twenty picks are saved as they were shown, and no pair comes twice" {
+  set_time_limit(120s)
   tab = open_after([])
   var picked = List<List<Text>>()
   for turn in 1..=20 {

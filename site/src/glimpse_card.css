@@ -19,9 +19,10 @@
   }
 }
 
-.headline { padding: 0.9rem 1.2rem 0.5rem; animation: appear 0.6s both; }
+.glimpse :global(.picture) { display: block; width: 100%; height: auto; animation: open-iris 0.7s ease-out both; }
+
+.headline { padding: 0.3rem 1.2rem 0.5rem; animation: appear 0.6s both; }
 .headline strong { display: block; font: 1.65rem/1.15 var(--serif); color: var(--bead); }
-.headline strong::first-letter { text-transform: uppercase; }
 .headline small { font: italic 1rem var(--serif); color: var(--dim); }
 
 .line {
@@ -36,15 +37,20 @@
   animation: appear 0.6s 0.1s both;
 }
 .facet { font-size: 0.66rem; font-weight: 600; letter-spacing: 0.09em; text-transform: uppercase; color: var(--dim); }
-.words { font: 1.04rem/1.2 var(--serif); }
+.words { font: 1.04rem/1.2 var(--serif); text-wrap: pretty; }
 .gained .facet { color: var(--bead); }
 .shared .facet, .shared .words { color: #8f86ab; }
+
+@keyframes open-iris {
+  from { clip-path: circle(0%); }
+  to { clip-path: circle(75%); }
+}
 
 @keyframes appear { from { opacity: 0; } }
 
 @media (width < 40rem) {
   .glimpse { padding-bottom: 0.3rem; }
-  .headline { padding: 0.55rem 0.7rem 0.4rem; }
+  .headline { padding: 0.2rem 0.7rem 0.4rem; }
   .headline strong { font-size: 1.2rem; }
   .headline small { font-size: 0.85rem; }
   .line { grid-template-columns: 1fr; min-height: 3.7rem; margin: 0 0.7rem; padding-top: 0.3rem; }

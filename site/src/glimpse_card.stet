@@ -1,11 +1,14 @@
 import ./glimpses { Day }
+import ./scene/picture { Picture }
 import ./wishes { Facet, Wish }
+import ./words { capitalized }
 
 // One imagined day, which has `offered` at the price of `withheld`.
 pub view GlimpseCard(day: Day, offered: Wish, withheld: Wish, turn: Int) {
   <span class="glimpse" style.--bead={offered.color}>
+    <Picture day={day}/>
     <span class="headline">
-      <strong>{offered.label}</strong>
+      <strong>{capitalized(offered.label)}</strong>
       " "
       <small>"without {withheld.label}"</small>
     </span>

@@ -23,7 +23,9 @@ pub fn open_after(pairs: [(Wish, Wish)], seed: u32 = 1) -> BrowserTab {
 }
 
 // The labels of the wishes on offer, left and then right.
-pub fn offered(tab: BrowserTab) -> List<Text> { tab.texts(css(".option strong")) }
+pub fn offered(tab: BrowserTab) -> List<Text> {
+  tab.texts(css(".option strong")).map(title => title.lower_ascii())
+}
 
 // Clicks the "left" or the "right" day, and lets the kaleidoscope turn.
 pub fn pick(tab: BrowserTab, side: Str) {
