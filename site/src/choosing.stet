@@ -3,6 +3,7 @@ import ./choices { turn_count }
 import ./game
 import ./glimpse_card { GlimpseCard }
 import ./glimpses { Day, Occasion, days_for }
+import ./kaleidoscope { Kaleidoscope }
 import ./probe { Pair }
 import ./wishes { Wish }
 
@@ -19,6 +20,7 @@ pub view Choosing(pair: Pair) {
     </hgroup>
     <Option side="left" day={@days.0} offered={pair.left} withheld={pair.right} turn={@turn}/>
     <div class="middle">
+      <Kaleidoscope/>
       <p class="turn" role="status">"Turn {@turn} of {turn_count}"</p>
     </div>
     <Option side="right" day={@days.1} offered={pair.right} withheld={pair.left} turn={@turn}/>

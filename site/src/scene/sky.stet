@@ -7,7 +7,7 @@ pub table Light | top: Str  | middle: Str | horizon: Str | far: Str  | near: Str
   golden        | "#d9607a" | "#fb9f68"   | "#ffe3a1"    | "#d9808a" | "#a85578" | "#35152f"
   morning       | "#4f9fdc" | "#a5d8ee"   | "#fdf3d6"    | "#86b4cd" | "#54869f" | "#132c40"
   twilight      | "#221a63" | "#8748ad"   | "#ffa9a8"    | "#9a63b5" | "#6c489f" | "#170f33"
-  overcast      | "#565f73" | "#8991a0"   | "#c4c6c8"    | "#8c94a3" | "#687184" | "#1c202c"
+  overcast      | "#55709a" | "#92aac2"   | "#e6e2d6"    | "#93a6bd" | "#6a7f9d" | "#1a2238"
 }
 
 pub fn light_for(calm: Wish?) -> Light {

@@ -1,0 +1,39 @@
+import math { pi, tau }
+import test_tabs { BrowserTab, css, wait }
+import ./helpers { open_after, pick }
+
+with test_tabs
+
+// The color at this angle, clockwise from the top, and this fraction of the way to the edge.
+fn color_at(tab: BrowserTab, turns: F64, distance: F64) -> Text {
+  radius = tab.bounding_box(css(".kaleidoscope")).width / 2.0
+  angle = tau * turns - pi / 2.0
+  (x, y) = (1.0 + distance * angle.cos(), 1.0 + distance * angle.sin())
+  color = tab.color_at(css(".kaleidoscope"), radius * x, radius * y)
+  "#{color.r.hex(2)}{color.g.hex(2)}{color.b.hex(2)}"
+}
+
+fn sample(tab: BrowserTab) -> List<Text> {
+  List.filled_by(8, i => color_at(tab, 0.1, 0.1 * F64(i + 1)))
+}
+
+test "the rim holds each chosen wish, clockwise from the top" {
+  tab = open_after([(:sea, :craft), (:partner, :city), (:care, :rhythm)])
+  wait(1s)
+  sockets = List.filled_by(4, i => color_at(tab, F64(i) / 20.0, 0.945))
+  expect sockets == ["#2cd3f0", "#ff4f8b", "#b9e648", "#241a3d"]
+}
+
+test "with reduced motion the beads lie still, until a choice shifts them" {
+  tab = open_after([])
+  tab.set_reduced_motion(true)
+  wait(1s)
+  before = sample(tab)
+  wait(2s)
+  expect sample(tab) == before
+  pick(tab, "left")
+  expect sample(tab) != before
+  tab.click("Take back")
+  wait(1s)
+  expect sample(tab) == before
+}
