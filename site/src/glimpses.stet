@@ -13,7 +13,7 @@ pub data Occasion { seed: u32, turn: Int }
 // The two days of a turn are alike in all but the trade-off, so that a choice between them says
 // something about those two wishes and nothing else.
 pub fn days_for(a: Wish, b: Wish, occasion: Occasion) -> (Day, Day) {
-  proved require a != b
+  require a != b
   claim result.0.wishes.has(a) and not result.0.wishes.has(b)
   claim result.1.wishes.has(b) and not result.1.wishes.has(a)
   claim every wish: Wish {

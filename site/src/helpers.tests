@@ -32,3 +32,30 @@ pub fn pick(tab: BrowserTab, side: Str) {
   tab.click(css(".option.{side}"))
   wait(500ms)
 }
+
+// A whole game, for tests whose answers are worked out by hand.
+//
+// The sea wins 4 of 5, a full table 4 of 5 and making things 3 of 4. Nothing calm is ever chosen.
+// Turns 1, 8 and 14 go round in a circle.
+pub const sample_game: List<(Wish, Wish)> = [
+  (:sea, :craft),
+  (:friends, :slowness),
+  (:care, :rhythm),
+  (:partner, :surprise),
+  (:city, :solitude),
+  (:mountains, :discovery),
+  (:sea, :city),
+  (:craft, :friends),
+  (:friends, :partner),
+  (:craft, :care),
+  (:sea, :mountains),
+  (:partner, :slowness),
+  (:city, :slowness),
+  (:friends, :sea),
+  (:partner, :care),
+  (:discovery, :rhythm),
+  (:craft, :discovery),
+  (:partner, :mountains),
+  (:friends, :solitude),
+  (:sea, :surprise),
+]

@@ -41,7 +41,7 @@ pub fn next_pair(choices: [Choice], seed: u32) -> Pair {
   best else panic("something is always uncertain")
 }
 
-fn uncertain_pairs(choices: [Choice]) -> List<Pair> {
+pub fn uncertain_pairs(choices: [Choice]) -> List<Pair> {
   claim every pair: Pair {
     result.has(pair) == is_uncertain(choices, pair.left, pair.right)
   }

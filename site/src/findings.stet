@@ -1,0 +1,55 @@
+// Everything that the fortune says about someone is a Finding, which carries the choices behind it.
+import ./choices { Choice, is_uncertain }
+import ./dilemmas { Dilemma, is_circle }
+import ./tallies { Tally, is_true_tally }
+import ./wishes { Facet }
+
+pub type Finding =
+  | favored(Tally)
+  | refused(Tally)
+  // Whenever this facet had something to offer, the person took something else.
+  | let_go(facet: Facet, given_up: List<Choice>)
+  | torn(Dilemma)
+  // Both wishes were chosen at times, and the trade-off between them is still uncertain.
+  | left_open(Tally, Tally)
+
+// What each kind of finding has to mean.
+pub spec fn is_borne_out(choices: [Choice], finding: Finding) -> Bool {
+  match finding {
+    :favored(it) => is_true_tally(choices, it) and not it.won.is_empty()
+    :refused(it) => is_true_tally(choices, it) and it.won.is_empty() and not it.lost.is_empty()
+    :let_go(facet, given_up) => not given_up.is_empty()
+      and every choice in choices { choice.chosen.facet != facet }
+      and every choice in given_up { choices.has(choice) and choice.passed.facet == facet }
+    :torn(dilemma) => is_circle(choices, dilemma.circle)
+    :left_open(a, b) => is_true_tally(choices, a)
+      and is_true_tally(choices, b)
+      and not a.won.is_empty()
+      and not b.won.is_empty()
+      and is_uncertain(choices, a.wish, b.wish)
+  }
+}
+
+// The choices that speak for a finding.
+pub fn Finding.cited(self) -> List<Choice> {
+  match self {
+    :favored(it) => it.won
+    :refused(it) => it.lost
+    :let_go(_, given_up) => given_up
+    :torn(dilemma) => dilemma.circle
+    :left_open(a, b) => a.won + b.won
+  }
+}
+
+// The choices that speak against it, which are shown too.
+pub fn Finding.despite(self) -> List<Choice> {
+  if self is :favored(it) { it.lost } else { [] }
+}
+
+// Nobody is told something on no evidence, or shown a choice that they didn't make.
+pub proof fn findings_cite_real_choices(choices: [Choice], finding: Finding) {
+  require is_borne_out(choices, finding)
+  claim not finding.cited().is_empty()
+  claim every choice in finding.cited() { choices.has(choice) }
+  claim every choice in finding.despite() { choices.has(choice) }
+}

@@ -1,0 +1,118 @@
+// Reads a fortune from the choices. This decides what may be said, and story.stet finds the words.
+import ./choices { Choice, is_uncertain, loss_count, win_count }
+import ./dilemmas { dilemmas_in, is_contradicted }
+import ./findings { Finding, is_borne_out }
+import ./probe { hint_for, uncertain_pairs }
+import ./tallies { Tally, favorite_among, tally }
+import ./wishes { Facet, Wish }
+
+const open_questions_shown = 2
+
+pub table Hour | clock: Str {
+  waking       | "6:50 am"
+  breakfast    | "8:10 am"
+  morning      | "10:00 am"
+  noon         | "12:45 pm"
+  afternoon    | "3:20 pm"
+  teatime      | "5:00 pm"
+  dusk         | "6:40 pm"
+  evening      | "8:00 pm"
+  night        | "10:30 pm"
+  sleep        | "11:15 pm"
+}
+
+// One moment of the imagined day, and the finding that put it there.
+pub data Detail { hour: Hour, finding: Finding }
+
+// Each facet's favorite, leaving out a facet in which nothing was ever chosen.
+pub fn favorites(choices: [Choice]) -> List<Wish> {
+  claim every wish in result { win_count(choices, wish) > 0 }
+
+  Facet.all.filter_map(facet => favorite_among(choices, facet.wishes()))
+}
+
+// The favorite of the favorites. It's none only before the first choice.
+pub fn heart(choices: [Choice]) -> Finding? {
+  claim if result is some(finding) { is_borne_out(choices, finding) }
+
+  :favored(tally(choices, try favorite_among(choices, favorites(choices))))
+}
+
+// Every dilemma, and then the closest of the questions that were never reached.
+pub fn unsettled(choices: [Choice]) -> List<Finding> {
+  claim every finding in result { is_borne_out(choices, finding) }
+  claim every choice in choices {
+    if is_contradicted(choices, choice) {
+      any finding in result { finding is :torn(dilemma) and dilemma.circle.has(choice) }
+    }
+  }
+
+  dilemmas_in(choices).map(dilemma => Finding.torn(dilemma)) + open_questions(choices)
+}
+
+// An hour that the choices have nothing to say about is left out, rather than made up.
+pub fn details(choices: [Choice]) -> List<Detail> {
+  claim every detail in result { is_borne_out(choices, detail.finding) }
+
+  Hour.all.filter_map(hour => Detail { hour, finding: try finding_at(choices, hour) })
+}
+
+fn finding_at(choices: [Choice], hour: Hour) -> Finding? {
+  claim if result is some(finding) { is_borne_out(choices, finding) }
+
+  match hour {
+    :waking | :dusk => verdict_on(choices, :place)
+    :breakfast => verdict_on(choices, :calm)
+    :morning => verdict_on(choices, :work)
+    :noon | :evening => verdict_on(choices, :company)
+    :afternoon => runner_up(choices)
+    :teatime => most_refused(choices)
+    :night => unsettled(choices).first()
+    :sleep => heart(choices)
+  }
+}
+
+fn verdict_on(choices: [Choice], facet: Facet) -> Finding? {
+  claim if result is some(finding) { is_borne_out(choices, finding) }
+
+  if favorite_among(choices, facet.wishes()) is some(wish) { return :favored(tally(choices, wish)) }
+  given_up = choices.filter(choice => choice.passed.facet == facet)
+  if given_up.is_empty() { none } else { :let_go(facet, given_up) }
+}
+
+// The best of the wishes that were chosen at times, but lost their facet to another.
+fn runner_up(choices: [Choice]) -> Finding? {
+  claim if result is some(finding) { is_borne_out(choices, finding) }
+
+  winners = favorites(choices)
+  others = Wish.all.filter(wish => not winners.has(wish) and win_count(choices, wish) > 0)
+  :favored(tally(choices, try others.max_by(wish => margin(choices, wish))))
+}
+
+fn most_refused(choices: [Choice]) -> Finding? {
+  claim if result is some(finding) { is_borne_out(choices, finding) }
+
+  refused = Wish.all.filter(wish => win_count(choices, wish) == 0 and loss_count(choices, wish) > 0)
+  :refused(tally(choices, try refused.max_by(wish => loss_count(choices, wish))))
+}
+
+// A question matters most when no chain hints at its answer, and even its weaker wish did well.
+fn open_questions(choices: [Choice]) -> List<Finding> {
+  claim every finding in result { is_borne_out(choices, finding) }
+
+  var pairs = uncertain_pairs(choices).filter(
+    pair => Int(pair.left) < Int(pair.right)
+      and win_count(choices, pair.left) > 0
+      and win_count(choices, pair.right) > 0
+  )
+  pairs.sort_by(
+    pair => (
+      not hint_for(choices, pair).is_empty(),
+      -min(margin(choices, pair.left), margin(choices, pair.right)),
+    )
+  )
+  pairs.truncate(open_questions_shown)
+  pairs.map(pair => Finding.left_open(tally(choices, pair.left), tally(choices, pair.right)))
+}
+
+fn margin(choices: [Choice], wish: Wish) -> Int { tally(choices, wish).margin() }

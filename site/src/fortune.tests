@@ -1,0 +1,39 @@
+import ./helpers { answers, sample_game }
+
+fn summary(finding: Finding) -> Text {
+  subject = match finding {
+    :favored(it) => "favored {it.wish.name}"
+    :refused(it) => "refused {it.wish.name}"
+    :let_go(facet, _) => "let go {facet.name}"
+    :torn(_) => "torn"
+    :left_open(a, b) => "{a.wish.name} or {b.wish.name}"
+  }
+
+  "{subject}: " + finding.cited().map(choice => "{choice.turn}").join(" ")
+}
+
+test "each hour of the day rests on the finding that was worked out by hand" {
+  expect details(answers(sample_game)).map(detail => summary(detail.finding)) == [
+    "favored sea: 1 7 11 20",
+    "let go calm: 2 3 4 12 13 16 20",
+    "favored craft: 8 10 17",
+    "favored friends: 2 9 14 19",
+    "favored partner: 4 12 15 18",
+    "refused slowness: 2 12 13",
+    "favored sea: 1 7 11 20",
+    "favored friends: 2 9 14 19",
+    "torn: 1 8 14",
+    "favored friends: 2 9 14 19",
+  ]
+}
+
+test "dilemmas come before open questions" {
+  expect unsettled(answers(sample_game)).map(summary)[..2]
+    == ["torn: 1 8 14", "partner or city: 4 12 15 18 5 13"]
+}
+
+test "nothing is said about a facet that never came up" {
+  expect details([]).is_empty()
+  expect details(answers([(:sea, :city)])).map(detail => detail.hour)
+    == [Hour.waking, Hour.teatime, Hour.dusk, Hour.sleep]
+}
