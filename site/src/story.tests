@@ -1,0 +1,52 @@
+import ./fortune { details, unsettled }
+import ./helpers { answers, sample_game }
+import ./session { Session }
+import ./tallies { tally }
+
+test "a title names the leading wish and the place" {
+  expect title(answers(sample_game)) == "The Long Table by the Sea"
+  expect title(answers([(:city, :craft), (:craft, :care)])) == "The Workbench above the City"
+  expect title(answers([(:rhythm, :sea)])) == "The Well-Worn Path, Anywhere"
+  expect title(answers([(:mountains, :sea)])) == "A Life in the Mountains"
+}
+
+test "a note owns up when a wish lost as often as it won" {
+  choices = answers(sample_game)
+  expect note(:favored(tally(choices, :craft))) == "You chose making things on 3 of 4 offers."
+  expect note(:favored(tally(choices, :discovery)))
+    == "You were divided, and chose a big question on 1 of 3 offers."
+  expect note(:favored(tally(choices[..8], :craft)))
+    == "You were divided, and chose making things on 1 of 2 offers."
+}
+
+test "the night's argument climbs the circle in the direction that was chosen" {
+  torn = unsettled(answers(sample_game))[0]
+  expect note(torn)
+    == "You chose the sea over making things, making things over a full table "
+      + "and a full table over the sea. That goes round in a circle."
+  expect fiction(Detail { hour: :night, finding: torn }).contains(
+    "You want salt on the windows. More than that, a houseful for dinner. "
+      + "More than that, something half made on the bench. And more than that, salt on the windows."
+  )
+}
+
+test "any game gives a day from waking to sleep, with no passage blank or repeated" (
+  seed: u32,
+  sides: [Bool; 20],
+) {
+  var session = Session(seed)
+  for is_left in sides {
+    pair = session.pair() else panic("there are twenty pairs")
+    if is_left {
+      session.choose(pair.left, pair.right)
+    } else {
+      session.choose(pair.right, pair.left)
+    }
+  }
+
+  day = details(session.choices)
+  hours = day.map(detail => detail.hour)
+  expect Hour.all.all(hour => hours.has(hour) or hour is :afternoon | :teatime | :night)
+  passages = day.map(fiction)
+  expect not passages.has("") and Set.of(passages).size == passages.size
+}
