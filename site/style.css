@@ -28,6 +28,21 @@ h1, h2, h3 { font-family: var(--serif); font-weight: 400; letter-spacing: 0; }
 .masthead h1 { margin: 0 auto 0 0; font-size: 1.3rem; }
 .masthead em { color: var(--brass); }
 
+/* The parts of the reading that come after its opening. */
+section + section { margin-top: clamp(3.5rem, 8vw, 6rem); }
+section > header { display: block; max-width: 38rem; margin: 0 auto 2rem; text-align: center; }
+section > header h2 { margin: 0 0 0.6rem; font-size: clamp(1.7rem, 3.6vw, 2.5rem); line-height: 1.15; }
+section > header p { margin: 0; color: var(--dim); font-size: 1rem; text-wrap: balance; }
+
+p.eyebrow {
+  margin: 0 0 0.6rem;
+  color: var(--brass);
+  font-size: 0.75rem;
+  font-weight: 600;
+  letter-spacing: 0.16em;
+  text-transform: uppercase;
+}
+
 /* A dot in a wish's color, which comes from --bead. */
 .bead {
   display: inline-block;

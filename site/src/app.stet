@@ -1,7 +1,10 @@
 import icons { Icon }
 import widgets/dialog
+import widgets/tooltips
 import ./choosing { Choosing }
+import ./citations { RecalledTurn }
 import ./game
+import ./reading { Reading }
 
 view Page() {
   <div class="page dark">
@@ -23,9 +26,11 @@ view Page() {
     if game.pair is some(pair) {
       <Choosing pair={pair}/>
     } else {
-      <main>"That's all twenty."</main>
+      <Reading choices={game.choices}/>
     }
+    <RecalledTurn/>
     <dialog.ConfirmDialog/>
+    <tooltips.Tooltips/>
   </div>
 }
 

@@ -1,0 +1,62 @@
+// Numbered beads that stand for choices. Pressing one brings back that turn's two days.
+import widgets/dialog
+import ./choices { Choice }
+import ./findings { Finding }
+import ./game
+import ./glimpse_card { GlimpseCard }
+import ./glimpses { Occasion, days_for }
+import ./story { note, said }
+
+var recalled: Choice? = none
+
+// Says what a finding is, and cites the turns for and against it.
+pub view Evidence(finding: Finding) {
+  <div class="evidence">
+    <p class="note">{note(finding)}</p>
+    <div class="sources">
+      <Turns choices={finding.cited()}/>
+      if not finding.despite().is_empty() {
+        <span class="despite">"but not " <Turns choices={finding.despite()}/></span>
+      }
+    </div>
+  </div>
+}
+
+pub view Turns(choices: [Choice]) {
+  <span class="turns">
+    for choice in choices key choice.turn {
+      label = "Turn {choice.turn}: {said(choice)}"
+      <button
+        class="plain citation"
+        style.--bead={choice.chosen.color}
+        aria-label={label}
+        data-tip={label}
+        on.click={@recalled = choice}
+      >
+        "{choice.turn}"
+      </button>
+    }
+  </span>
+}
+
+// It closes if another tab takes the choice back, since it would no longer be true.
+pub view RecalledTurn() {
+  if @recalled is some(choice) and game.choices.has(choice) {
+    (turn, chosen, passed) = (choice.turn, choice.chosen, choice.passed)
+    days = days_for(chosen, passed, Occasion { seed: game.current.seed, turn })
+    <dialog.Dialog class="recalled" aria-label="Turn {turn}" on.close={@recalled = none}>
+      <header>
+        <h2>"On turn {turn} you chose {said(choice)}"</h2>
+        <button on.click={@recalled = none}>"Close"</button>
+      </header>
+      <div class="taken" style.--bead={chosen.color}>
+        <p>"The day you took"</p>
+        <GlimpseCard day={days.0} offered={chosen} withheld={passed} turn={turn}/>
+      </div>
+      <div class="passed">
+        <p>"The day you left"</p>
+        <GlimpseCard day={days.1} offered={passed} withheld={chosen} turn={turn}/>
+      </div>
+    </dialog.Dialog>
+  }
+}
