@@ -16,7 +16,7 @@
   transition: scale 0.15s;
 }
 .citation:hover { scale: 1.18; }
-.despite .citation { background: none; box-shadow: inset 0 0 0 1.5px var(--bead); color: var(--cream); }
+.hollow .citation { background: none; box-shadow: inset 0 0 0 1.5px var(--bead); color: var(--cream); }
 
 .recalled {
   display: grid;

@@ -16,14 +16,18 @@ pub view Evidence(finding: Finding) {
     <div class="sources">
       <Turns choices={finding.cited()}/>
       if not finding.despite().is_empty() {
-        <span class="despite">"but not " <Turns choices={finding.despite()}/></span>
+        <span class="despite">
+          "but not " <Turns choices={finding.despite()} is_hollow={true}/>
+        </span>
       }
     </div>
   </div>
 }
 
-pub view Turns(choices: [Choice]) {
-  <span class="turns">
+// Each bead has the color of the wish that was chosen. Hollow ones count against what's beside
+// them.
+pub view Turns(choices: [Choice], is_hollow: Bool = false) {
+  <span class="turns" class.hollow={is_hollow}>
     for choice in choices key choice.turn {
       label = "Turn {choice.turn}: {said(choice)}"
       <button

@@ -31,11 +31,20 @@ pub fn favorites(choices: [Choice]) -> List<Wish> {
   Facet.all.filter_map(facet => favorite_among(choices, facet.wishes()))
 }
 
+// What a fortune leads with: the thing most wanted, and the first thing left unsettled.
+pub fn headlines(choices: [Choice]) -> List<Finding> {
+  claim every finding in result { is_borne_out(choices, finding) }
+
+  [Hour.sleep, Hour.night].filter_map(hour => finding_at(choices, hour))
+}
+
 // The favorite of the favorites. It's none only before the first choice.
-pub fn heart(choices: [Choice]) -> Finding? {
+pub fn leader(choices: [Choice]) -> Wish? { favorite_among(choices, favorites(choices)) }
+
+fn heart(choices: [Choice]) -> Finding? {
   claim if result is some(finding) { is_borne_out(choices, finding) }
 
-  :favored(tally(choices, try favorite_among(choices, favorites(choices))))
+  :favored(tally(choices, try leader(choices)))
 }
 
 // Every dilemma, and then the closest of the questions that were never reached.

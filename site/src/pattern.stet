@@ -1,6 +1,7 @@
 // Where the glass lies in the one wedge that the kaleidoscope's mirrors repeat.
 import random
 import ./choices { Choice, turn_count }
+import ./fortune { leader }
 import ./tallies { Tally, tally }
 import ./wishes { Wish }
 
@@ -37,11 +38,12 @@ pub fn beads_for(choices: [Choice], seed: u32) -> List<Bead> {
   panes + gems + pearls
 }
 
-// The wishes that have done best come first, and lie nearest the center.
+// The fortune's leading wish lies at the center, and the rest follow by how well they've done.
 fn ranked(choices: [Choice], seed: u32) -> List<Tally> {
   var tallies = Wish.all.map(wish => tally(choices, wish)), rng = random.new(seed)
   rng.shuffle(edit tallies)
-  tallies.sorted_by(it => (-it.margin(), -it.won.size))
+  first = leader(choices)
+  tallies.sorted_by(it => (it.wish != first, -it.margin(), -it.won.size))
 }
 
 // Glass grows each time that its wish is chosen, and wears down each time that it's given up.

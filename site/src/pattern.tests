@@ -22,3 +22,9 @@ test "glass grows when it's chosen, and shrinks when it's given up" {
   untouched = glass_size(tally(choices, :sea))
   expect glass_size(tally(choices, :craft)) < untouched < glass_size(tally(choices, :city))
 }
+
+test "the center agrees with the fortune, even where another wish has a better record" {
+  choices = answers([(:craft, :care), (:craft, :city), (:craft, :rhythm), (:sea, :craft)])
+  beads = beads_for(choices, 1)
+  expect Wish.all.min_by(wish => gem(beads, wish).distance) == Wish.sea
+}

@@ -9,7 +9,7 @@
 }
 .opening > div { animation: rise 1.2s 0.4s both; }
 .opening h2 { margin: 0; outline: none; font-size: clamp(2.2rem, 4.6vw, 3.7rem); line-height: 1.05; text-wrap: balance; }
-.prophecy { margin: 1.4rem 0 0.5rem; color: var(--bead); font: italic 1.55rem/1.25 var(--serif); }
+.prophecy { margin: 1.4rem 0 0.5rem; color: var(--brass); font: italic 1.5rem/1.25 var(--serif); }
 
 .frame { max-width: 50rem; margin: 0 auto 2.5rem; overflow: hidden; border: 1px solid var(--edge); border-radius: 24px; }
 .frame :global(.picture) { display: block; width: 100%; }

@@ -1,17 +1,20 @@
 // The screen that follows the last choice.
 import ./choices { Choice }
 import ./citations { Evidence }
-import ./fortune { details, favorites, heart }
+import ./fortune { details, favorites, headlines }
 import ./glimpses { Day }
 import ./kaleidoscope { Kaleidoscope }
-import ./passages { passages_for }
+import ./legend { Legend }
+import ./loose_ends { LooseEnds }
 import ./scene/picture { Picture }
-import ./story { disclaimer, fiction, title }
+import ./story { disclaimer, fiction, prophecy, title }
 
 pub view Reading(choices: [Choice]) {
   <main class="reading">
     <Opening choices={choices}/>
     <OneDay choices={choices}/>
+    <LooseEnds choices={choices}/>
+    <Legend choices={choices}/>
   </main>
 }
 
@@ -21,9 +24,9 @@ view Opening(choices: [Choice]) {
     <div>
       <p class="eyebrow">"Your pattern, and your fortune"</p>
       <h2 tabindex="-1" autofocus>{title(choices)}</h2>
-      if heart(choices) is some(:favored(it)) {
-        <p class="prophecy" style.--bead={it.wish.color}>{passages_for(it.wish).prophecy}</p>
-        <Evidence finding={:favored(it)}/>
+      for i, finding in headlines(choices) key i {
+        <p class="prophecy">{prophecy(finding)}</p>
+        <Evidence finding={finding}/>
       }
     </div>
   </section>

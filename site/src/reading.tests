@@ -1,14 +1,17 @@
 import test_tabs { css, role }
-import ./helpers { open_after, sample_game }
+import ./helpers { open_after, pick, sample_game }
 
 with test_tabs
 
 test "the fortune opens with the leading wish, and the turns for and against it" {
   tab = open_after(sample_game)
   expect tab.texts(css(".opening h2")) == ["The Long Table by the Sea"]
-  expect tab.texts(css(".prophecy"))[0] == "You will never own enough chairs."
+  expect tab.texts(css(".prophecy")) == [
+    "You will never own enough chairs.",
+    "You will never quite decide between the sea, making things and a full table.",
+  ]
   expect tab.texts(css(".opening .note"))[0] == "You chose a full table on 4 of 5 offers."
-  expect tab.texts(css(".opening .sources"))[0] == "2 9 14 19 but not 8"
+  expect tab.texts(css(".opening .sources")) == ["2 9 14 19 but not 8", "1 8 14"]
 }
 
 test "the day is called fiction, and each of its details cites its own turns" {
@@ -45,4 +48,50 @@ test "a citation opens the turn that it stands for" {
   expect tab.texts(css(".passed strong")) == ["A full table"]
   tab.click("Close")
   expect not tab.is_visible(role(:dialog))
+}
+
+test "a circle is reported as a dilemma, choice by choice" {
+  tab = open_after(sample_game)
+  expect tab.texts(css(".loose-ends h2")) == ["1 dilemma"]
+  expect tab.texts(css(".dilemma li")) == [
+    "1 The sea over making things",
+    "8 Making things over a full table",
+    "14 A full table over the sea",
+  ]
+  expect tab.texts(css(".question h3"))[0] == "One dear person, or the city?"
+}
+
+test "with the circle's last choice made the other way, there's no dilemma" {
+  var game = copy sample_game
+  game[13] = (:sea, :friends)
+  tab = open_after(game)
+  expect tab.texts(css(".loose-ends h2")) == ["No dilemmas"]
+  expect tab.count(css(".dilemma")) == 0 and tab.count(css(".question")) == 2
+  expect tab.texts(css(".prophecy")) == [
+    "You will tell the time by the tide.",
+    "You may yet have to choose between a full table and the city.",
+  ]
+}
+
+test "the legend accounts for each choice once on each side" {
+  tab = open_after(sample_game)
+  expect tab.texts(css(".legend .favorite .wish")) == ["A full table", "The sea", "Making things"]
+  expect tab.texts(css(".legend li"))[..3] == [
+    "A full table Chosen 2 9 14 19 Given up 8",
+    "One dear person Chosen 4 12 15 18 Given up 9",
+    "Time alone Given up 5 19",
+  ]
+  for side in ["won", "lost"] {
+    turns = tab.texts(css(".legend .{side} .citation")).filter_map(turn => turn.to_int())
+    expect turns.sorted() == List.filled_by(20, i => i + 1)
+  }
+}
+
+test "a citation brings back the very days that its turn showed" {
+  tab = open_after(sample_game[..19])
+  shown = tab.texts(css(".option .glimpse"))
+  pick(tab, "right")
+  tab.click(css(".legend .won .citation", text: "20"))
+  expect tab.texts(css(".taken .glimpse")) == [shown[1]]
+  expect tab.texts(css(".passed .glimpse")) == [shown[0]]
 }

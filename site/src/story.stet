@@ -1,7 +1,7 @@
 // Puts the findings into words. The day is fiction, and the notes beside it are fact.
 import ./choices { Choice }
 import ./findings { Finding }
-import ./fortune { Detail, Hour, favorites }
+import ./fortune { Detail, Hour, favorites, leader }
 import ./passages { passages_for, plain_passages }
 import ./tallies { Tally, favorite_among }
 import ./wishes { Wish }
@@ -13,14 +13,27 @@ pub const disclaimer =
 // The leading wish that isn't a place, and then the place, as in "The Long Table by the Sea".
 pub fn title(choices: [Choice]) -> Text {
   winners = favorites(choices)
-  subject = match favorite_among(choices, winners) {
-    some(leader) if leader.facet != :place => some(leader)
+  subject = match leader(choices) {
+    some(wish) if wish.facet != :place => some(wish)
     else => favorite_among(choices, winners.filter(wish => wish.facet != :place))
   }
 
   place = winners.first_where(wish => wish.facet == :place)
   start = subject.map(wish => passages_for(wish).title) else "A Life"
   if place is some(wish) { "{start} {passages_for(wish).title}" } else { "{start}, Anywhere" }
+}
+
+pub fn prophecy(finding: Finding) -> Text {
+  match finding {
+    :favored(it) => passages_for(it.wish).prophecy
+    :refused(it) => "You will not miss {it.wish.label}."
+    :let_go(facet, _) => "You will not fuss about {facet.name}."
+    :torn(dilemma) => {
+      wishes = dilemma.circle.map(choice => Text(choice.chosen.label))
+      "You will never quite decide between {listed(wishes)}."
+    }
+    :left_open(a, b) => "You may yet have to choose between {a.wish.label} and {b.wish.label}."
+  }
 }
 
 pub fn fiction(detail: Detail) -> Text {
