@@ -1,13 +1,23 @@
 import icons { Icon }
 import widgets/dialog
+import widgets/shortcuts
 import widgets/tooltips
 import ./choosing { Choosing }
 import ./citations { RecalledTurn }
 import ./game
 import ./reading { Reading }
 
+type Move = pick_left | pick_right
+
+const commands = [
+  shortcuts.Command { id: Move.pick_left, label: "Pick the left day", keys: "left" },
+  shortcuts.Command { id: Move.pick_right, label: "Pick the right day", keys: "right" },
+]
+
+var listener = shortcuts.Listener()
+
 view Page() {
-  <div class="page dark">
+  <div class="page dark" on.keydown={press(event)}>
     <header class="masthead">
       <h1>"A Kaleidoscope of " <em>"Somedays"</em></h1>
       <button class="ghost" disabled={game.choices.is_empty()} on.click={game.take_back()}>
@@ -32,6 +42,17 @@ view Page() {
     <dialog.ConfirmDialog/>
     <tooltips.Tooltips/>
   </div>
+}
+
+// A key that's held down would otherwise answer pair after pair.
+fn press(event: KeyEvent) {
+  pair = game.pair else return
+  if event.repeat { return }
+  move = @listener.press(event, commands) else return
+  match move {
+    :pick_left => game.choose(pair.left, pair.right)
+    :pick_right => game.choose(pair.right, pair.left)
+  }
 }
 
 fn offer_to_start_over() {

@@ -1,6 +1,6 @@
 import json
 import test_tabs { BrowserTab, css, open_tab, wait }
-import ./helpers { offered, open_after, pick }
+import ./helpers { offered, open_after, pick, sample_game }
 import ./session { Session }
 
 with test_tabs
@@ -91,4 +91,49 @@ test "the game goes on when the browser can't save it" {
   pick(tab, "left")
   pick(tab, "left")
   expect tab.is_visible("Turn 3 of 20")
+}
+
+test "the arrow keys pick a day, and holding one down picks just once" {
+  tab = open_after([])
+  first = offered(tab)
+  tab.press("right")
+  wait(1s)
+  second = offered(tab)
+  tab.key_down("left")
+  wait(1s)
+  tab.key_repeat("left")
+  tab.key_up("left")
+  expect saved_labels(tab) == [first.reversed(), second]
+}
+
+test "holding Enter on a day picks it just once" {
+  tab = open_after([])
+  tab.focus(css(".option.left"))
+  tab.key_down("enter")
+  wait(1s)
+  tab.key_repeat("enter")
+  tab.key_up("enter")
+  expect saved_labels(tab).size == 1 and tab.is_focused(css(".option.left"))
+}
+
+test "the arrow keys do nothing behind a dialog" {
+  tab = open_after([(:sea, :craft)])
+  tab.click("Start over")
+  tab.press("left")
+  tab.click("Keep them")
+  expect saved_labels(tab).size == 1
+}
+
+test "both screens fit a small phone" {
+  tab = open_after(sample_game[..19])
+  tab.resize(340, 700)
+  expect not tab.overflows_horizontally(css("html"))
+  pick(tab, "left")
+  expect tab.is_visible(css(".reading")) and not tab.overflows_horizontally(css("html"))
+}
+
+test "both days can be read on a laptop without scrolling" {
+  tab = open_after([])
+  tab.resize(1366, 660)
+  expect tab.bounding_boxes(css(".option")).all(box => box.y + box.height <= 660.0)
 }

@@ -3,15 +3,15 @@
   display: grid;
   grid-template: "ask ask ask" auto "left middle right" auto / 1fr 0.95fr 1fr;
   align-content: center;
-  gap: 1.6rem 2rem;
+  gap: 1.3rem 2rem;
   width: 100%;
-  max-width: 88rem;
+  max-width: clamp(60rem, 160dvh, 88rem);
   margin: 0 auto;
-  padding: 0 1.75rem 2.5rem;
+  padding: 0 1.75rem 4dvh;
 }
 
 hgroup { grid-area: ask; text-align: center; }
-h2 { margin: 0; font-size: clamp(1.35rem, 3.2vw, 2.5rem); line-height: 1.15; }
+h2 { margin: 0; font-size: clamp(1.5rem, 5dvh, 2.5rem); line-height: 1.15; }
 hgroup p { margin: 0.5rem 0 0; color: var(--dim); font-size: 1rem; }
 
 .option {
@@ -31,15 +31,28 @@ hgroup p { margin: 0.5rem 0 0; color: var(--dim); font-size: 1rem; }
   .option:hover { translate: 0 -4px; }
 }
 
-.middle { grid-area: middle; display: grid; align-content: start; gap: 0.4rem; min-width: 0; text-align: center; }
+/* Its words take no room of their own, so that the days don't move when those change. */
+.middle { grid-area: middle; display: grid; align-content: start; gap: 0.3rem; contain: size; text-align: center; }
 .turn { margin: 0.6rem 0 0; font: 1.35rem var(--serif); color: var(--brass); }
 
 @media (width < 60rem) {
   .choosing {
-    grid-template: "ask ask" auto "left right" auto "middle middle" auto / 1fr 1fr;
+    grid-template:
+      "scope ask   ask  " auto
+      "scope turn  turn " auto
+      "left  left  right" auto
+      "aside aside aside" auto / 33% 1fr calc(50% - 0.3rem);
     align-content: start;
-    gap: 0.8rem 0.6rem;
+    gap: 0 0.6rem;
+    max-width: 50rem;
     padding: 0.25rem 0.6rem 1.5rem;
   }
-  hgroup p { margin-top: 0.2rem; font-size: 0.85rem; }
+  .middle { display: contents; }
+  .middle :global(.kaleidoscope) { grid-area: scope; align-self: center; }
+  .middle :global(.aside) { grid-area: aside; }
+  hgroup { align-self: end; padding-left: 0.3rem; text-align: start; }
+  h2 { font-size: clamp(1.2rem, 4.4vw, 2.2rem); }
+  hgroup p { margin-top: 0.2rem; font-size: clamp(0.75rem, 2.2vw, 1rem); line-height: 1.3; }
+  .turn { grid-area: turn; margin: 0.2rem 0.3rem; font-size: 1.05rem; text-align: start; }
+  .option { margin: 0.7rem 0; }
 }

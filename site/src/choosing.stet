@@ -1,4 +1,5 @@
 // The screen on which the twenty choices are made.
+import ./aside { Aside }
 import ./choices { turn_count }
 import ./game
 import ./glimpse_card { GlimpseCard }
@@ -22,14 +23,20 @@ pub view Choosing(pair: Pair) {
     <div class="middle">
       <Kaleidoscope/>
       <p class="turn" role="status">"Turn {@turn} of {turn_count}"</p>
+      <Aside choices={game.choices} pair={pair}/>
     </div>
     <Option side="right" day={@days.1} offered={pair.right} withheld={pair.left} turn={@turn}/>
   </main>
 }
 
-// The button stays from turn to turn, so that it keeps the keyboard's focus.
+// The button stays from turn to turn, so that it keeps the keyboard's focus. That's also why it has
+// to ignore an Enter key that's held down.
 view Option(side: Literal, day: Day, offered: Wish, withheld: Wish, turn: Int) {
-  <button class="plain option {side}" on.click={game.choose(offered, withheld)}>
+  <button
+    class="plain option {side}"
+    on.click={game.choose(offered, withheld)}
+    on.keydown.enter={if event.repeat { event.prevent_default() }}
+  >
     <GlimpseCard key={(turn, offered)} day={day} offered={offered} withheld={withheld} turn={turn}/>
   </button>
 }

@@ -28,7 +28,7 @@
   background: var(--night);
   color: var(--cream);
 }
-.recalled header { grid-column: 1 / -1; display: flex; align-items: center; justify-content: space-between; gap: 1rem; margin: 0; }
+.recalled header { grid-column: 1 / -1; display: flex; flex-wrap: nowrap; align-items: center; justify-content: space-between; gap: 1rem; margin: 0; }
 .recalled h2 { margin: 0; font: clamp(1.1rem, 3vw, 1.5rem)/1.2 var(--serif); }
 .taken, .passed { display: grid; grid-template-rows: auto 1fr; min-width: 0; margin: 0; }
 .taken p, .passed p { margin: 0 0 0.4rem; text-align: center; color: var(--dim); }

@@ -14,7 +14,7 @@ pub spec fn is_contradicted(choices: [Choice], choice: Choice) -> Bool {
 }
 
 // Returns a shortest circle that ends with `choice`.
-pub fn dilemma_around(choices: [Choice], choice: Choice) -> Dilemma? {
+fn dilemma_around(choices: [Choice], choice: Choice) -> Dilemma? {
   proved require choices.has(choice)
   claim (result is not none) == is_contradicted(choices, choice)
   claim if result is some(found) {
@@ -32,6 +32,13 @@ pub fn dilemma_around(choices: [Choice], choice: Choice) -> Dilemma? {
 
   way_back = try chains.get(choice.chosen)
   Dilemma { circle: way_back + [choice] }
+}
+
+// The circle that the last choice closed, if it did.
+pub fn latest_dilemma(choices: [Choice]) -> Dilemma? {
+  claim if result is some(found) { is_circle(choices, found.circle) }
+
+  dilemma_around(choices, try choices.last())
 }
 
 // Circles can overlap in a great many ways, so this lists just enough of them to take in every

@@ -1,0 +1,26 @@
+import test_tabs { css }
+import ./helpers { offered, open_after, pick, sample_game }
+
+with test_tabs
+
+test "the opening turns say that their wishes are new" {
+  tab = open_after([])
+  expect tab.has_text(css(".aside"), "After twenty turns")
+  pick(tab, "left")
+  expect tab.texts(css(".aside")) == ["Neither of these has come up yet."]
+  expect open_after(sample_game[..6]).texts(css(".aside"))
+    == ["Nothing you've chosen so far says how these two compare."]
+}
+
+test "a second look cites its hint, and answering against that is reported at once" {
+  tab = open_after(sample_game[..10])
+  expect offered(tab) == ["the sea", "a full table"]
+  expect tab.texts(css(".aside .citation")) == ["1", "8"]
+  pick(tab, "right")
+  expect tab.is_visible("You've found a dilemma.")
+  expect tab.texts(css(".aside .citation")) == ["1", "8", "11"]
+
+  tab.click("Take back")
+  pick(tab, "left")
+  expect not tab.is_visible("You've found a dilemma.")
+}
