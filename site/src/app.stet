@@ -1,6 +1,7 @@
 import icons { Icon }
 import widgets/dialog
 import widgets/shortcuts
+import widgets/toasts
 import widgets/tooltips
 import ./choosing { Choosing }
 import ./citations { RecalledTurn }
@@ -40,6 +41,7 @@ view Page() {
     }
     <RecalledTurn/>
     <dialog.ConfirmDialog/>
+    <toasts.ToastList/>
     <tooltips.Tooltips/>
   </div>
 }

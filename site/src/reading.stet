@@ -4,6 +4,7 @@ import ./citations { Evidence }
 import ./fortune { details, favorites, headlines }
 import ./glimpses { Day }
 import ./kaleidoscope { Kaleidoscope }
+import ./keepsakes { Keepsakes }
 import ./legend { Legend }
 import ./loose_ends { LooseEnds }
 import ./scene/picture { Picture }
@@ -28,6 +29,7 @@ view Opening(choices: [Choice]) {
         <p class="prophecy">{prophecy(finding)}</p>
         <Evidence finding={finding}/>
       }
+      <Keepsakes/>
     </div>
   </section>
 }

@@ -1,0 +1,30 @@
+import test_tabs { becomes_true }
+import ./helpers { open_after, sample_game }
+
+with test_tabs
+
+test "the copied words have the fiction, its sources and the choices that they number" {
+  tab = open_after(sample_game)
+  tab.click("Copy the words")
+  lines = (tab.copied() else "").lines().map(line => Text(line))
+  expect lines[..4] == [
+    "The Long Table by the Sea",
+    "",
+    "You will never own enough chairs.",
+    "[You chose a full table on 4 of 5 offers. See turns 2, 9, 14, 19, but not turn 8.]",
+  ]
+  expect lines.any(line => line.starts_with("This is fiction"))
+  expect lines.any(line => line.starts_with("6:50 am. The gulls wake you."))
+  expect lines.any(line => line.ends_with("That goes round in a circle. See turns 1, 8, 14."))
+  expect lines.last() == "20. The sea over room for surprise"
+  expect tab.is_visible("Your fortune is copied, ready to paste.")
+}
+
+test "the picture is saved as a PNG that's taller than it is wide" {
+  tab = open_after(sample_game)
+  tab.click("Save the picture")
+  expect becomes_true(10s, () => tab.downloads().size == 1)
+  file = tab.downloads()[0]
+  expect file.name == "someday.png" and file.body[1..4] == "PNG".bytes
+  expect file.body.be32(16) == 1200 and (file.body.be32(20) else 0) > 1400
+}

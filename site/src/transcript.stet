@@ -1,0 +1,32 @@
+// The whole reading as plain text, with its citations, to keep or to send to someone.
+import ./choices { Choice }
+import ./findings { Finding }
+import ./fortune { details, headlines, unsettled }
+import ./story { disclaimer, fiction, note, prophecy, said, title }
+import ./words { capitalized }
+
+pub fn transcript(choices: [Choice]) -> Text {
+  var parts: List<Text> = [title(choices)]
+  parts += headlines(choices).map(finding => "{prophecy(finding)}\n[{sourced_note(finding)}]")
+  parts.push("A TUESDAY, TEN YEARS FROM NOW\n{disclaimer}")
+  for detail in details(choices) {
+    parts.push("{detail.hour.clock}. {fiction(detail)}\n[{sourced_note(detail.finding)}]")
+  }
+
+  parts.push("WHAT YOU COULDN'T SETTLE")
+  parts += unsettled(choices).map(sourced_note)
+  parts.push("YOUR CHOICES")
+  parts.push(choices.map(choice => "{choice.turn}. {capitalized(said(choice))}").join("\n"))
+  parts.join("\n\n")
+}
+
+pub fn sourced_note(finding: Finding) -> Text {
+  despite = finding.despite()
+  against = if despite.is_empty() { "" } else { ", but not {turns(despite)}" }
+  "{note(finding)} See {turns(finding.cited())}{against}."
+}
+
+fn turns(choices: [Choice]) -> Text {
+  noun = if choices.size == 1 { "turn" } else { "turns" }
+  "{noun} " + choices.map(choice => "{choice.turn}").join(", ")
+}
