@@ -137,3 +137,21 @@ test "both days can be read on a laptop without scrolling" {
   tab.resize(1366, 660)
   expect tab.bounding_boxes(css(".option")).all(box => box.y + box.height <= 660.0)
 }
+
+test "pressing things at random near the end breaks nothing" {
+  set_time_limit(120s)
+  open_after(sample_game[..18]).run_random_steps(40)
+}
+
+test "each day spells out what it gains and what it goes without" {
+  tab = open_after(sample_game[..10])
+  expect offered(tab) == ["the sea", "a full table"]
+  expect tab.texts(css(".headline small")) == ["without a full table", "without the sea"]
+  expect tab.texts(css(".line:not(.shared) .words")) == [
+    "You're seldom alone, and seldom really known.",
+    "You can hear the sea from your bed.",
+    "The table is loud with people you love.",
+    "The window looks out on other windows.",
+  ]
+  expect tab.texts(css(".left .shared")) == tab.texts(css(".right .shared"))
+}

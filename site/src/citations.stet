@@ -43,9 +43,15 @@ pub view Turns(choices: [Choice], is_hollow: Bool = false) {
   </span>
 }
 
-// It closes if another tab takes the choice back, since it would no longer be true.
+// Another tab may take the choice back while it's being shown.
+task close_when_choices_change {
+  restart on game.choices
+
+  @recalled = none
+}
+
 pub view RecalledTurn() {
-  if @recalled is some(choice) and game.choices.has(choice) {
+  if @recalled is some(choice) {
     (turn, chosen, passed) = (choice.turn, choice.chosen, choice.passed)
     days = days_for(chosen, passed, Occasion { seed: game.current.seed, turn })
     <dialog.Dialog class="recalled" aria-label="Turn {turn}" on.close={@recalled = none}>

@@ -1,6 +1,6 @@
 import math { pi, tau }
 import test_tabs { BrowserTab, css, wait }
-import ./helpers { open_after, pick }
+import ./helpers { open_after, pick, sample_game }
 
 with test_tabs
 
@@ -36,4 +36,20 @@ test "with reduced motion the beads lie still, until a choice shifts them" {
   tab.click("Take back")
   wait(1s)
   expect sample(tab) == before
+}
+
+test "a dilemma is stitched round the edge in the colors of its wishes" {
+  tab = open_after(sample_game[..14])
+  tab.set_reduced_motion(true)
+  wait(1s)
+  circle: List<Text> = ["#2cd3f0", "#ffab24", "#ff7849"]
+  expect Set.of(stitches(tab)) == Set.of(circle)
+  tab.click("Take back")
+  wait(1s)
+  expect Set.of(stitches(tab)) != Set.of(circle)
+}
+
+// There are 48 stitches in a ring, and this looks a third of the way along the first few.
+fn stitches(tab: BrowserTab) -> List<Text> {
+  List.filled_by(6, i => color_at(tab, (F64(i) + 0.35) / 48.0, 0.86))
 }

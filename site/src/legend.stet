@@ -14,7 +14,7 @@ pub view Legend(choices: [Choice]) {
       <p class="eyebrow">"How to read your pattern"</p>
       <h2>"Twelve colors of glass"</h2>
       <p>
-        "The wish that leads your fortune is at the center, and the ones you gave up most are at "
+        "The wish that leads your fortune is at the center, and the ones that fared worst are at "
         "the edge. The rim holds your choices, clockwise from the top, and each stitched ring is a "
         "dilemma. Below, the wishes that your day is built on are lit."
       </p>

@@ -34,7 +34,7 @@ fn new_canvas(pixels_across: Int, pixels_down: Int) -> HTMLCanvasElement {
 
 // Returns the height at which the poster ends.
 fn paint_words(brush: Brush, sight: Sight) -> F64 {
-  var y = 555.0
+  var y = 568.0
   write(brush, edit y, title(sight.choices), 36, "#f7efe2")
   for finding in headlines(sight.choices) {
     y += 14.0

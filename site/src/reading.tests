@@ -95,3 +95,11 @@ test "a citation brings back the very days that its turn showed" {
   expect tab.texts(css(".taken .glimpse")) == [shown[1]]
   expect tab.texts(css(".passed .glimpse")) == [shown[0]]
 }
+
+test "a recalled turn closes when another tab takes a choice back" {
+  tab = open_after(sample_game)
+  tab.click(css(".legend .won .citation", text: "20"))
+  expect tab.is_visible(role(:dialog))
+  open_after(sample_game).click("Take back")
+  expect not tab.is_visible(role(:dialog)) and tab.is_visible("Turn 20 of 20")
+}

@@ -13,8 +13,8 @@ const floor_level = 238.0
 pub view Picture(day: Day) {
   <canvas
     class="picture"
-    width="1000"
-    height="650"
+    width="1200"
+    height="780"
     aria-hidden="true"
     on.mount={if brush_for(element, 400) is some(brush) { paint_day(brush, day) }}
   ></canvas>

@@ -1,5 +1,5 @@
 import test_tabs { BrowserTab, TestColor, css, wait }
-import ../helpers { offered, open_after, pick }
+import ../helpers { offered, open_after, pick, sample_game }
 import ../wishes { Wish }
 
 // A spot in the picture that has this color only when the day has this wish.
@@ -18,8 +18,8 @@ table landmark(wish: Wish) -> (F64, F64, Int) {
   :surprise  => (250, 48, 0xff6f91)
 }
 
-fn color_at(tab: BrowserTab, side: Str, x: F64, y: F64) -> TestColor {
-  picture = css(".option.{side} canvas")
+fn color_at(tab: BrowserTab, holder: Str, x: F64, y: F64) -> TestColor {
+  picture = css(".{holder} canvas")
   scale = tab.bounding_box(picture).width / 400.0
   tab.color_at(picture, x * scale, y * scale)
 }
@@ -29,13 +29,13 @@ fn is_near(found: TestColor, color: Int) -> Bool {
   gaps.all(gap => gap.abs() <= 14)
 }
 
-fn shows(tab: BrowserTab, side: Str, wish: Wish) -> Bool {
+fn shows(tab: BrowserTab, holder: Str, wish: Wish) -> Bool {
   (x, y, color) = landmark(wish)
-  found = color_at(tab, side, x, y)
+  found = color_at(tab, holder, x, y)
 
   // The city's spire takes its color from the light, so it's known by standing out from the sky.
   if wish == :city {
-    return not is_near(found, rgb(color_at(tab, side, x + 7.0, y)))
+    return not is_near(found, rgb(color_at(tab, holder, x + 7.0, y)))
   }
 
   is_near(found, color)
@@ -55,4 +55,10 @@ test "each picture shows the wish that its day offers, and not the one it goes w
     expect shows(tab, "right", right) and not shows(tab, "right", left)
     pick(tab, "left")
   }
+}
+
+test "the fortune's picture has each facet's favorite, and nothing else" with test_tabs {
+  tab = open_after(sample_game)
+  wait(1s)
+  expect Wish.all.filter(wish => shows(tab, "frame", wish)) == [Wish.friends, Wish.sea, Wish.craft]
 }
