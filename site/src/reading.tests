@@ -3,6 +3,10 @@ import ./helpers { open_after, pick, sample_game }
 
 with test_tabs
 
+fn first_words(text: Str) -> Text {
+  text.split(' ').list()[..4].map(word => Text(word)).join(" ")
+}
+
 test "the fortune opens with the leading wish, and the turns for and against it" {
   tab = open_after(sample_game)
   expect tab.texts(css(".opening h2")) == ["The Long Table by the Sea"]
@@ -17,7 +21,18 @@ test "the fortune opens with the leading wish, and the turns for and against it"
 test "the day is called fiction, and each of its details cites its own turns" {
   tab = open_after(sample_game)
   expect tab.has_text(css(".day header"), "This is fiction")
-  expect tab.texts(css(".detail .fiction"))[0].starts_with("The gulls wake you.")
+  expect tab.texts(css(".detail .fiction")).map(text => first_words(text)) == [
+    "The gulls wake you.",
+    "You eat breakfast standing",
+    "At the bench, yesterday's",
+    "Lunch was meant to",
+    "A message comes from",
+    "There's a hammock in",
+    "You walk down to",
+    "Dinner is nine people",
+    "Brushing your teeth, you",
+    "Somebody has left a",
+  ]
   expect tab.texts(css(".detail .note"))[..6] == [
     "You chose the sea on 4 of 5 offers.",
     "Whenever calm was at stake, you traded it for something else.",
@@ -58,6 +73,10 @@ test "a circle is reported as a dilemma, choice by choice" {
     "8 Making things over a full table",
     "14 A full table over the sea",
   ]
+  expect List.filled_by(
+    3,
+    i => tab.attribute(css(".dilemma g:nth-child({i + 1})"), "color") else "",
+  ) == ["#2cd3f0", "#ffab24", "#ff7849"]
   expect tab.texts(css(".question h3"))[0] == "One dear person, or the city?"
 }
 
