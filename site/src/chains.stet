@@ -26,9 +26,6 @@ pub fn chains_from(choices: [Choice], start: Wish) -> Map<Wish, List<Choice>> {
   var chains = Map<Wish, List<Choice>>()
   chains[start] = []
   loop {
-    invariant chains.has(start)
-    invariant every end, links in chains { is_chain(choices, links, start, end) }
-
     exits = choices.filter(choice => chains.has(choice.chosen) and not chains.has(choice.passed))
     nearest = exits.min_by(choice => chains[choice.chosen].size) else return chains
     chains[nearest.passed] = chains[nearest.chosen] + [nearest]

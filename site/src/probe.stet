@@ -28,6 +28,7 @@ pub fn next_pair(choices: [Choice], seed: u32) -> Pair {
   proved require choices.size < turn_count
   claim is_uncertain(choices, result.left, result.right)
 
+  // There's always a candidate, since twenty turns are too few to settle everything.
   proof something_is_uncertain(choices)
   var candidates = uncertain_pairs(choices)
 
@@ -37,6 +38,8 @@ pub fn next_pair(choices: [Choice], seed: u32) -> Pair {
   standings = Map.of(Wish.all, wish => (wish, standing(choices, wish)))
   turn = choices.size + 1
   best = candidates.max_by(pair => worth(standings[pair.left], standings[pair.right], turn))
+
+  // The claim above only covers calls that return, so this rules out the panic.
   prove best is not none
   best else panic("something is always uncertain")
 }
