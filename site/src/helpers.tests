@@ -59,3 +59,78 @@ pub const sample_game: List<(Wish, Wish)> = [
   (:friends, :solitude),
   (:sea, :surprise),
 ]
+
+// Turns 7 and 16 put time alone above the city, and nothing leads back up. Time alone is on a
+// circle at the top, by turns 7, 20 and 13.
+pub const solitude_game: List<(Wish, Wish)> = [
+  (:partner, :craft),
+  (:slowness, :city),
+  (:solitude, :discovery),
+  (:friends, :rhythm),
+  (:surprise, :care),
+  (:mountains, :sea),
+  (:solitude, :partner),
+  (:surprise, :slowness),
+  (:solitude, :friends),
+  (:surprise, :mountains),
+  (:solitude, :rhythm),
+  (:care, :craft),
+  (:surprise, :solitude),
+  (:city, :mountains),
+  (:discovery, :care),
+  (:partner, :city),
+  (:discovery, :surprise),
+  (:friends, :slowness),
+  (:sea, :rhythm),
+  (:partner, :surprise),
+]
+
+// The sea and the city never meet, and the sea has the better record. But turns 10 and 1 put the
+// city above it.
+pub const city_game: List<(Wish, Wish)> = [
+  (:craft, :sea),
+  (:care, :surprise),
+  (:partner, :discovery),
+  (:friends, :mountains),
+  (:city, :slowness),
+  (:solitude, :rhythm),
+  (:partner, :friends),
+  (:craft, :care),
+  (:solitude, :partner),
+  (:city, :craft),
+  (:solitude, :discovery),
+  (:rhythm, :surprise),
+  (:solitude, :city),
+  (:partner, :mountains),
+  (:rhythm, :slowness),
+  (:sea, :mountains),
+  (:solitude, :craft),
+  (:rhythm, :city),
+  (:sea, :care),
+  (:rhythm, :craft),
+]
+
+// The sea leads. One dear person has a better record than making things, but turns 19 and 10 put
+// making things above it.
+pub const workbench_game: List<(Wish, Wish)> = [
+  (:rhythm, :mountains),
+  (:care, :city),
+  (:discovery, :friends),
+  (:sea, :craft),
+  (:solitude, :surprise),
+  (:partner, :slowness),
+  (:care, :discovery),
+  (:partner, :solitude),
+  (:sea, :rhythm),
+  (:care, :partner),
+  (:sea, :mountains),
+  (:slowness, :surprise),
+  (:sea, :care),
+  (:rhythm, :slowness),
+  (:craft, :city),
+  (:partner, :friends),
+  (:care, :solitude),
+  (:partner, :rhythm),
+  (:craft, :care),
+  (:sea, :partner),
+]

@@ -1,6 +1,7 @@
 import math { pi, tau }
 import test_tabs { BrowserTab, css, wait }
 import ./helpers { open_after, pick, sample_game }
+import ./wishes { Wish }
 
 with test_tabs
 
@@ -52,4 +53,27 @@ test "a dilemma is stitched round the edge in the colors of its wishes" {
 // There are 48 stitches in a ring, and this looks a third of the way along the first few.
 fn stitches(tab: BrowserTab) -> List<Text> {
   List.filled_by(6, i => color_at(tab, (F64(i) + 0.35) / 48.0, 0.86))
+}
+
+test "during play, the glass at the center has the color of the top of a chain" {
+  tab = open_after([
+    (:sea, :solitude), (:solitude, :city), (:city, :craft), (:city, :slowness), (:city, :care),
+  ])
+  tab.set_reduced_motion(true)
+  wait(1s)
+  expect wish_at_center(tab) == Wish.sea
+}
+
+// Glass is shaded, so this finds the wish whose color is nearest, along one pair of wedges.
+fn wish_at_center(tab: BrowserTab) -> Wish? {
+  colors = List.filled_by(16, i => color_at(tab, F64(i) / 128.0, 0.09))
+  Wish.all.min_by(wish => colors.sum(color => gap_between(color, wish.color)))
+}
+
+fn gap_between(a: Str, b: Str) -> Int {
+  [1, 3, 5].sum(at => (channel(a, at) - channel(b, at)).abs())
+}
+
+fn channel(color: Str, at: Int) -> Int {
+  color[at..at + 2].parse_digits(16) else panic("a color is written as #rrggbb")
 }

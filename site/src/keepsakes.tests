@@ -1,5 +1,5 @@
 import test_tabs { becomes_true }
-import ./helpers { open_after, sample_game }
+import ./helpers { open_after, sample_game, solitude_game }
 
 with test_tabs
 
@@ -27,4 +27,15 @@ test "the picture is saved as a PNG that's taller than it is wide" {
   file = tab.downloads()[0]
   expect file.name == "someday.png" and file.body[1..4] == "PNG".bytes
   expect file.body.be32(16) == 1200 and (file.body.be32(20) else 0) > 1400
+}
+
+test "the copied words lead with a wish that nothing outranks" {
+  tab = open_after(solitude_game)
+  tab.click("Copy the words")
+  expect (tab.copied() else "").lines().map(line => Text(line))[..4] == [
+    "A Room of Your Own above the City",
+    "",
+    "You will turn out to be excellent company.",
+    "[You chose time alone on 4 of 5 offers. See turns 3, 7, 9, 11, but not turn 13.]",
+  ]
 }

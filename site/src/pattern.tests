@@ -1,4 +1,5 @@
-import ./helpers { answers }
+import ./fortune { favorites }
+import ./helpers { answers, solitude_game }
 
 fn gem(beads: [Bead], wish: Wish) -> Bead {
   beads.first_where(bead => bead.cut == :gem and bead.wish == wish) else panic("a gem is missing")
@@ -27,4 +28,41 @@ test "the center agrees with the fortune, even where another wish has a better r
   choices = answers([(:craft, :care), (:craft, :city), (:craft, :rhythm), (:sea, :craft)])
   beads = beads_for(choices, 1)
   expect Wish.all.min_by(wish => gem(beads, wish).distance) == Wish.sea
+}
+
+fn center(pairs: [(Wish, Wish)], seed: u32) -> Wish? {
+  beads = beads_for(answers(pairs), seed)
+  Wish.all.min_by(wish => gem(beads, wish).distance)
+}
+
+test "a finished pattern's center is a wish that nothing outranks" (seed: u32) {
+  expect center(solitude_game, seed) == Wish.solitude
+}
+
+test "during play, the top of a chain is at the center, however well its foot has done" (
+  seed: u32,
+) {
+  pairs: List<(Wish, Wish)> = [
+    (:sea, :solitude), (:solitude, :city), (:city, :craft), (:city, :slowness), (:city, :care),
+  ]
+  expect center(pairs, seed) == Wish.sea
+}
+
+test "during play, the best record among the wishes that nothing outranks is at the center" (
+  seed: u32,
+) {
+  pairs: List<(Wish, Wish)> = [
+    (:sea, :care), (:sea, :surprise), (:craft, :city), (:city, :friends), (:city, :partner),
+    (:city, :solitude), (:city, :slowness), (:care, :friends), (:care, :partner),
+    (:care, :solitude),
+  ]
+  expect favorites(answers(pairs)) == [Wish.sea, Wish.craft]
+  expect center(pairs, seed) == Wish.sea
+}
+
+test "during play, the best record on a circle is at the center" (seed: u32) {
+  pairs: List<(Wish, Wish)> = [
+    (:sea, :craft), (:craft, :friends), (:friends, :sea), (:friends, :city),
+  ]
+  expect center(pairs, seed) == Wish.friends
 }

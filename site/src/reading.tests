@@ -1,5 +1,5 @@
 import test_tabs { css, role }
-import ./helpers { open_after, pick, sample_game }
+import ./helpers { city_game, open_after, pick, sample_game, solitude_game, workbench_game }
 
 with test_tabs
 
@@ -121,4 +121,32 @@ test "a recalled turn closes when another tab takes a choice back" {
   expect tab.is_visible(role(:dialog))
   open_after(sample_game).click("Take back")
   expect not tab.is_visible(role(:dialog)) and tab.is_visible("Turn 20 of 20")
+}
+
+test "the fortune opens and the day ends with a wish that nothing outranks" {
+  tab = open_after(solitude_game)
+  expect tab.texts(css(".prophecy"))[0] == "You will turn out to be excellent company."
+  expect tab.texts(css(".opening .note"))[0] == "You chose time alone on 4 of 5 offers."
+  expect tab.texts(css(".opening .sources"))[0] == "3 7 9 11 but not 13"
+  expect tab.texts(css(".detail .fiction")).map(text => first_words(text)).last()
+    == "The house ticks and"
+  expect tab.texts(css(".legend .favorite .wish")).has("The city")
+  expect tab.texts(css(".opening h2")) == ["A Room of Your Own above the City"]
+}
+
+test "the day is set in the place that a chain of choices puts higher" {
+  tab = open_after(city_game)
+  expect tab.texts(css(".opening h2")) == ["A Room of Your Own above the City"]
+  expect first_words(tab.texts(css(".detail .fiction"))[0]) == "The first tram wakes"
+  expect tab.texts(css(".detail .sources"))[0] == "5 10 but not 13 18"
+  expect tab.texts(css(".legend .favorite .wish"))
+    == ["Time alone", "The city", "Making things", "A steady rhythm"]
+}
+
+test "when a place leads, the title names the favorite that a chain of choices puts next" {
+  tab = open_after(workbench_game)
+  expect tab.texts(css(".prophecy"))[0] == "You will tell the time by the tide."
+  expect tab.texts(css(".legend .favorite .wish"))
+    == ["One dear person", "The sea", "Making things", "A steady rhythm"]
+  expect tab.texts(css(".opening h2")) == ["The Workbench by the Sea"]
 }

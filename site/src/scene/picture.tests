@@ -1,5 +1,5 @@
 import test_tabs { BrowserTab, TestColor, css, wait }
-import ../helpers { offered, open_after, pick, sample_game }
+import ../helpers { city_game, offered, open_after, pick, sample_game }
 import ../wishes { Wish }
 
 // A spot in the picture that has this color only when the day has this wish.
@@ -61,4 +61,10 @@ test "the fortune's picture has each facet's favorite, and nothing else" with te
   tab = open_after(sample_game)
   wait(1s)
   expect Wish.all.filter(wish => shows(tab, "frame", wish)) == [Wish.friends, Wish.sea, Wish.craft]
+}
+
+test "the fortune's picture has the place that a chain of choices puts higher" with test_tabs {
+  tab = open_after(city_game)
+  wait(1s)
+  expect shows(tab, "frame", :city) and not shows(tab, "frame", :sea)
 }
