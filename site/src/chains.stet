@@ -11,6 +11,10 @@ pub spec fn is_chain(choices: [Choice], links: [Choice], from: Wish, to: Wish) -
     and every i in 1..links.size { links[i - 1].passed == links[i].chosen }
 }
 
+pub spec fn leads_down(choices: [Choice], from: Wish, to: Wish) -> Bool {
+  any links: List<Choice> { is_chain(choices, links, from, to) }
+}
+
 // Whether no choice leads from a wish that's been reached to one that hasn't.
 pub spec fn is_closed(choices: [Choice], reached: Map<Wish, List<Choice>>) -> Bool {
   every choice in choices {

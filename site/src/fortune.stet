@@ -3,6 +3,7 @@ import ./choices { Choice, is_uncertain, loss_count, win_count }
 import ./dilemmas { dilemmas_in, is_contradicted }
 import ./findings { Finding, is_borne_out }
 import ./probe { hint_for, uncertain_pairs }
+import ./ranks { is_top, is_top_among }
 import ./tallies { Tally, favorite_among, tally }
 import ./wishes { Facet, Wish }
 
@@ -24,9 +25,22 @@ pub table Hour | clock: Str {
 // One moment of the imagined day, and the finding that put it there.
 pub data Detail { hour: Hour, finding: Finding }
 
+// No other wish of its facet outranks a favorite. Nor does any wish at all, unless that's so of
+// every wish that was chosen in the facet.
+spec fn may_be_favorite(choices: [Choice], wish: Wish) -> Bool {
+  win_count(choices, wish) > 0
+    and is_top_among(choices, wish, wish.facet.wishes())
+    and every other in wish.facet.wishes() {
+      if win_count(choices, other) > 0 and is_top(choices, other) { is_top(choices, wish) }
+    }
+}
+
 // Each facet's favorite, leaving out a facet in which nothing was ever chosen.
 pub fn favorites(choices: [Choice]) -> List<Wish> {
-  claim every wish in result { win_count(choices, wish) > 0 }
+  claim every wish in result { may_be_favorite(choices, wish) }
+  claim every choice in choices {
+    any wish in result { wish.facet == choice.chosen.facet }
+  }
 
   Facet.all.filter_map(facet => favorite_among(choices, facet.wishes()))
 }
@@ -34,12 +48,32 @@ pub fn favorites(choices: [Choice]) -> List<Wish> {
 // What a fortune leads with: the thing most wanted, and the first thing left unsettled.
 pub fn headlines(choices: [Choice]) -> List<Finding> {
   claim every finding in result { is_borne_out(choices, finding) }
+  claim if leader(choices) is some(wish) {
+    result.first() is some(:favored(it)) and it.wish == wish
+  }
 
   [Hour.sleep, Hour.night].filter_map(hour => finding_at(choices, hour))
 }
 
 // The favorite of the favorites. It's none only before the first choice.
-pub fn leader(choices: [Choice]) -> Wish? { favorite_among(choices, favorites(choices)) }
+pub fn leader(choices: [Choice]) -> Wish? {
+  claim (result is none) == choices.is_empty()
+  claim if result is some(wish) { favorites(choices).has(wish) and is_top(choices, wish) }
+
+  favorite_among(choices, favorites(choices))
+}
+
+// What a title is about: the leading wish, or if that's a place, the best of the other favorites.
+pub fn subject(choices: [Choice]) -> Wish? {
+  spec others = favorites(choices).filter(wish => wish.facet != :place)
+  claim (result is none) == others.is_empty()
+  claim if result is some(wish) { others.has(wish) and is_top_among(choices, wish, others) }
+
+  match leader(choices) {
+    some(wish) if wish.facet != :place => wish
+    else => favorite_among(choices, favorites(choices).filter(wish => wish.facet != :place))
+  }
+}
 
 fn heart(choices: [Choice]) -> Finding? {
   claim if result is some(finding) { is_borne_out(choices, finding) }
@@ -62,6 +96,13 @@ pub fn unsettled(choices: [Choice]) -> List<Finding> {
 // An hour that the choices have nothing to say about is left out, rather than made up.
 pub fn details(choices: [Choice]) -> List<Detail> {
   claim every detail in result { is_borne_out(choices, detail.finding) }
+
+  // Only the afternoon has room for a wish that isn't a favorite.
+  claim every detail in result {
+    if detail.finding is :favored(it) and detail.hour != :afternoon {
+      favorites(choices).has(it.wish)
+    }
+  }
 
   Hour.all.filter_map(hour => Detail { hour, finding: try finding_at(choices, hour) })
 }

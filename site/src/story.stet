@@ -1,9 +1,9 @@
 // Puts the findings into words. The day is fiction, and the notes beside it are fact.
 import ./choices { Choice }
 import ./findings { Finding }
-import ./fortune { Detail, Hour, favorites, leader }
+import ./fortune { Detail, Hour, favorites, subject }
 import ./passages { passages_for, plain_passages }
-import ./tallies { Tally, favorite_among }
+import ./tallies { Tally }
 import ./wishes { Wish }
 import ./words { listed }
 
@@ -12,14 +12,8 @@ pub const disclaimer =
 
 // The leading wish that isn't a place, and then the place, as in "The Long Table by the Sea".
 pub fn title(choices: [Choice]) -> Text {
-  winners = favorites(choices)
-  subject = match leader(choices) {
-    some(wish) if wish.facet != :place => some(wish)
-    else => favorite_among(choices, winners.filter(wish => wish.facet != :place))
-  }
-
-  place = winners.first_where(wish => wish.facet == :place)
-  start = subject.map(wish => passages_for(wish).title) else "A Life"
+  place = favorites(choices).first_where(wish => wish.facet == :place)
+  start = subject(choices).map(wish => passages_for(wish).title) else "A Life"
   if place is some(wish) { "{start} {passages_for(wish).title}" } else { "{start}, Anywhere" }
 }
 

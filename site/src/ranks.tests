@@ -1,0 +1,93 @@
+// Compares the fortune's picks with a slow, plain reading of the rules in README.md, which shares
+// no code with them.
+import random
+import ./fortune { favorites, leader, subject }
+import ./helpers { answers }
+import ./session { Session }
+import ./wishes { Facet }
+
+// Every (upper, lower) pair that a chain of choices joins.
+fn plain_chains(choices: [Choice]) -> Set<(Wish, Wish)> {
+  var joined = Set.of(choices.map(choice => (choice.chosen, choice.passed)))
+  for middle in Wish.all {
+    for upper in Wish.all {
+      for lower in Wish.all {
+        if joined.has((upper, middle)) and joined.has((middle, lower)) {
+          joined.add((upper, lower))
+        }
+      }
+    }
+  }
+
+  joined
+}
+
+// The chosen wishes among `wishes` that none of `judges` outranks.
+fn plain_tops(choices: [Choice], wishes: [Wish], judges: [Wish]) -> List<Wish> {
+  joined = plain_chains(choices)
+  wishes.filter(
+    wish => choices.any(choice => choice.chosen == wish)
+      and judges.all(judge => not joined.has((judge, wish)) or joined.has((wish, judge)))
+  )
+}
+
+// Fewest losses to `rivals`, then the widest margin, then the most wins, and then the first listed.
+fn plain_best(choices: [Choice], qualified: [Wish], rivals: [Wish]) -> Wish? {
+  qualified
+    .sorted_by(wish => {
+      wins = choices.count(choice => choice.chosen == wish)
+      losses = choices.filter(choice => choice.passed == wish)
+      (losses.count(choice => rivals.has(choice.chosen)), losses.size - wins, -wins)
+    })
+    .first()
+}
+
+fn expect_plain_picks(choices: [Choice]) {
+  winners = Facet.all.filter_map(facet => {
+    three = Wish.all.filter(wish => wish.facet == facet)
+    tops = plain_tops(choices, three, Wish.all)
+    plain_best(
+      choices,
+      if tops.is_empty() { plain_tops(choices, three, three) } else { tops },
+      three,
+    )
+  })
+
+  expect favorites(choices) == winners
+
+  first = plain_best(choices, plain_tops(choices, winners, Wish.all), winners)
+  expect leader(choices) == first
+
+  others = winners.filter(wish => wish.facet != :place)
+  next = plain_best(choices, plain_tops(choices, others, others), others)
+  expect subject(choices) == if first?.facet == Facet.place { next } else { first }
+}
+
+test "on every turn of a game, the favorites, the leader and the subject are as the rules say" (
+  seed: u32,
+) {
+  var session = Session(seed), rng = random.new(seed)
+  while session.pair() is some(pair) {
+    if rng.below(2) == 0 {
+      session.choose(pair.left, pair.right)
+    } else {
+      session.choose(pair.right, pair.left)
+    }
+
+    expect_plain_picks(session.choices)
+  }
+}
+
+// A saved session needn't have the pairs that would have been asked.
+test "any answers at all give the picks that the rules say" (pairs: List<(Wish, Wish)>) {
+  expect_plain_picks(answers(pairs.filter(((chosen, passed)) => chosen != passed)))
+}
+
+test "a chain through all twelve wishes is led by its top, whichever way it runs" {
+  down = List.filled_by(11, i => (Wish.all[i], Wish.all[i + 1]))
+  expect favorites(answers(down)) == [Wish.friends, Wish.sea, Wish.craft, Wish.slowness]
+  expect leader(answers(down)) == Wish.friends
+  up = down.map(((upper, lower)) => (lower, upper))
+  expect favorites(answers(up)) == [Wish.solitude, Wish.mountains, Wish.discovery, Wish.surprise]
+  expect leader(answers(up)) == Wish.surprise
+}
