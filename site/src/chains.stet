@@ -26,13 +26,55 @@ pub spec fn is_closed(choices: [Choice], reached: Map<Wish, List<Choice>>) -> Bo
 pub fn chains_from(choices: [Choice], start: Wish) -> Map<Wish, List<Choice>> {
   claim result.has(start) and is_closed(choices, result)
   claim every end, links in result { is_chain(choices, links, start, end) }
+  claim every end: Wish { result.has(end) == leads_down(choices, start, end) }
+  claim terminates
 
   var chains = Map<Wish, List<Choice>>()
   chains[start] = []
   loop {
+    // Each round reaches one more wish, so the search ends, and its chains stay short.
+    invariant chains.size + unreached_count(Wish.all, chains) <= Wish.all.size + 1
+    invariant every _, links in chains { links.size < chains.size }
+    decreases unreached_count(Wish.all, chains)
+
     exits = choices.filter(choice => chains.has(choice.chosen) and not chains.has(choice.passed))
-    nearest = exits.min_by(choice => chains[choice.chosen].size) else return chains
+    nearest = exits.min_by(choice => chains[choice.chosen].size) else break
+    spec before = chains
     chains[nearest.passed] = chains[nearest.chosen] + [nearest]
+    proof reaching_leaves_fewer(Wish.all, before, chains, nearest.passed)
+  }
+
+  // No choice leads out of what's been reached, so no chain does.
+  prove every end: Wish {
+    every links: List<Choice> {
+      if is_chain(choices, links, start, end) { chains.has(end) }
+    }
+  } by {
+    if is_chain(choices, links, start, end) { chain_is_reached(choices, chains, links, start, end) }
+  }
+
+  chains
+}
+
+spec fn unreached_count(wishes: [Wish], reached: Map<Wish, List<Choice>>) -> Int {
+  wishes.count(wish => not reached.has(wish))
+}
+
+proof fn reaching_leaves_fewer(
+  wishes: [Wish],
+  before: Map<Wish, List<Choice>>,
+  after: Map<Wish, List<Choice>>,
+  found: Wish,
+) {
+  require every wish: Wish {
+    if before.has(wish) { after.has(wish) }
+  }
+
+  require after.has(found) and not before.has(found)
+  claim unreached_count(wishes, after) + Int(wishes.has(found)) <= unreached_count(wishes, before)
+
+  if not wishes.is_empty() {
+    reaching_leaves_fewer(wishes[..wishes.size - 1], before, after, found)
   }
 }
 
@@ -48,5 +90,18 @@ pub proof fn chain_is_reached(
 
   if not links.is_empty() {
     chain_is_reached(choices, reached, links[1..], links[0].passed, to)
+  }
+}
+
+// One chain can be followed by another.
+pub proof fn chains_join(choices: [Choice], from: Wish, middle: Wish, to: Wish) {
+  require leads_down(choices, from, middle) and leads_down(choices, middle, to)
+  claim leads_down(choices, from, to)
+
+  reached = chains_from(choices, from)
+  prove every links: List<Choice> {
+    if is_chain(choices, links, middle, to) { reached.has(to) }
+  } by {
+    chain_is_reached(choices, reached, links, middle, to)
   }
 }

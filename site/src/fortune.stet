@@ -3,7 +3,7 @@ import ./choices { Choice, is_uncertain, loss_count, win_count }
 import ./dilemmas { dilemmas_in, is_contradicted }
 import ./findings { Finding, is_borne_out }
 import ./probe { hint_for, uncertain_pairs }
-import ./ranks { is_top, is_top_among }
+import ./ranks { is_outranked, is_top, is_top_among, something_is_on_top, summit }
 import ./tallies { Tally, favorite_among, tally }
 import ./wishes { Facet, Wish }
 
@@ -38,11 +38,33 @@ spec fn may_be_favorite(choices: [Choice], wish: Wish) -> Bool {
 // Each facet's favorite, leaving out a facet in which nothing was ever chosen.
 pub fn favorites(choices: [Choice]) -> List<Wish> {
   claim every wish in result { may_be_favorite(choices, wish) }
+  claim every facet: Facet {
+    if favorite_in(choices, facet) is some(wish) { result.has(wish) }
+  }
+
   claim every choice in choices {
     any wish in result { wish.facet == choice.chosen.facet }
   }
 
-  Facet.all.filter_map(facet => favorite_among(choices, facet.wishes()))
+  Facet.all.filter_map(facet => favorite_in(choices, facet))
+}
+
+fn favorite_in(choices: [Choice], facet: Facet) -> Wish? {
+  claim (result is none) == every choice in choices { choice.chosen.facet != facet }
+  claim if result is some(wish) { wish.facet == facet and may_be_favorite(choices, wish) }
+
+  top_favorite_among(choices, facet.wishes()) else favorite_among(choices, facet.wishes())
+}
+
+// The favorite among those of `wishes` that no wish at all outranks.
+fn top_favorite_among(choices: [Choice], wishes: [Wish]) -> Wish? {
+  claim (result is none)
+    == every wish in wishes { win_count(choices, wish) == 0 or not is_top(choices, wish) }
+  claim if result is some(wish) {
+    wishes.has(wish) and win_count(choices, wish) > 0 and is_top(choices, wish)
+  }
+
+  favorite_among(choices, wishes.filter(wish => not is_outranked(choices, wish, Wish.all)))
 }
 
 // What a fortune leads with: the thing most wanted, and the first thing left unsettled.
@@ -60,7 +82,20 @@ pub fn leader(choices: [Choice]) -> Wish? {
   claim (result is none) == choices.is_empty()
   claim if result is some(wish) { favorites(choices).has(wish) and is_top(choices, wish) }
 
-  favorite_among(choices, favorites(choices))
+  proof some_favorite_is_on_top(choices)
+  top_favorite_among(choices, favorites(choices))
+}
+
+// Some chosen wish is on top, and so its facet's favorite is too.
+proof fn some_favorite_is_on_top(choices: [Choice]) {
+  claim choices.is_empty() or any wish in favorites(choices) { is_top(choices, wish) }
+
+  if not choices.is_empty() {
+    something_is_on_top(choices, choices[0].chosen, Wish.all)
+    top = summit(choices, choices[0].chosen, Wish.all)
+    prove is_top(choices, top) and top.facet.wishes().has(top)
+    prove favorite_in(choices, top.facet) is some(wish) and is_top(choices, wish)
+  }
 }
 
 // What a title is about: the leading wish, or if that's a place, the best of the other favorites.
@@ -109,6 +144,7 @@ pub fn details(choices: [Choice]) -> List<Detail> {
 
 fn finding_at(choices: [Choice], hour: Hour) -> Finding? {
   claim if result is some(finding) { is_borne_out(choices, finding) }
+  claim if result is some(:favored(it)) and hour != :afternoon { favorites(choices).has(it.wish) }
 
   match hour {
     :waking | :dusk => verdict_on(choices, :place)
@@ -124,8 +160,9 @@ fn finding_at(choices: [Choice], hour: Hour) -> Finding? {
 
 fn verdict_on(choices: [Choice], facet: Facet) -> Finding? {
   claim if result is some(finding) { is_borne_out(choices, finding) }
+  claim if result is some(:favored(it)) { favorites(choices).has(it.wish) }
 
-  if favorite_among(choices, facet.wishes()) is some(wish) { return :favored(tally(choices, wish)) }
+  if favorite_in(choices, facet) is some(wish) { return :favored(tally(choices, wish)) }
   given_up = choices.filter(choice => choice.passed.facet == facet)
   if given_up.is_empty() { none } else { :let_go(facet, given_up) }
 }

@@ -1,7 +1,6 @@
 import ./dilemmas { dilemmas_in }
+import ./fortune { favorites, leader }
 import ./helpers { answers }
-import ./tallies { favorite_among }
-import ./wishes { Facet }
 
 // Plays a whole game, in which `takes_left` answers each pair.
 fn play(seed: u32, takes_left: fn(Pair, Int) -> Bool) -> List<Choice> {
@@ -42,9 +41,9 @@ test "twenty turns usually find what someone secretly wants most in each facet" 
   for seed in 0..50 {
     order = secret_order(u32(seed))
     choices = play_by(order, u32(seed))
-    favorites = Facet.all.filter_map(facet => favorite_among(choices, facet.wishes()))
-    expect favorite_among(choices, favorites) == order[0]
-    facets_found += favorites.count(wish => order.first_where(it => it.facet == wish.facet) == wish)
+    expect leader(choices) == order[0]
+    facets_found += favorites(choices)
+      .count(wish => order.first_where(it => it.facet == wish.facet) == wish)
   }
 
   expect facets_found >= 180

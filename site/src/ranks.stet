@@ -1,6 +1,6 @@
 // Which wishes the choices put above which others.
-import ./chains { leads_down }
-import ./choices { Choice }
+import ./chains { chains_from, chains_join, leads_down }
+import ./choices { Choice, win_count }
 import ./wishes { Wish }
 
 // A chain leads from `upper` down to `lower`, and none leads back. So wishes on one circle don't
@@ -17,4 +17,54 @@ pub spec fn is_top_among(choices: [Choice], wish: Wish, rivals: [Wish]) -> Bool 
 // Whether no wish at all outranks `wish`.
 pub spec fn is_top(choices: [Choice], wish: Wish) -> Bool {
   every other: Wish { not outranks(choices, other, wish) }
+}
+
+// Whether one of `rivals` outranks `wish`.
+pub fn is_outranked(choices: [Choice], wish: Wish, rivals: [Wish]) -> Bool {
+  claim result == not is_top_among(choices, wish, rivals)
+
+  below = chains_from(choices, wish)
+  rivals.any(rival => not below.has(rival) and chains_from(choices, rival).has(wish))
+}
+
+// Climbs from `start` to each rival in turn that outranks the wish reached so far.
+pub spec fn summit(choices: [Choice], start: Wish, rivals: [Wish]) -> Wish {
+  rival = rivals.first() else return start
+  reached = summit(choices, start, rivals[1..])
+  if outranks(choices, rival, reached) { rival } else { reached }
+}
+
+// However the choices circle, climbing from a chosen wish ends at one that no rival outranks.
+pub proof fn something_is_on_top(choices: [Choice], start: Wish, rivals: [Wish]) {
+  require win_count(choices, start) > 0
+
+  spec top = summit(choices, start, rivals)
+  claim top == start or rivals.has(top)
+  claim win_count(choices, top) > 0
+  claim is_top_among(choices, top, rivals)
+
+  if not rivals.is_empty() {
+    something_is_on_top(choices, start, rivals[1..])
+    outranking_carries_down(choices, rivals[0])
+  }
+}
+
+proof fn outranking_carries_down(choices: [Choice], upper: Wish) {
+  claim every middle: Wish {
+    every lower: Wish {
+      if outranks(choices, upper, middle) and outranks(choices, middle, lower) {
+        outranks(choices, upper, lower)
+      }
+    }
+  }
+
+  prove every a: Wish {
+    every b: Wish {
+      every c: Wish {
+        if leads_down(choices, a, b) and leads_down(choices, b, c) { leads_down(choices, a, c) }
+      }
+    }
+  } by {
+    if leads_down(choices, a, b) and leads_down(choices, b, c) { chains_join(choices, a, b, c) }
+  }
 }

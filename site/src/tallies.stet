@@ -1,6 +1,7 @@
 // How each wish has fared. A tally holds the choices themselves, so whatever is said about a wish
 // has its evidence with it.
 import ./choices { Choice, win_count }
+import ./ranks { is_outranked, is_top_among, something_is_on_top }
 import ./wishes { Wish }
 
 pub data Tally { wish: Wish, won: List<Choice>, lost: List<Choice> }
@@ -34,20 +35,28 @@ pub fn defeats(choices: [Choice], wish: Wish, rivals: [Wish]) -> Int {
   choices.count(choice => choice.passed == wish and rivals.has(choice.chosen))
 }
 
-// Of the rivals that were ever chosen, picks the one that lost least often to the others. What the
-// person said head to head comes first, and only then how each wish did against the rest.
+// Of the rivals that were ever chosen, and that no other rival outranks, picks the one that lost
+// least often to the others. What the person said head to head comes first, and only then how each
+// wish did against the rest.
 pub fn favorite_among(choices: [Choice], rivals: [Wish]) -> Wish? {
   claim (result is none) == every wish in rivals { win_count(choices, wish) == 0 }
   claim if result is some(favorite) {
-    rivals.has(favorite) and win_count(choices, favorite) > 0 and every wish in rivals {
-      if win_count(choices, wish) > 0 {
-        defeats(choices, favorite, rivals) <= defeats(choices, wish, rivals)
+    rivals.has(favorite)
+      and win_count(choices, favorite) > 0
+      and is_top_among(choices, favorite, rivals)
+      and every wish in rivals {
+        if win_count(choices, wish) > 0 and is_top_among(choices, wish, rivals) {
+          defeats(choices, favorite, rivals) <= defeats(choices, wish, rivals)
+        }
       }
-    }
+  }
+
+  if rivals.first_where(wish => win_count(choices, wish) > 0) is some(start) {
+    proof something_is_on_top(choices, start, rivals)
   }
 
   rivals
-    .filter(wish => win_count(choices, wish) > 0)
+    .filter(wish => win_count(choices, wish) > 0 and not is_outranked(choices, wish, rivals))
     .min_by(
       wish => (
         defeats(choices, wish, rivals),
