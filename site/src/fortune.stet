@@ -103,6 +103,7 @@ pub fn subject(choices: [Choice]) -> Wish? {
   spec others = favorites(choices).filter(wish => wish.facet != :place)
   claim (result is none) == others.is_empty()
   claim if result is some(wish) { others.has(wish) and is_top_among(choices, wish, others) }
+  claim if leader(choices) is some(wish) and wish.facet != :place { result == wish }
 
   match leader(choices) {
     some(wish) if wish.facet != :place => wish

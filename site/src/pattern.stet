@@ -40,9 +40,12 @@ pub fn beads_for(choices: [Choice], seed: u32) -> List<Bead> {
 
 // The fortune's leading wish lies at the center, and the rest follow by how well they've done.
 fn ranked(choices: [Choice], seed: u32) -> List<Tally> {
+  claim if leader(choices) is some(wish) { not result.is_empty() and result[0].wish == wish }
+
   var tallies = Wish.all.map(wish => tally(choices, wish)), rng = random.new(seed)
   rng.shuffle(edit tallies)
   first = leader(choices)
+  prove if first is some(wish) { tallies.has(tally(choices, wish)) }
   tallies.sorted_by(it => (it.wish != first, -it.margin(), -it.won.size))
 }
 
