@@ -16,7 +16,7 @@ pub spec fn leads_down(choices: [Choice], from: Wish, to: Wish) -> Bool {
 }
 
 // Whether no choice leads from a wish that's been reached to one that hasn't.
-pub spec fn is_closed(choices: [Choice], reached: Map<Wish, List<Choice>>) -> Bool {
+spec fn is_closed(choices: [Choice], reached: Map<Wish, List<Choice>>) -> Bool {
   every choice in choices {
     if reached.has(choice.chosen) { reached.has(choice.passed) }
   }
@@ -78,7 +78,7 @@ proof fn reaching_leaves_fewer(
   }
 }
 
-pub proof fn chain_is_reached(
+proof fn chain_is_reached(
   choices: [Choice],
   reached: Map<Wish, List<Choice>>,
   links: [Choice],

@@ -1,5 +1,5 @@
 // A dilemma is a run of choices that comes back round to where it began.
-import ./chains { chain_is_reached, chains_from, is_chain }
+import ./chains { chains_from, is_chain, leads_down }
 import ./choices { Choice }
 
 pub data Dilemma { circle: List<Choice> }
@@ -10,7 +10,7 @@ pub spec fn is_circle(choices: [Choice], circle: [Choice]) -> Bool {
 
 // Whether some chain leads from the wish that `choice` gave up back to the one that it took.
 pub spec fn is_contradicted(choices: [Choice], choice: Choice) -> Bool {
-  any links: List<Choice> { is_chain(choices, links, choice.passed, choice.chosen) }
+  leads_down(choices, choice.passed, choice.chosen)
 }
 
 // Returns a shortest circle that ends with `choice`.
@@ -22,14 +22,6 @@ fn dilemma_around(choices: [Choice], choice: Choice) -> Dilemma? {
   }
 
   chains = chains_from(choices, choice.passed)
-  prove every links: List<Choice> {
-    if is_chain(choices, links, choice.passed, choice.chosen) { chains.has(choice.chosen) }
-  } by {
-    if is_chain(choices, links, choice.passed, choice.chosen) {
-      chain_is_reached(choices, chains, links, choice.passed, choice.chosen)
-    }
-  }
-
   way_back = try chains.get(choice.chosen)
   Dilemma { circle: way_back + [choice] }
 }

@@ -94,7 +94,6 @@ proof fn some_favorite_is_on_top(choices: [Choice]) {
     something_is_on_top(choices, choices[0].chosen, Wish.all)
     top = summit(choices, choices[0].chosen, Wish.all)
     prove is_top(choices, top) and top.facet.wishes().has(top)
-    prove favorite_in(choices, top.facet) is some(wish) and is_top(choices, wish)
   }
 }
 
@@ -104,6 +103,11 @@ pub fn subject(choices: [Choice]) -> Wish? {
   claim (result is none) == others.is_empty()
   claim if result is some(wish) { others.has(wish) and is_top_among(choices, wish, others) }
   claim if leader(choices) is some(wish) and wish.facet != :place { result == wish }
+
+  // Every favorite was chosen, so there's a pick unless there are no others.
+  prove if not others.is_empty() {
+    favorites(choices).has(others[0]) and win_count(choices, others[0]) > 0
+  }
 
   match leader(choices) {
     some(wish) if wish.facet != :place => wish
