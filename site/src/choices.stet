@@ -41,10 +41,29 @@ fn is_implied(choices: [Choice], upper: Wish, lower: Wish) -> Bool {
 // A trade-off is uncertain until it's answered outright, or two different go-betweens imply the
 // same answer.
 pub fn is_uncertain(choices: [Choice], a: Wish, b: Wish) -> Bool {
+  claim result == (a != b and not is_put_above(choices, a, b) and not is_put_above(choices, b, a))
   claim if result {
     a != b and every choice in choices { not choice.weighs(a, b) }
   }
 
   is_answered = beats(choices, a, b) or beats(choices, b, a)
   a != b and not is_answered and not is_implied(choices, a, b) and not is_implied(choices, b, a)
+}
+
+// Whether the choices settle a trade-off for `upper`. These two say it again without any of the
+// code's helpers, so that a slip in one of those can't change the claim too.
+spec fn is_put_above(choices: [Choice], upper: Wish, lower: Wish) -> Bool {
+  was_chosen_over(choices, upper, lower) or any first: Wish {
+    any second: Wish {
+      first != second
+        and was_chosen_over(choices, upper, first)
+        and was_chosen_over(choices, first, lower)
+        and was_chosen_over(choices, upper, second)
+        and was_chosen_over(choices, second, lower)
+    }
+  }
+}
+
+spec fn was_chosen_over(choices: [Choice], winner: Wish, loser: Wish) -> Bool {
+  any choice in choices { choice.chosen == winner and choice.passed == loser }
 }

@@ -22,3 +22,15 @@ test "two go-betweens that disagree settle nothing" {
   choices = answers([(:sea, :craft), (:craft, :friends), (:friends, :rhythm), (:rhythm, :sea)])
   expect is_uncertain(choices, :sea, :friends)
 }
+
+test "a longer chain is no go-between, even beside one that is" {
+  choices = answers([
+    (:sea, :craft), (:craft, :friends), (:sea, :rhythm), (:rhythm, :care), (:care, :friends),
+  ])
+  expect is_uncertain(choices, :sea, :friends)
+}
+
+test "two wishes that both beat the same two others are still uncertain" {
+  choices = answers([(:sea, :craft), (:sea, :rhythm), (:city, :craft), (:city, :rhythm)])
+  expect is_uncertain(choices, :sea, :city) and is_uncertain(choices, :craft, :rhythm)
+}

@@ -1,3 +1,6 @@
+import ./helpers { answers, sample_game }
+import ./wishes { Wish }
+
 fn choose_left(edit session: Session) {
   pair = session.pair() else return
   session.choose(pair.left, pair.right)
@@ -37,4 +40,22 @@ test "saved choices that break the rules aren't loaded" {
   expect not loads_with(`{"turn":2,"chosen":"city","passed":"sea"}`)
   expect not loads_with(`{"turn":2,"chosen":"care","passed":"care"}`)
   expect not loads_with(`{"turn":7,"chosen":"care","passed":"sea"}`)
+}
+
+fn loads(pairs: [(Wish, Wish)]) -> Bool {
+  json.try_decode<Session>("\{\"seed\":1,\"choices\":{json.encode(answers(pairs))}}") is not none
+}
+
+test "a saved choice isn't loaded if two go-betweens had already settled it" {
+  start: List<(Wish, Wish)> = [(:sea, :craft), (:craft, :friends), (:sea, :rhythm)]
+  expect loads(start + [(Wish.friends, Wish.sea)])
+  settled = start + [(Wish.rhythm, Wish.friends)]
+  expect loads(settled)
+  expect not loads(settled + [(Wish.friends, Wish.sea)])
+  expect not loads(settled + [(Wish.sea, Wish.friends)])
+}
+
+test "a twenty-first saved choice isn't loaded" {
+  expect loads(sample_game) and is_uncertain(answers(sample_game), :partner, :city)
+  expect not loads(sample_game + [(Wish.partner, Wish.city)])
 }
