@@ -20,7 +20,7 @@ pub spec fn is_borne_out(choices: [Choice], finding: Finding) -> Bool {
     :refused(it) => is_true_tally(choices, it) and it.won.is_empty() and not it.lost.is_empty()
     :let_go(facet, given_up) => not given_up.is_empty()
       and every choice in choices { choice.chosen.facet != facet }
-      and every choice in given_up { choices.has(choice) and choice.passed.facet == facet }
+      and given_up == choices.filter(choice => choice.passed.facet == facet)
     :torn(dilemma) => is_circle(choices, dilemma.circle)
     :left_open(a, b) => is_true_tally(choices, a)
       and is_true_tally(choices, b)
@@ -52,4 +52,19 @@ pub proof fn findings_cite_real_choices(choices: [Choice], finding: Finding) {
   claim not finding.cited().is_empty()
   claim every choice in finding.cited() { choices.has(choice) }
   claim every choice in finding.despite() { choices.has(choice) }
+}
+
+// Nobody is shown just the turns that suit a finding. It cites every turn that bears on it, on the
+// side that the turn is on.
+pub proof fn findings_cite_every_turn(choices: [Choice], finding: Finding, choice: Choice) {
+  require is_borne_out(choices, finding) and choices.has(choice)
+  claim finding.cited().has(choice) == match finding {
+    :favored(it) => choice.chosen == it.wish
+    :refused(it) => choice.passed == it.wish
+    :let_go(facet, _) => choice.passed.facet == facet
+    :torn(dilemma) => dilemma.circle.has(choice)
+    :left_open(a, b) => choice.chosen == a.wish or choice.chosen == b.wish
+  }
+
+  claim finding.despite().has(choice) == (finding is :favored(it) and choice.passed == it.wish)
 }

@@ -2,6 +2,7 @@ import ./fortune { details, unsettled }
 import ./helpers { answers, sample_game }
 import ./session { Session }
 import ./tallies { tally }
+import ./transcript { sourced_note }
 
 test "a title names the leading wish and the place" {
   expect title(answers(sample_game)) == "The Long Table by the Sea"
@@ -49,4 +50,26 @@ test "any game gives a day from waking to sleep, with no passage blank or repeat
   expect Hour.all.all(hour => hours.has(hour) or hour is :afternoon | :teatime | :night)
   passages = day.map(fiction)
   expect not passages.has("") and Set.of(passages).size == passages.size
+}
+
+// The start of each passage that's about a facet which was let go, and then its note.
+fn plain_hours(pairs: [(Wish, Wish)]) -> List<Text> {
+  details(answers(pairs))
+    .filter(detail => detail.finding is :let_go(_, _))
+    .map(detail => "{fiction(detail).first_bytes(18)}… {sourced_note(detail.finding)}")
+}
+
+test "a facet that was always traded away has plain hours, which cite every such turn" {
+  pairs: List<(Wish, Wish)> = [
+    (:rhythm, :sea), (:rhythm, :friends), (:slowness, :craft), (:surprise, :city),
+    (:slowness, :solitude), (:slowness, :rhythm), (:surprise, :sea),
+  ]
+  traded = "was at stake, you traded it for something else."
+  expect plain_hours(pairs) == [
+    "You wake in a flat… Whenever place {traded} See turns 1, 4, 7.",
+    "You do your job, w… Whenever work {traded} See turn 3.",
+    "You eat lunch amon… Whenever company {traded} See turns 2, 5.",
+    "The streetlights c… Whenever place {traded} See turns 1, 4, 7.",
+    "There are a few me… Whenever company {traded} See turns 2, 5.",
+  ]
 }
