@@ -1,5 +1,6 @@
 import test_tabs { css }
 import ./helpers { offered, open_after, pick, sample_game }
+import ./wishes { Wish }
 
 with test_tabs
 
@@ -23,4 +24,18 @@ test "a second look cites its hint, and answering against that is reported at on
   tab.click("Take back")
   pick(tab, "left")
   expect not tab.is_visible("You've found a dilemma.")
+}
+
+test "a long circle is mentioned on the turn after it closes, and only then" {
+  pairs: List<(Wish, Wish)> = [
+    (:city, :care), (:sea, :craft), (:friends, :city), (:craft, :friends), (:care, :sea),
+    (:partner, :rhythm),
+  ]
+  tab = open_after(pairs)
+  expect tab.is_visible("Turn 7 of 20") and not tab.is_visible("You've found a dilemma.")
+  tab.click("Take back")
+  expect tab.is_visible("You've found a dilemma.")
+  expect tab.texts(css(".aside .citation")) == ["2", "4", "3", "1", "5"]
+  tab.click("Take back")
+  expect tab.is_visible("Turn 5 of 20") and not tab.is_visible("You've found a dilemma.")
 }

@@ -1,6 +1,7 @@
 // A dilemma is a run of choices that comes back round to where it began.
 import ./chains { chains_from, is_chain, leads_down }
 import ./choices { Choice }
+import ./wishes { Wish }
 
 pub data Dilemma { circle: List<Choice> }
 
@@ -18,7 +19,7 @@ fn dilemma_around(choices: [Choice], choice: Choice) -> Dilemma? {
   proved require choices.has(choice)
   claim (result is not none) == is_contradicted(choices, choice)
   claim if result is some(found) {
-    is_circle(choices, found.circle) and found.circle.has(choice)
+    is_circle(choices, found.circle) and found.circle.has(choice) and found.circle.last() == choice
   }
 
   chains = chains_from(choices, choice.passed)
@@ -28,7 +29,10 @@ fn dilemma_around(choices: [Choice], choice: Choice) -> Dilemma? {
 
 // The circle that the last choice closed, if it did.
 pub fn latest_dilemma(choices: [Choice]) -> Dilemma? {
-  claim if result is some(found) { is_circle(choices, found.circle) }
+  claim (result is not none) == (choices.last() is some(last) and is_contradicted(choices, last))
+  claim if result is some(found) {
+    is_circle(choices, found.circle) and found.circle.last() == choices.last()
+  }
 
   dilemma_around(choices, try choices.last())
 }
@@ -44,6 +48,13 @@ pub fn dilemmas_in(choices: [Choice]) -> List<Dilemma> {
     }
   }
 
+  // No circle is listed twice, even from another starting point: each has a choice that's new.
+  claim every later, dilemma in result {
+    any choice in dilemma.circle {
+      every earlier in 0..later { not result[earlier].circle.has(choice) }
+    }
+  }
+
   var found = List<Dilemma>()
   for choice in reverse choices {
     if found.any(dilemma => dilemma.circle.has(choice)) { continue }
@@ -51,4 +62,26 @@ pub fn dilemmas_in(choices: [Choice]) -> List<Dilemma> {
   }
 
   found
+}
+
+// Someone whose choices all fit one order is never told that they go round in a circle.
+pub proof fn one_order_has_no_dilemma(choices: [Choice], heights: Map<Wish, Int>) {
+  require fits_order(choices, heights)
+  claim latest_dilemma(choices) is none and dilemmas_in(choices).is_empty()
+
+  if latest_dilemma(choices) is some(found) { chain_descends(choices, heights, found.circle) }
+  if dilemmas_in(choices).first() is some(found) { chain_descends(choices, heights, found.circle) }
+}
+
+spec fn fits_order(choices: [Choice], heights: Map<Wish, Int>) -> Bool {
+  (every wish: Wish { heights.has(wish) })
+    and every choice in choices { heights[choice.chosen] > heights[choice.passed] }
+}
+
+proof fn chain_descends(choices: [Choice], heights: Map<Wish, Int>, links: [Choice]) {
+  require fits_order(choices, heights) and not links.is_empty()
+  require is_chain(choices, links, links[0].chosen, links[links.size - 1].passed)
+  claim heights[links[0].chosen] > heights[links[links.size - 1].passed]
+
+  if links.size > 1 { chain_descends(choices, heights, links[1..]) }
 }

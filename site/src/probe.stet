@@ -1,7 +1,7 @@
 // Picks the next trade-off to ask about. The rule is that it has to be uncertain. The weights here
 // only say which of the uncertain ones would teach the most.
 import random
-import ./chains { chains_from }
+import ./chains { chains_from, is_chain, leads_down }
 import ./choices { Choice, is_uncertain, turn_count }
 import ./enough_questions { something_is_uncertain }
 import ./tallies { defeats, tally }
@@ -61,6 +61,16 @@ fn all_pairs() -> List<Pair> {
 // A chain of choices between a pair's wishes, in either direction. It's empty if there's none.
 pub fn hint_for(choices: [Choice], pair: Pair) -> List<Choice> {
   claim every choice in result { choices.has(choice) }
+  claim if not result.is_empty() {
+    is_chain(choices, result, pair.left, pair.right)
+      or is_chain(choices, result, pair.right, pair.left)
+  }
+
+  claim if pair.left != pair.right {
+    result.is_empty()
+      == (not leads_down(choices, pair.left, pair.right)
+        and not leads_down(choices, pair.right, pair.left))
+  }
 
   if chains_from(choices, pair.left).get(pair.right) is some(links) { return links }
   chains_from(choices, pair.right).get(pair.left) else []

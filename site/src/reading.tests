@@ -80,6 +80,19 @@ test "a circle is reported as a dilemma, choice by choice" {
   expect tab.texts(css(".question h3"))[0] == "One dear person, or the city?"
 }
 
+test "two circles that share a choice are both listed, the latest first" {
+  tab = open_after(solitude_game)
+  expect tab.texts(css(".loose-ends h2")) == ["2 dilemmas"]
+  expect tab.texts(css(".dilemma li")) == [
+    "13 Room for surprise over time alone",
+    "7 Time alone over one dear person",
+    "20 One dear person over room for surprise",
+    "13 Room for surprise over time alone",
+    "3 Time alone over a big question",
+    "17 A big question over room for surprise",
+  ]
+}
+
 test "with the circle's last choice made the other way, there's no dilemma" {
   var game = copy sample_game
   game[13] = (:sea, :friends)
