@@ -14,6 +14,10 @@ pub spec fn is_contradicted(choices: [Choice], choice: Choice) -> Bool {
   leads_down(choices, choice.passed, choice.chosen)
 }
 
+pub spec fn has_circle(choices: [Choice]) -> Bool {
+  any choice in choices { is_contradicted(choices, choice) }
+}
+
 // Returns a shortest circle that ends with `choice`.
 fn dilemma_around(choices: [Choice], choice: Choice) -> Dilemma? {
   proved require choices.has(choice)
@@ -41,6 +45,7 @@ pub fn latest_dilemma(choices: [Choice]) -> Dilemma? {
 // choice that's part of one. It starts from the latest choice, since that's the one that closed its
 // circle.
 pub fn dilemmas_in(choices: [Choice]) -> List<Dilemma> {
+  claim result.is_empty() == not has_circle(choices)
   claim every dilemma in result { is_circle(choices, dilemma.circle) }
   claim every choice in choices {
     if is_contradicted(choices, choice) {

@@ -1,7 +1,11 @@
 // Reads a fortune from the choices. This decides what may be said, and story.stet finds the words.
 import ./choices { Choice, is_uncertain, loss_count, win_count }
-import ./dilemmas { dilemmas_in, is_contradicted }
+import ./dilemmas { dilemmas_in, has_circle, is_contradicted }
 import ./findings { Finding, is_borne_out }
+import ./hours {
+  came_up, has_open_question, is_also_ran, is_called_for, is_most_refused, is_refused, is_runner_up,
+  is_verdict_on, suits,
+}
 import ./probe { hint_for, uncertain_pairs }
 import ./ranks { is_outranked, is_top, is_top_among, something_is_on_top, summit }
 import ./tallies { Tally, favorite_among, tally }
@@ -46,6 +50,11 @@ pub fn favorites(choices: [Choice]) -> List<Wish> {
     any wish in result { wish.facet == choice.chosen.facet }
   }
 
+  // No facet has two.
+  claim every a in result {
+    every b in result { a.facet != b.facet or a == b }
+  }
+
   Facet.all.filter_map(facet => favorite_in(choices, facet))
 }
 
@@ -73,6 +82,8 @@ pub fn headlines(choices: [Choice]) -> List<Finding> {
   claim if leader(choices) is some(wish) {
     result.first() is some(:favored(it)) and it.wish == wish
   }
+
+  claim if has_circle(choices) { result.last() is some(:torn(_)) }
 
   [Hour.sleep, Hour.night].filter_map(hour => finding_at(choices, hour))
 }
@@ -130,12 +141,33 @@ pub fn unsettled(choices: [Choice]) -> List<Finding> {
     }
   }
 
+  claim result.is_empty() == not is_called_for(choices, :night)
+  claim if result.first() is some(finding) { suits(choices, :night, finding) }
+
   dilemmas_in(choices).map(dilemma => Finding.torn(dilemma)) + open_questions(choices)
 }
 
 // An hour that the choices have nothing to say about is left out, rather than made up.
 pub fn details(choices: [Choice]) -> List<Detail> {
   claim every detail in result { is_borne_out(choices, detail.finding) }
+
+  // The day has just the hours that the choices call for, once each and in order, and each hour
+  // holds what it's for.
+  claim every hour: Hour {
+    is_called_for(choices, hour) == any detail in result { detail.hour == hour }
+  }
+
+  claim every i in 1..result.size { Int(result[i - 1].hour) < Int(result[i].hour) }
+  claim every detail in result { suits(choices, detail.hour, detail.finding) }
+
+  // Nobody reads a day that leaves out one of their favorites, or ends on anything but the leader.
+  claim every wish in favorites(choices) {
+    any detail in result { detail.finding is :favored(it) and it.wish == wish }
+  }
+
+  claim if leader(choices) is some(wish) {
+    result.last() is some(detail) and detail.finding is :favored(it) and it.wish == wish
+  }
 
   // Only the afternoon has room for a wish that isn't a favorite.
   claim every detail in result {
@@ -144,12 +176,22 @@ pub fn details(choices: [Choice]) -> List<Detail> {
     }
   }
 
-  Hour.all.filter_map(hour => Detail { hour, finding: try finding_at(choices, hour) })
+  day = Hour.all.filter_map(hour => Detail { hour, finding: try finding_at(choices, hour) })
+
+  // A favorite was chosen, so its facet came up and has an hour.
+  prove every wish in favorites(choices) { came_up(choices, wish.facet) }
+  prove every wish in favorites(choices) {
+    any detail in day { is_verdict_on(choices, wish.facet, detail.finding) }
+  }
+
+  day
 }
 
 fn finding_at(choices: [Choice], hour: Hour) -> Finding? {
   claim if result is some(finding) { is_borne_out(choices, finding) }
   claim if result is some(:favored(it)) and hour != :afternoon { favorites(choices).has(it.wish) }
+  claim (result is not none) == is_called_for(choices, hour)
+  claim if result is some(finding) { suits(choices, hour, finding) }
 
   match hour {
     :waking | :dusk => verdict_on(choices, :place)
@@ -166,6 +208,8 @@ fn finding_at(choices: [Choice], hour: Hour) -> Finding? {
 fn verdict_on(choices: [Choice], facet: Facet) -> Finding? {
   claim if result is some(finding) { is_borne_out(choices, finding) }
   claim if result is some(:favored(it)) { favorites(choices).has(it.wish) }
+  claim (result is not none) == came_up(choices, facet)
+  claim if result is some(finding) { is_verdict_on(choices, facet, finding) }
 
   if favorite_in(choices, facet) is some(wish) { return :favored(tally(choices, wish)) }
   given_up = choices.filter(choice => choice.passed.facet == facet)
@@ -175,6 +219,8 @@ fn verdict_on(choices: [Choice], facet: Facet) -> Finding? {
 // The best of the wishes that were chosen at times, but lost their facet to another.
 fn runner_up(choices: [Choice]) -> Finding? {
   claim if result is some(finding) { is_borne_out(choices, finding) }
+  claim (result is not none) == any wish: Wish { is_also_ran(choices, wish) }
+  claim if result is some(finding) { finding is :favored(it) and is_runner_up(choices, it.wish) }
 
   winners = favorites(choices)
   others = Wish.all.filter(wish => not winners.has(wish) and win_count(choices, wish) > 0)
@@ -183,6 +229,10 @@ fn runner_up(choices: [Choice]) -> Finding? {
 
 fn most_refused(choices: [Choice]) -> Finding? {
   claim if result is some(finding) { is_borne_out(choices, finding) }
+  claim (result is not none) == any wish: Wish { is_refused(choices, wish) }
+  claim if result is some(finding) {
+    finding is :refused(it) and is_most_refused(choices, it.wish)
+  }
 
   refused = Wish.all.filter(wish => win_count(choices, wish) == 0 and loss_count(choices, wish) > 0)
   :refused(tally(choices, try refused.max_by(wish => loss_count(choices, wish))))
@@ -191,6 +241,8 @@ fn most_refused(choices: [Choice]) -> Finding? {
 // A question matters most when no chain hints at its answer, and even its weaker wish did well.
 fn open_questions(choices: [Choice]) -> List<Finding> {
   claim every finding in result { is_borne_out(choices, finding) }
+  claim every finding in result { finding is :left_open(_, _) }
+  claim result.is_empty() == not has_open_question(choices)
 
   var pairs = uncertain_pairs(choices).filter(
     pair => Int(pair.left) < Int(pair.right)
@@ -207,4 +259,8 @@ fn open_questions(choices: [Choice]) -> List<Finding> {
   pairs.map(pair => Finding.left_open(tally(choices, pair.left), tally(choices, pair.right)))
 }
 
-fn margin(choices: [Choice], wish: Wish) -> Int { tally(choices, wish).margin() }
+fn margin(choices: [Choice], wish: Wish) -> Int {
+  claim result == win_count(choices, wish) - loss_count(choices, wish)
+
+  tally(choices, wish).margin()
+}

@@ -1,4 +1,4 @@
-import ./helpers { answers, sample_game }
+import ./helpers { answers, city_game, sample_game }
 
 fn summary(finding: Finding) -> Text {
   subject = match finding {
@@ -24,6 +24,23 @@ test "each hour of the day rests on the finding that was worked out by hand" {
     "favored friends: 2 9 14 19",
     "torn: 1 8 14",
     "favored friends: 2 9 14 19",
+  ]
+}
+
+// Of the runners-up, one dear person has the best record. Of the wishes that were never chosen, the
+// mountains were given up most often.
+test "a day with a favorite in every facet has each in its own hours, and ends with the leader" {
+  day = details(answers(city_game)).filter(detail => detail.hour != :night)
+  expect day.map(detail => "{detail.hour.name}, {summary(detail.finding)}") == [
+    "waking, favored city: 5 10",
+    "breakfast, favored rhythm: 12 15 18 20",
+    "morning, favored craft: 1 8",
+    "noon, favored solitude: 6 9 11 13 17",
+    "afternoon, favored partner: 3 7 14",
+    "teatime, refused mountains: 4 14 16",
+    "dusk, favored city: 5 10",
+    "evening, favored solitude: 6 9 11 13 17",
+    "sleep, favored solitude: 6 9 11 13 17",
   ]
 }
 
