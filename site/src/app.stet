@@ -8,9 +8,25 @@ import ./citations { RecalledTurn }
 import ./game
 import ./reading { Reading }
 
+const start_over_question = "Shake out the beads?"
+
+// The saved game changes only by a choice, by taking one back, or by a start over that the person
+// has agreed to. Session.apply says what each of those does to it.
+claim never uses Storage.set except [game.save]
+claim never uses game.save except [game.choose, game.take_back, game.start_over]
+
+claim before game.save(change) {
+  if change is :start_over(_) { dialog.confirm(start_over_question) returned true }
+}
+
+// Nothing answers for the person, or takes an answer back, but the controls that are there for it.
+claim never uses game.choose except [press, choosing.Option]
+claim never uses game.take_back except [TakeBack]
+
 type Move = pick_left | pick_right
 
-const commands = [
+// As a constant, this would stall the proof of the rule above on the widget's check of its keys.
+live commands = [
   shortcuts.Command { id: Move.pick_left, label: "Pick the left day", keys: "left" },
   shortcuts.Command { id: Move.pick_right, label: "Pick the right day", keys: "right" },
 ]
@@ -21,10 +37,7 @@ view Page() {
   <div class="page dark" on.keydown={press(event)}>
     <header class="masthead">
       <h1>"A Kaleidoscope of " <em>"Somedays"</em></h1>
-      <button class="ghost" disabled={game.choices.is_empty()} on.click={game.take_back()}>
-        <Icon name={icons.undo_2}/>
-        <span>"Take back"</span>
-      </button>
+      <TakeBack/>
       <button
         class="ghost"
         disabled={game.choices.is_empty()}
@@ -46,11 +59,18 @@ view Page() {
   </div>
 }
 
+view TakeBack() {
+  <button class="ghost" disabled={game.choices.is_empty()} on.click={game.take_back()}>
+    <Icon name={icons.undo_2}/>
+    <span>"Take back"</span>
+  </button>
+}
+
 // A key that's held down would otherwise answer pair after pair.
 fn press(event: KeyEvent) {
   pair = game.pair else return
   if event.repeat { return }
-  move = @listener.press(event, commands) else return
+  move = @listener.press(event, @commands) else return
   match move {
     :pick_left => game.choose(pair.left, pair.right)
     :pick_right => game.choose(pair.right, pair.left)
@@ -59,7 +79,7 @@ fn press(event: KeyEvent) {
 
 fn offer_to_start_over() {
   is_sure = await dialog.confirm(
-    "Shake out the beads?",
+    start_over_question,
     detail: "Your choices so far will be forgotten.",
     accept: "Shake them out",
     decline: "Keep them",

@@ -34,6 +34,17 @@ test "a double click makes one choice" {
   expect saved_labels(tab).size == 1
 }
 
+test "a press counts only once half a second has passed since the last that did" {
+  tab = open_after([])
+  tab.press("left")
+  wait(450ms)
+  tab.click(css(".option.right"))
+  expect saved_labels(tab).size == 1
+  wait(50ms)
+  tab.click(css(".option.right"))
+  expect saved_labels(tab).size == 2
+}
+
 test "a reload comes back to the same pair" {
   tab = open_tab("/")
   pick(tab, "right")
@@ -69,6 +80,30 @@ test "two tabs share one session" {
   pick(first, "left")
   pick(second, "right")
   expect offered(first) == offered(second) and first.is_visible("Turn 3 of 20")
+}
+
+test "a start over that waits for its answer changes nothing, while another tab plays on" {
+  first = open_after([(:sea, :craft)])
+  second = open_tab("/")
+  first.click("Start over")
+  shown = offered(second)
+  pick(second, "left")
+  first.press("escape")
+  expect saved_labels(first) == [["the sea", "making things"], shown]
+
+  first.click("Start over")
+  second.click("Take back")
+  expect saved_labels(first) == [["the sea", "making things"]]
+  first.click("Shake them out")
+  expect saved_labels(first).is_empty() and second.is_visible("Turn 1 of 20")
+  expect offered(second) == offered(first)
+}
+
+test "a start over has a new seed, so that it isn't the same game again" {
+  tab = open_after([(:sea, :craft)], seed: 1)
+  tab.click("Start over")
+  tab.click("Shake them out")
+  expect json.decode<Session>(tab.stored(:local, "somedays") else "").seed != 1
 }
 
 test "a press on a pair that another tab has already answered doesn't count" {
@@ -122,6 +157,15 @@ test "the arrow keys do nothing behind a dialog" {
   tab.press("left")
   tab.click("Keep them")
   expect saved_labels(tab).size == 1
+}
+
+test "the arrow keys do nothing once the fortune is showing" {
+  tab = open_after(sample_game)
+  before = saved_labels(tab)
+  tab.press("left")
+  wait(1s)
+  tab.press("right")
+  expect saved_labels(tab) == before and tab.is_visible(css(".reading"))
 }
 
 test "both screens fit a small phone" {

@@ -1,6 +1,6 @@
 // The page's state: one session, which the browser keeps.
 import storage
-import ./session { Session }
+import ./session { Change, Session }
 import ./wishes { Wish }
 
 // A second press within this time is a slip of the finger, since nobody has read the new pair yet.
@@ -18,10 +18,14 @@ fn new_seed() -> u32 { u32(Random.below(1 << 32)) }
 pub action choose(chosen: Wish, passed: Wish) {
   skip if running
 
-  @saved.change(it => it.choose(chosen, passed))
+  save(:choose(chosen, passed))
   await sleep(turn_time)
 }
 
-pub fn take_back() { @saved.change(it => it.take_back()) }
+pub fn take_back() { save(:take_back) }
 
-pub fn start_over() { @saved.set(Session(new_seed())) }
+pub fn start_over() { save(:start_over(new_seed())) }
+
+// The claims in app.stet say when this may be called, and that nothing else writes to storage. They
+// let off whatever it does, so keep it to this one line.
+fn save(change: Change) { @saved.change(it => it.apply(change)) }

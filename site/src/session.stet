@@ -19,7 +19,7 @@ pub type Session { pub readonly seed: u32, pub readonly choices: List<Choice> }
 pub Session is Json
 
 pub fn Session.new(seed: u32) -> Session {
-  claim result.choices.is_empty()
+  claim result.seed == seed and result.choices.is_empty()
 
   Session { seed, choices: [] }
 }
@@ -36,14 +36,16 @@ pub fn Session.pair(self) -> Pair? {
   next_pair(@choices, @seed)
 }
 
+spec fn is_on_offer(session: Session, a: Wish, b: Wish) -> Bool {
+  session.pair() is some(pair)
+    and (pair == Pair { left: a, right: b } or pair == Pair { left: b, right: a })
+}
+
 // The caller names both wishes, so that a press on a pair that has since been answered, perhaps in
 // another tab, can't count for a pair that the person hasn't seen.
 pub fn Session.choose(edit self, chosen: Wish, passed: Wish) {
-  spec is_on_offer = old @pair() is some(pair)
-    and (pair == Pair { left: chosen, right: passed }
-      or pair == Pair { left: passed, right: chosen })
   claim @seed == old @seed
-  claim if is_on_offer {
+  claim if is_on_offer(old self, chosen, passed) {
     @choices == old @choices + [Choice { turn: old @choices.size + 1, chosen, passed }]
   } else {
     @choices == old @choices
@@ -60,4 +62,27 @@ pub fn Session.take_back(edit self) {
   claim @choices == (old @choices)[..max(0, old @choices.size - 1)]
 
   _ = @choices.pop()
+}
+
+// All that the page can do to a session.
+pub type Change = choose(chosen: Wish, passed: Wish) | take_back | start_over(seed: u32)
+
+pub fn Session.apply(edit self, change: Change) {
+  spec earlier = old @choices
+  claim @seed == if change is :start_over(seed) { seed } else { old @seed }
+  claim match change {
+    :choose(chosen, passed) => if is_on_offer(old self, chosen, passed) {
+      @choices == earlier + [Choice { turn: earlier.size + 1, chosen, passed }]
+    } else {
+      @choices == earlier
+    }
+    :take_back => @choices == earlier[..max(0, earlier.size - 1)]
+    :start_over(_) => @choices.is_empty()
+  }
+
+  match change {
+    :choose(chosen, passed) => @choose(chosen, passed)
+    :take_back => @take_back()
+    :start_over(seed) => self = Session(seed)
+  }
 }
