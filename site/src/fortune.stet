@@ -78,6 +78,8 @@ fn top_favorite_among(choices: [Choice], wishes: [Wish]) -> Wish? {
 
 // What a fortune leads with: the thing most wanted, and the first thing left unsettled.
 pub fn headlines(choices: [Choice]) -> List<Finding> {
+  claim never panics
+  claim terminates
   claim every finding in result { is_borne_out(choices, finding) }
   claim if leader(choices) is some(wish) {
     result.first() is some(:favored(it)) and it.wish == wish
@@ -134,6 +136,8 @@ fn heart(choices: [Choice]) -> Finding? {
 
 // Every dilemma, and then the closest of the questions that were never reached.
 pub fn unsettled(choices: [Choice]) -> List<Finding> {
+  claim never panics
+  claim terminates
   claim every finding in result { is_borne_out(choices, finding) }
   claim every choice in choices {
     if is_contradicted(choices, choice) {
@@ -149,6 +153,8 @@ pub fn unsettled(choices: [Choice]) -> List<Finding> {
 
 // An hour that the choices have nothing to say about is left out, rather than made up.
 pub fn details(choices: [Choice]) -> List<Detail> {
+  claim never panics
+  claim terminates
   claim every detail in result { is_borne_out(choices, detail.finding) }
 
   // The day has just the hours that the choices call for, once each and in order, and each hour

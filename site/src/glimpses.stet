@@ -20,6 +20,16 @@ pub fn days_for(a: Wish, b: Wish, occasion: Occasion) -> (Day, Day) {
     if wish != a and wish != b { result.0.wishes.has(wish) == result.1.wishes.has(wish) }
   }
 
+  // A card and a picture show one wish in each facet, so a second could hide the one at stake.
+  claim result.0.wish_in(a.facet) == a and result.1.wish_in(b.facet) == b
+  claim every facet: Facet {
+    if facet != a.facet and facet != b.facet { result.0.wish_in(facet) == result.1.wish_in(facet) }
+  }
+
+  claim if a.facet != b.facet {
+    result.0.wish_in(b.facet) is none and result.1.wish_in(a.facet) is none
+  }
+
   shared = backdrop(occasion).filter(wish => wish.facet != a.facet and wish.facet != b.facet)
   (Day { wishes: shared + [a] }, Day { wishes: shared + [b] })
 }

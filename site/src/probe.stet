@@ -22,11 +22,13 @@ data Standing {
   is_contender: Bool,
   was_just_shown: Bool,
   chains: Map<Wish, List<Choice>>,
-}
+} where 0 <= offers <= 2 * turn_count and -turn_count <= margin <= turn_count
 
 pub fn next_pair(choices: [Choice], seed: u32) -> Pair {
   proved require choices.size < turn_count
   claim is_uncertain(choices, result.left, result.right)
+  claim never panics
+  claim terminates
 
   // There's always a candidate, since twenty turns are too few to settle everything.
   proof something_is_uncertain(choices)
@@ -35,11 +37,11 @@ pub fn next_pair(choices: [Choice], seed: u32) -> Pair {
   // The shuffle breaks ties, and decides which side each wish appears on.
   var rng = random.stream(seed, choices.size)
   rng.shuffle(edit candidates)
-  standings = Map.of(Wish.all, wish => (wish, standing(choices, wish)))
+  standings = Wish.all.map(wish => standing(choices, wish))
   turn = choices.size + 1
-  best = candidates.max_by(pair => worth(standings[pair.left], standings[pair.right], turn))
+  best =
+    candidates.max_by(pair => worth(standings[Int(pair.left)], standings[Int(pair.right)], turn))
 
-  // The claim above only covers calls that return, so this rules out the panic.
   prove best is not none
   best else panic("something is always uncertain")
 }
@@ -77,6 +79,8 @@ pub fn hint_for(choices: [Choice], pair: Pair) -> List<Choice> {
 }
 
 fn standing(choices: [Choice], wish: Wish) -> Standing {
+  proved require choices.size < turn_count
+
   record = tally(choices, wish)
   Standing {
     wish,

@@ -26,6 +26,8 @@ pub fn Session.new(seed: u32) -> Session {
 
 // The pair to show now, or none once all the choices are made.
 pub fn Session.pair(self) -> Pair? {
+  claim never panics
+  claim terminates
   claim (result is none) == (@choices.size == turn_count)
   claim if result is some(pair) {
     is_uncertain(@choices, pair.left, pair.right)
