@@ -73,3 +73,28 @@ test "a facet that was always traded away has plain hours, which cite every such
     "There are a few me… Whenever company {traded} See turns 2, 5.",
   ]
 }
+
+// Each wish can be a favorite, the runner-up, the most refused or the leader.
+test "every wish has words of its own for each hour that it can have" {
+  var said_so_far = Set<Text>()
+  for wish in Wish.all {
+    own_hours: List<Hour> = match wish.facet {
+      :company => [:noon, :evening]
+      :place => [:waking, :dusk]
+      :work => [:morning]
+      :calm => [:breakfast]
+    }
+
+    record = tally([], wish)
+    passages = (own_hours + [Hour.afternoon, Hour.sleep]).map(hour => fiction(Detail {
+      hour,
+      finding: :favored(record),
+    }))
+
+    farewell = fiction(Detail { hour: :teatime, finding: :refused(record) })
+    for passage in passages + [farewell, prophecy(:favored(record))] {
+      expect not passage.is_blank() and not said_so_far.has(passage)
+      said_so_far.add(passage)
+    }
+  }
+}

@@ -1,0 +1,67 @@
+// Compares what's said of each finding with a plain reading of the choices, on any answers.
+import ./helpers { answers }
+import ./wishes { Wish }
+
+fn plain_turns(choices: [Choice]) -> Text {
+  numbers = choices.map(choice => "{choice.turn}")
+  if numbers.size == 1 { "turn {numbers[0]}" } else { "turns {numbers.join(", ")}" }
+}
+
+fn plain_offers(count: Int) -> Text {
+  if count == 1 { "1 offer" } else { "{count} offers" }
+}
+
+// This takes just the finding's subject from it, and counts the choices again for itself.
+fn plain_note(choices: [Choice], finding: Finding) -> Text {
+  match finding {
+    :favored(it) => {
+      won = choices.filter(choice => choice.chosen == it.wish)
+      lost = choices.filter(choice => choice.passed == it.wish)
+      start = if won.size > lost.size { "You chose" } else { "You were divided, and chose" }
+      end = if lost.is_empty() { "." } else { ", but not {plain_turns(lost)}." }
+      "{start} {it.wish.label} on {won.size} of {plain_offers(won.size + lost.size)}. "
+        + "See {plain_turns(won)}{end}"
+    }
+    :refused(it) => {
+      lost = choices.filter(choice => choice.passed == it.wish)
+      "You gave up {it.wish.label} on {lost.size} of {plain_offers(lost.size)}. "
+        + "See {plain_turns(lost)}."
+    }
+    :let_go(facet, _) => "Whenever {facet.name} was at stake, you traded it for something else. "
+      + "See {plain_turns(choices.filter(choice => choice.passed.facet == facet))}."
+    :torn(dilemma) => {
+      steps = dilemma.circle.map(choice => "{choice.chosen.label} over {choice.passed.label}")
+      "You chose {steps[..steps.size - 1].join(", ")} and {steps[steps.size - 1]}. "
+        + "That goes round in a circle. See {plain_turns(dilemma.circle)}."
+    }
+    :left_open(a, b) => {
+      won = [a.wish, b.wish].flat_map(wish => choices.filter(choice => choice.chosen == wish))
+      "You chose {a.wish.label}, and you chose {b.wish.label}, but never between them. "
+        + "Your other answers don't settle it. See {plain_turns(won)}."
+    }
+  }
+}
+
+test "the copied words leave out no finding or choice, and count and cite each one rightly" (
+  pairs: List<(Wish, Wish)>,
+) {
+  choices = answers(pairs.filter(((chosen, passed)) => chosen != passed))
+  var expected: List<Text> = [title(choices)]
+  for finding in headlines(choices) {
+    expected += [prophecy(finding), "[{plain_note(choices, finding)}]"]
+  }
+
+  expected += ["A TUESDAY, TEN YEARS FROM NOW", disclaimer]
+  for detail in details(choices) {
+    expected.push("{detail.hour.clock}. {fiction(detail)}")
+    expected.push("[{plain_note(choices, detail.finding)}]")
+  }
+
+  expected.push("WHAT YOU COULDN'T SETTLE")
+  expected += unsettled(choices).map(finding => plain_note(choices, finding))
+  expected.push("YOUR CHOICES")
+  expected += choices.map(
+    choice => "{choice.turn}. {capitalized(choice.chosen.label)} over {choice.passed.label}"
+  )
+  expect transcript(choices).lines().filter(line => line != "").map(line => Text(line)) == expected
+}
