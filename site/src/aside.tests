@@ -13,6 +13,15 @@ test "the opening turns say that their wishes are new" {
     == ["Nothing you've chosen so far says how these two compare."]
 }
 
+test "a pair isn't called new when one of its wishes has come up" {
+  // Only room for surprise hasn't been offered.
+  tab = open_after(
+    sample_game[..3].list() + [sample_game[4], sample_game[5], (Wish.partner, Wish.sea)]
+  )
+  expect offered(tab).has("room for surprise")
+  expect tab.texts(css(".aside")) == ["Nothing you've chosen so far says how these two compare."]
+}
+
 test "a second look cites its hint, and answering against that is reported at once" {
   tab = open_after(sample_game[..10])
   expect offered(tab) == ["the sea", "a full table"]

@@ -1,6 +1,6 @@
 import math { pi, tau }
 import test_tabs { BrowserTab, css, wait }
-import ./helpers { open_after, pick, sample_game }
+import ./helpers { open_after, pick, sample_game, solitude_game }
 import ./wishes { Wish }
 
 with test_tabs
@@ -50,9 +50,19 @@ test "a dilemma is stitched round the edge in the colors of its wishes" {
   expect Set.of(stitches(tab)) != Set.of(circle)
 }
 
+test "a second dilemma has a ring of its own, inside the first" {
+  tab = open_after(solitude_game)
+  tab.set_reduced_motion(true)
+  wait(1s)
+  outer: List<Text> = ["#ec6bff", "#ffb8c6", "#ff4f8b"]
+  inner: List<Text> = ["#ec6bff", "#ffb8c6", "#ffe97a"]
+  expect Set.of(stitches(tab)) == Set.of(outer)
+  expect Set.of(stitches(tab, distance: 0.834)) == Set.of(inner)
+}
+
 // There are 48 stitches in a ring, and this looks a third of the way along the first few.
-fn stitches(tab: BrowserTab) -> List<Text> {
-  List.filled_by(6, i => color_at(tab, (F64(i) + 0.35) / 48.0, 0.86))
+fn stitches(tab: BrowserTab, distance: F64 = 0.86) -> List<Text> {
+  List.filled_by(6, i => color_at(tab, (F64(i) + 0.35) / 48.0, distance))
 }
 
 test "during play, the glass at the center has the color of the top of a chain" {

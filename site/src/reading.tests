@@ -55,6 +55,21 @@ test "the day is called fiction, and each of its details cites its own turns" {
   ]
 }
 
+test "the day's clock runs from morning to night" {
+  expect open_after(sample_game).texts(css(".detail .clock")).map(time => time.lower_ascii()) == [
+    "6:50 am", "8:10 am", "10:00 am", "12:45 pm", "3:20 pm", "5:00 pm", "6:40 pm", "8:00 pm",
+    "10:30 pm", "11:15 pm",
+  ]
+}
+
+test "a citation says which way its turn went, and has the color of the wish that was chosen" {
+  tab = open_after(sample_game)
+  bead = css(".opening .despite .citation")
+  expect tab.name_of(bead) == "Turn 8: making things over a full table"
+  expect tab.attribute(bead, "data-tip") == "Turn 8: making things over a full table"
+  expect (tab.attribute(bead, "style") else "").contains("#ffab24")
+}
+
 test "a citation opens the turn that it stands for" {
   tab = open_after(sample_game)
   tab.click(css(".opening .despite .citation"))
@@ -78,6 +93,14 @@ test "a circle is reported as a dilemma, choice by choice" {
     i => tab.attribute(css(".dilemma g:nth-child({i + 1})"), "color") else "",
   ) == ["#2cd3f0", "#ffab24", "#ff7849"]
   expect tab.texts(css(".question h3"))[0] == "One dear person, or the city?"
+}
+
+test "an open question cites the turns on which each of its wishes was chosen" {
+  tab = open_after(sample_game)
+  expect tab.texts(css(".question .note"))[0]
+    == "You chose one dear person, and you chose the city, but never between them. "
+      + "Your other answers don't settle it."
+  expect tab.texts(css(".question .sources"))[0] == "4 12 15 18 5 13"
 }
 
 test "two circles that share a choice are both listed, the latest first" {

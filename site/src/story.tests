@@ -31,6 +31,12 @@ test "the night's argument climbs the circle in the direction that was chosen" {
   )
 }
 
+test "with no circle, the night wonders about both wishes of an open question" {
+  day = details(answers([(:sea, :craft), (:friends, :rhythm)]))
+  night = day.first_where(detail => detail.hour == :night) else panic("a question is open")
+  expect fiction(night).contains("a houseful for dinner, or salt on the windows.")
+}
+
 test "any game gives a day from waking to sleep, with no passage blank or repeated" (
   seed: u32,
   sides: [Bool; 20],
