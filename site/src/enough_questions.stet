@@ -14,6 +14,7 @@ pub proof fn something_is_uncertain(choices: [Choice]) {
     each_choice_is_one_win(choices)
     at_most_one_never_won(choices)
     at_most_three_seldom_won(choices)
+    wins_add_up(choices, Wish.all)
   }
 }
 
@@ -77,4 +78,14 @@ proof fn each_choice_is_one_win(choices: [Choice]) {
   claim Wish.all.sum(wish => win_count(choices, wish)) == choices.size
 
   if choices.size > 0 { each_choice_is_one_win(choices[..choices.size - 1]) }
+}
+
+// Each wish has two wins, less one if it seldom won, and less another if it never did.
+proof fn wins_add_up(choices: [Choice], wishes: [Wish]) {
+  claim wishes.sum(wish => win_count(choices, wish))
+    >= 2 * wishes.size
+      - wishes.count(wish => win_count(choices, wish) <= 1)
+      - wishes.count(wish => win_count(choices, wish) == 0)
+
+  if wishes.size > 0 { wins_add_up(choices, wishes[..wishes.size - 1]) }
 }
