@@ -145,6 +145,13 @@ pub fn unsettled(choices: [Choice]) -> List<Finding> {
     }
   }
 
+  // Its dilemmas are just those that were found, so none is added or repeated here.
+  spec found = dilemmas_in(choices)
+  claim result.size >= found.size
+  claim every i, finding in result {
+    if i < found.size { finding == Finding.torn(found[i]) } else { finding is :left_open(_, _) }
+  }
+
   claim result.is_empty() == not is_called_for(choices, :night)
   claim if result.first() is some(finding) { suits(choices, :night, finding) }
 
