@@ -13,11 +13,16 @@ pub fn answers(pairs: [(Wish, Wish)]) -> List<Choice> {
   choices
 }
 
+// Saves a session that has these answers. A page that's open takes it for another tab's work.
+pub fn store_game(tab: BrowserTab, pairs: [(Wish, Wish)], seed: u32 = 1) {
+  tab.store(:local, "somedays", "\{\"seed\":{seed},\"choices\":{json.encode(answers(pairs))}}")
+}
+
 // Opens the page on a saved session that has these answers.
 pub fn open_after(pairs: [(Wish, Wish)], seed: u32 = 1) -> BrowserTab {
   tab = open_blank_tab()
   tab.set_frame_rate(4)
-  tab.store(:local, "somedays", "\{\"seed\":{seed},\"choices\":{json.encode(answers(pairs))}}")
+  store_game(tab, pairs, seed: seed)
   tab.visit("/")
   tab
 }

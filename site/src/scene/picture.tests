@@ -1,5 +1,5 @@
 import test_tabs { BrowserTab, TestColor, css, wait }
-import ../helpers { city_game, offered, open_after, pick, sample_game }
+import ../helpers { city_game, offered, open_after, pick, sample_game, store_game }
 import ../wishes { Wish }
 
 // A spot in the picture that has this color only when the day has this wish.
@@ -67,4 +67,22 @@ test "the fortune's picture has the place that a chain of choices puts higher" w
   tab = open_after(city_game)
   wait(1s)
   expect shows(tab, "frame", :city) and not shows(tab, "frame", :sea)
+}
+
+// A tab that was asleep hears only where the game has got to, and none of the steps on the way.
+test "a picture follows its day when another tab changes an answer" with test_tabs {
+  start: List<(Wish, Wish)> = [
+    (:rhythm, :sea), (:slowness, :discovery), (:surprise, :solitude), (:partner, :craft),
+    (:care, :mountains), (:friends, :city), (:surprise, :rhythm), (:friends, :partner),
+    (:surprise, :slowness), (:friends, :care), (:surprise, :sea), (:craft, :discovery),
+    (:surprise, :friends), (:mountains, :city),
+  ]
+  tab = open_after(start + [(Wish.craft, Wish.care)], seed: 23)
+  wait(1s)
+  expect offered(tab) == ["a full table", "time alone"] and shows(tab, "right", :city)
+
+  store_game(tab, start + [(Wish.care, Wish.craft)], seed: 23)
+  wait(1s)
+  expect offered(tab) == ["the mountains", "time alone"]
+  expect tab.has_text(css(".right"), "A town you never chose") and not shows(tab, "right", :city)
 }
