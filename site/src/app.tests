@@ -1,7 +1,9 @@
 import json
-import test_tabs { BrowserTab, css, open_tab, wait }
-import ./helpers { offered, open_after, pick, sample_game }
+import random
+import test_tabs { BrowserTab, TestColor, css, open_tab, wait }
+import ./helpers { offered, open_after, pick, sample_game, store_game }
 import ./session { Session }
+import ./wishes { Wish }
 
 with test_tabs
 
@@ -198,4 +200,60 @@ test "each day spells out what it gains and what it goes without" {
     "The window looks out on other windows.",
   ]
   expect tab.texts(css(".left .shared")) == tab.texts(css(".right .shared"))
+}
+
+// The answers of someone who takes the left day wherever `sides` is true.
+fn answers_by(sides: [Bool], seed: u32) -> List<(Wish, Wish)> {
+  var session = Session(seed)
+  for is_left in sides {
+    pair = session.pair() else panic("there are twenty pairs")
+    if is_left {
+      session.choose(pair.left, pair.right)
+    } else {
+      session.choose(pair.right, pair.left)
+    }
+  }
+
+  session.choices.map(choice => (choice.chosen, choice.passed))
+}
+
+// The page's words, and a grid of colors from each of its canvases.
+fn appearance(tab: BrowserTab) -> (Text, List<TestColor>) {
+  wait(1s)
+  holders: List<Text> = if tab.count(css(".reading")) == 0 {
+    [".left", ".middle", ".right"]
+  } else {
+    [".opening", ".frame"]
+  }
+
+  expect tab.count(css("canvas")) == holders.size
+  var colors = List<TestColor>()
+  for holder in holders {
+    canvas = css("{holder} canvas")
+    box = tab.bounding_box(canvas)
+    for across in [0.3, 0.5, 0.8] {
+      for down in [0.25, 0.45, 0.6, 0.75] {
+        colors.push(tab.color_at(canvas, across * box.width, down * box.height))
+      }
+    }
+  }
+
+  (tab.screen(), colors)
+}
+
+// Games of one length have the most in common, so they're the likeliest to be taken for each other.
+test "a tab that hears of another game looks just as it does after a reload" {
+  set_time_limit(180s)
+  tab = open_after([])
+  tab.set_reduced_motion(true)
+  var rng = random.new(1)
+  for length in [0, 7, 14, 19, 20] {
+    for _ in 0..6 {
+      seed = u32(rng.below(1 << 32))
+      store_game(tab, answers_by(List.filled_by(length, _ => rng.chance(0.5)), seed), seed: seed)
+      heard = appearance(tab)
+      tab.reload()
+      expect appearance(tab) == heard
+    }
+  }
 }
