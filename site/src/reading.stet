@@ -35,15 +35,13 @@ view Opening(choices: [Choice]) {
 }
 
 view OneDay(choices: [Choice]) {
-  live day = Day { wishes: favorites(choices) }
-
   <section class="day" id="day">
     <header>
       <p class="eyebrow">"A work of fiction"</p>
       <h2>"A Tuesday, ten years from now"</h2>
       <p>"{disclaimer} Press a numbered bead to see that turn again."</p>
     </header>
-    <div class="frame"><Picture key={@day.wishes} day={@day}/></div>
+    <div class="frame"><Picture day={Day { wishes: favorites(choices) }}/></div>
     <ol>
       for detail in details(choices) key detail.hour {
         <li class="detail">

@@ -8,10 +8,11 @@ import ./sky { light_for, paint_sky }
 
 const floor_level = 238.0
 
-// It's painted once, so give it a key that changes with the day. The words beside it say all that
-// it shows.
+// A canvas is painted just once, so each day gets a new one. The words beside it say all that it
+// shows.
 pub view Picture(day: Day) {
   <canvas
+    key={day.wishes}
     class="picture"
     width="1200"
     height="780"
