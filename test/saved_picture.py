@@ -4,18 +4,11 @@
 A page test can't see the text on a canvas. So this serves the site with saved_picture.js in front
 of it, which presses the button and reports each line that it finds in the PNG.
 """
-import http.server
-import json
-import os
 import pathlib
-import queue
-import signal
-import subprocess
 import sys
-import tempfile
-import threading
 
-SITE = pathlib.Path(os.environ["SITE"])
+from built_site import SAMPLE, report_from
+
 READER = pathlib.Path(__file__).with_suffix(".js")
 FOOTER = "A work of fiction, from A Kaleidoscope of Somedays"
 COLORS = {
@@ -24,14 +17,6 @@ COLORS = {
     "craft": "ffab24", "care": "b9e648", "discovery": "ffe97a",
     "slowness": "a98bff", "rhythm": "cfe0ff", "surprise": "ec6bff",
 }
-
-# This is sample_game in site/src/helpers.tests.
-SAMPLE = """
-    sea>craft friends>slowness care>rhythm partner>surprise city>solitude mountains>discovery
-    sea>city craft>friends friends>partner craft>care sea>mountains partner>slowness city>slowness
-    friends>sea partner>care discovery>rhythm craft>discovery partner>mountains friends>solitude
-    sea>surprise
-"""
 
 # Turns 9 to 20 go round all twelve wishes, which makes the longest dilemma that there can be.
 LONGEST = """
@@ -78,75 +63,6 @@ CASES = {
 }
 
 
-def saved_game(answers):
-    pairs = [answer.split(">") for answer in answers.split()]
-    choices = [
-        {"turn": turn, "chosen": chosen, "passed": passed}
-        for turn, (chosen, passed) in enumerate(pairs, start=1)
-    ]
-    return json.dumps({"seed": 1, "choices": choices})
-
-
-def serve(answers, reports):
-    """Starts a server for the site, which opens on these answers and posts to `reports`."""
-    page = (SITE / "index.html").read_text()
-    page = page.replace("<title>", '<script src="/reader.js"></script><title>')
-    reader = f"localStorage.somedays = {json.dumps(saved_game(answers))};\n{READER.read_text()}"
-    added = {"/": ("text/html", page), "/reader.js": ("text/javascript", reader)}
-
-    class Handler(http.server.SimpleHTTPRequestHandler):
-        def __init__(self, *args):
-            super().__init__(*args, directory=SITE)
-
-        def do_GET(self):
-            if self.path not in added:
-                return super().do_GET()
-            self.reply(*added[self.path])
-
-        def do_POST(self):
-            report = json.loads(self.rfile.read(int(self.headers["content-length"])))
-            self.reply("text/plain", "")
-            reports.put(report)
-
-        def reply(self, content_type, text):
-            self.send_response(200)
-            self.send_header("content-type", f"{content_type}; charset=utf-8")
-            self.end_headers()
-            self.wfile.write(text.encode())
-
-        def log_message(self, *_):
-            pass
-
-    server = http.server.ThreadingHTTPServer(("127.0.0.1", 0), Handler)
-    threading.Thread(target=server.serve_forever, daemon=True).start()
-    return server
-
-
-def read_picture(answers):
-    reports = queue.Queue()
-    server = serve(answers, reports)
-    with tempfile.TemporaryDirectory(ignore_cleanup_errors=True) as profile:
-        command = [os.environ.get("CHROME_PATH", "chromium"), "--headless", "--no-first-run"]
-        command += ["--disable-background-networking", f"--user-data-dir={profile}"]
-        if os.environ.get("STET_NO_BROWSER_SANDBOX"):
-            command.append("--no-sandbox")
-        command.append(f"http://127.0.0.1:{server.server_port}/")
-        browser = subprocess.Popen(
-            command,
-            env={**os.environ, "TMPDIR": profile},
-            stderr=subprocess.DEVNULL,
-            start_new_session=True,
-        )
-        try:
-            return reports.get(timeout=120)
-        except queue.Empty:
-            sys.exit("Chromium didn't save a picture within two minutes.")
-        finally:
-            os.killpg(browser.pid, signal.SIGKILL)
-            browser.wait()
-            server.shutdown()
-
-
 def problems_in(picture, answers, paragraphs):
     chosen = [COLORS[answer.split(">")[0]] for answer in answers.split()]
     if picture["rim"] != chosen:
@@ -172,6 +88,6 @@ def problems_in(picture, answers, paragraphs):
 problems = [
     f"{name}: {problem}"
     for name, (answers, paragraphs) in CASES.items()
-    for problem in problems_in(read_picture(answers), answers, paragraphs)
+    for problem in problems_in(report_from(READER, answers), answers, paragraphs)
 ]
 sys.exit("\n".join(problems) if problems else 0)

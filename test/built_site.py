@@ -1,0 +1,91 @@
+"""Opens the built site in Chromium, for the scripts beside this file."""
+import http.server
+import json
+import os
+import pathlib
+import queue
+import signal
+import subprocess
+import sys
+import tempfile
+import threading
+
+SITE = pathlib.Path(os.environ["SITE"])
+
+# This is sample_game in site/src/helpers.tests.
+SAMPLE = """
+    sea>craft friends>slowness care>rhythm partner>surprise city>solitude mountains>discovery
+    sea>city craft>friends friends>partner craft>care sea>mountains partner>slowness city>slowness
+    friends>sea partner>care discovery>rhythm craft>discovery partner>mountains friends>solitude
+    sea>surprise
+"""
+
+
+def saved_game(answers):
+    pairs = [answer.split(">") for answer in answers.split()]
+    choices = [
+        {"turn": turn, "chosen": chosen, "passed": passed}
+        for turn, (chosen, passed) in enumerate(pairs, start=1)
+    ]
+    return json.dumps({"seed": 1, "choices": choices})
+
+
+def serve(script, answers, reports):
+    """Starts a server for the site, which opens on these answers and posts to `reports`."""
+    page = (SITE / "index.html").read_text()
+    page = page.replace("<title>", '<script src="/reader.js"></script><title>')
+    reader = f"localStorage.somedays = {json.dumps(saved_game(answers))};\n{script.read_text()}"
+    added = {"/": ("text/html", page), "/reader.js": ("text/javascript", reader)}
+
+    class Handler(http.server.SimpleHTTPRequestHandler):
+        def __init__(self, *args):
+            super().__init__(*args, directory=SITE)
+
+        def do_GET(self):
+            if self.path not in added:
+                return super().do_GET()
+            self.reply(*added[self.path])
+
+        def do_POST(self):
+            report = json.loads(self.rfile.read(int(self.headers["content-length"])))
+            self.reply("text/plain", "")
+            reports.put(report)
+
+        def reply(self, content_type, text):
+            self.send_response(200)
+            self.send_header("content-type", f"{content_type}; charset=utf-8")
+            self.end_headers()
+            self.wfile.write(text.encode())
+
+        def log_message(self, *_):
+            pass
+
+    server = http.server.ThreadingHTTPServer(("127.0.0.1", 0), Handler)
+    threading.Thread(target=server.serve_forever, daemon=True).start()
+    return server
+
+
+def report_from(script, answers, flags=()):
+    """Runs `script` in front of a page that has these answers, and returns what it posts."""
+    reports = queue.Queue()
+    server = serve(script, answers, reports)
+    with tempfile.TemporaryDirectory(ignore_cleanup_errors=True) as profile:
+        command = [os.environ.get("CHROME_PATH", "chromium"), "--headless", "--no-first-run"]
+        command += ["--disable-background-networking", f"--user-data-dir={profile}", *flags]
+        if os.environ.get("STET_NO_BROWSER_SANDBOX"):
+            command.append("--no-sandbox")
+        command.append(f"http://127.0.0.1:{server.server_port}/")
+        browser = subprocess.Popen(
+            command,
+            env={**os.environ, "TMPDIR": profile},
+            stderr=subprocess.DEVNULL,
+            start_new_session=True,
+        )
+        try:
+            return reports.get(timeout=120)
+        except queue.Empty:
+            sys.exit(f"{script.name} didn't report within two minutes.")
+        finally:
+            os.killpg(browser.pid, signal.SIGKILL)
+            browser.wait()
+            server.shutdown()
