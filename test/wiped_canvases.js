@@ -1,6 +1,6 @@
-// Runs in the page for wiped_canvases.py. It wipes canvases as a browser does when its graphics are
-// reset, and reports whether each comes back as it was.
-const canvases = () => [...document.querySelectorAll(".frame canvas")];
+// Runs in the page for wiped_canvases.py. It recalls a turn, wipes every canvas as a browser does
+// when its graphics are reset, and reports whether each comes back as it was.
+const canvases = () => [...document.querySelectorAll("canvas")];
 const isPainted = (canvas) =>
   canvas.getContext("2d").getImageData(canvas.width / 2, canvas.height / 2, 1, 1).data[3] > 0;
 
@@ -18,7 +18,13 @@ function wipe(canvas) {
 }
 
 (async () => {
-  await becomesTrue(30, () => canvases().length > 0 && canvases().every(isPainted));
+  await becomesTrue(30, () => document.querySelector(".citation"));
+  document.querySelector(".citation").click();
+  await becomesTrue(30, () => document.querySelector("dialog canvas") && canvases().every(isPainted));
+
+  // The dialog may have taken the scroll bar away, and the kaleidoscope then needs a frame to fit.
+  await new Promise(requestAnimationFrame);
+  await new Promise(requestAnimationFrame);
   const before = canvases().map((canvas) => canvas.toDataURL());
   canvases().forEach(wipe);
 

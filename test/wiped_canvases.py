@@ -11,11 +11,15 @@ from built_site import SAMPLE, report_from
 
 WIPER = pathlib.Path(__file__).with_suffix(".js")
 
-# Without a GPU, painting the same thing twice gives the same pixels.
-FLAGS = ["--disable-gpu"]
+# Without a GPU, painting the same thing twice gives the same pixels. With reduced motion, no
+# animation paints over the loss.
+FLAGS = ["--disable-gpu", "--force-prefers-reduced-motion"]
 
+TEN_TURNS = " ".join(SAMPLE.split()[:10])
+RECALLED_TURN = ["picture", "picture"]
 CASES = {
-    "the fortune": (SAMPLE, ["picture"]),
+    "a turn": (TEN_TURNS, ["picture", "kaleidoscope", "picture", *RECALLED_TURN]),
+    "the fortune": (SAMPLE, ["kaleidoscope", "picture", *RECALLED_TURN]),
 }
 
 
