@@ -19,13 +19,20 @@ pub live settled = Sight {
 // How far the pointer has stirred the beads. It changes nothing but the look.
 var stir = 0.0
 
+// A pattern that lies still isn't painted again, so it gets a new canvas if the browser wipes it.
 pub view Kaleidoscope() {
+  var wipes = 0
+
   <canvas
+    key={@wipes}
     class="kaleidoscope"
     role="img"
     aria-label="A kaleidoscope, with beads for {game.choices.size.with_noun("choice", "choices")}"
     on.pointermove={@stir += 0.015 * (event.dx + event.dy)}
-    on.mount={await animate(element)}
+    on.mount={
+      element.on_contextrestored(_ => @wipes += 1)
+      await animate(element)
+    }
   ></canvas>
 }
 

@@ -8,16 +8,21 @@ import ./sky { light_for, paint_sky }
 
 const floor_level = 238.0
 
-// A canvas is painted just once, so each day gets a new one. The words beside it say all that it
-// shows.
+// A canvas is painted just once, so there's a new one for each day, and whenever the browser has
+// wiped it. The words beside it say all that it shows.
 pub view Picture(day: Day) {
+  var wipes = 0
+
   <canvas
-    key={day.wishes}
+    key={(copy day.wishes, @wipes)}
     class="picture"
     width="1200"
     height="780"
     aria-hidden="true"
-    on.mount={if brush_for(element, 400) is some(brush) { paint_day(brush, day) }}
+    on.mount={
+      element.on_contextrestored(_ => @wipes += 1)
+      if brush_for(element, 400) is some(brush) { paint_day(brush, day) }
+    }
   ></canvas>
 }
 
