@@ -36,6 +36,13 @@ test "a double click makes one choice" {
   expect saved_labels(tab).size == 1
 }
 
+test "a double click on Take back forgets just the last choice" {
+  tab = open_after(sample_game)
+  tab.double_click("Take back")
+  wait(2s)
+  expect saved_labels(tab).size == 19 and tab.is_visible("Turn 20 of 20")
+}
+
 test "a press counts only once half a second has passed since the last that did" {
   tab = open_after([])
   tab.press("left")
