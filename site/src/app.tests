@@ -54,6 +54,45 @@ test "a press counts only once half a second has passed since the last that did"
   expect saved_labels(tab).size == 2
 }
 
+// Every way to change the game with one press, and how many choices that adds.
+table Control        | step: Int {
+  left_day           | 1
+  right_day          | 1
+  left_key           | 1
+  right_key          | 1
+  enter_on_day       | 1
+  take_back          | -1
+  enter_on_take_back | -1
+}
+
+fn Control.press(self, tab: BrowserTab) {
+  match self {
+    :left_day => tab.click(css(".option.left"))
+    :right_day => tab.click(css(".option.right"))
+    :left_key => tab.press("left")
+    :right_key => tab.press("right")
+    :enter_on_day => tab.press_in(css(".option.left"), "enter")
+    :take_back => tab.click("Take back")
+    :enter_on_take_back => tab.press_in("Take back", "enter")
+  }
+}
+
+test "a slip on any control changes the game once, and a press after half a second counts" {
+  set_time_limit(120s)
+  tab = open_after([])
+  for control in Control.all {
+    for (gap, presses_counted) in [(0ms, 1), (200ms, 1), (450ms, 1), (500ms, 2)] {
+      store_game(tab, sample_game[..10])
+      wait(500ms)
+      control.press(tab)
+      wait(gap)
+      control.press(tab)
+      expect (control, gap, saved_labels(tab).size)
+        == (control, gap, 10 + presses_counted * control.step)
+    }
+  }
+}
+
 test "a reload comes back to the same pair" {
   tab = open_tab("/")
   pick(tab, "right")
