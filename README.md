@@ -23,7 +23,7 @@ It's written in Stet, whose pages are experimental. It has only been tried in Ch
 - **Among the wishes that qualify,** the pick is the one that lost least often to the others. A tie goes to the better record (wins less losses, and then wins), and then to the one that the legend lists first.
 - **The rest goes by record alone:** the afternoon's runner-up, and the order of the glass around the center.
 - **Taking a choice back** forgets it, so its pair is asked again.
-- **A pick within half a second of the last** is ignored, as a slip.
+- **A second pick, or a second Take back, within half a second** is ignored, as a slip.
 
 ## The rules, and how they're checked
 

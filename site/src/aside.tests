@@ -1,4 +1,4 @@
-import test_tabs { css }
+import test_tabs { css, wait }
 import ./helpers { offered, open_after, pick, sample_game }
 import ./wishes { Wish }
 
@@ -45,6 +45,7 @@ test "a long circle is mentioned on the turn after it closes, and only then" {
   tab.click("Take back")
   expect tab.is_visible("You've found a dilemma.")
   expect tab.texts(css(".aside .citation")) == ["2", "4", "3", "1", "5"]
+  wait(500ms)
   tab.click("Take back")
   expect tab.is_visible("Turn 5 of 20") and not tab.is_visible("You've found a dilemma.")
 }

@@ -3,7 +3,8 @@ import storage
 import ./session { Change, Session }
 import ./wishes { Wish }
 
-// A second press within this time is a slip of the finger, since nobody has read the new pair yet.
+// A second pick or take back within this time is a slip of the finger, since nobody has read the
+// new pair yet.
 const turn_time = 500ms
 
 var first_seed = new_seed()
@@ -22,7 +23,12 @@ pub action choose(chosen: Wish, passed: Wish) {
   await sleep(turn_time)
 }
 
-pub fn take_back() { save(:take_back) }
+pub action take_back() {
+  skip if running
+
+  save(:take_back)
+  await sleep(turn_time)
+}
 
 pub fn start_over() { save(:start_over(new_seed())) }
 
