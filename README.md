@@ -4,12 +4,23 @@ A fortune toy for someone who's wondering what they want from life. Each turn sh
 
 After twenty turns you get your pattern, a fortune, and one whole day written as fiction. Each detail has numbered beads beside it, and pressing one brings back the turn that it came from. You can take choices back, save the picture, or copy the words. Your choices stay in your browser.
 
-It's written in Stet, whose pages are experimental. It has only been tried in Chromium. These commands need Node 22.15 or later, the tests need Chromium too, and the script needs Python 3.10 or later.
+It's written in Stet, whose pages are experimental. It has only been tried in Chromium. These commands need Node 22.15 or later, the tests need Chromium too, and the scripts need Python 3.10 or later.
 
     stet run --watch       # serves it at http://127.0.0.1:8080
     stet prove             # proves the claims
-    stet test --scripts    # runs the tests, and the script that reads the saved picture
+    stet test --scripts    # runs the tests, and the scripts that read the built site's canvases
     stet release           # writes the site to site/dist
+
+## Open questions for the owner
+
+The rules below allow each of these. The counts come from 1,000 simulated people who keep to one order, and 1,000 who answer at random.
+
+1. **Should a wish that wasn't mostly chosen be able to lead?** On a circle nothing outranks, and losses to the other favorites count before the record. So a wish that was chosen on 1 of 3 offers can lead over one that was chosen on 4 of 5. The leader had no more wins than losses in 11 random games, and in no orderly one. The record could count first.
+2. **Should the day be built on a favorite that was mostly given up?** Its note says "You were divided". That's so in about a quarter of orderly games. Such a facet could get the plain hours.
+3. **Should the afternoon respect outranking?** It goes by record, so in 41 orderly games it had a wish that another runner-up outranked. It could be picked as the favorites are.
+4. **Should every dilemma that's announced during play be in the fortune?** In 7 random games one wasn't, since other circles took in its choices. Listing them all would make a long list longer.
+5. **Should a hint show both sides?** When chains run both ways between a pair, it shows just the one from the left day's wish. That came up in 80 random games. It could show both, or say that they disagree.
+6. **Should the title cite its turns?** The day backs both of its wishes, but the saved picture has no day, so there the title can name a wish without its turns.
 
 ## How it reads the brief
 
@@ -22,6 +33,7 @@ It's written in Stet, whose pages are experimental. It has only been tried in Ch
 - **The title** names the leading wish and the favorite place. When a place leads, its subject is picked from the other favorites, leaving out any that another of those outranks.
 - **Among the wishes that qualify,** the pick is the one that lost least often to the others. A tie goes to the better record (wins less losses, and then wins), and then to the one that the legend lists first.
 - **The rest goes by record alone:** the afternoon's runner-up, and the order of the glass around the center.
+- **The fortune lists enough dilemmas** to take in every choice that's part of a circle. Where circles overlap, that may not be every circle.
 - **Taking a choice back** forgets it, so its pair is asked again.
 - **A second pick, or a second Take back, within half a second** is ignored, as a slip.
 
@@ -29,9 +41,9 @@ It's written in Stet, whose pages are experimental. It has only been tried in Ch
 
 | Rule | Proved | Only tested |
 |-|-|-|
-| Each new pair tests an uncertain trade-off. | The next pair is uncertain, in just the sense above, and there's always one to ask until the twentieth choice, however you answer. Each of its days has its own wish and goes without the other's, and they have the same wishes otherwise. A hint is a chain of your choices between the two, and there's none only if no chain joins them. | That the cards and pictures show those days. That the pairs are useful ones: with 50 simulated people who each keep to a secret order, they find everyone's top wish, and at least 9 in 10 of the facets' favorites. |
+| Each new pair tests an uncertain trade-off. | The next pair is uncertain, in just the sense above, and there's always one to ask until the twentieth choice, however you answer. Each of its days has its own wish and goes without the other's, and they have the same wishes otherwise. A hint is a chain of your choices between the two, and there's none only if no chain joins them. | That the cards and pictures show those days, also after another tab has changed the game. That the pairs are useful ones: with 50 simulated people who each keep to a secret order, they find everyone's top wish, and at least 9 in 10 of the facets' favorites. |
 | No pair repeats. | No two wishes meet twice in a session, on either side. A press counts only for the pair that's on offer. | Double clicks, held keys, reloads and a second tab. |
-| Your saved game changes only by a choice, by taking one back, or by a start over that you confirm. | Nothing else on the page writes to storage. A choice adds just itself, taking back removes just the last, and starting over leaves none. Only the key handler and the days' buttons can choose, and only Take back can take back. A start over needs a yes to its own question. | That each control asks for the right change, with the right wishes, and that the one line of `game.save` stores it, also with two tabs open. |
+| Your saved game changes only by a choice, by taking one back, or by a start over that you confirm. | Nothing else on the page writes to storage. A choice adds just itself, taking back removes just the last, and starting over leaves none. Only the key handler and the days' buttons can choose, and only Take back can take back. A start over needs a yes to its own question. | That each control asks for the right change, with the right wishes, and just once for a double click. That the one line of `game.save` stores it, also with two tabs open. |
 | Circular preferences are reported as a dilemma. | Every choice that's part of a circle, of any length, is in one of the fortune's dilemmas. Every dilemma is a circle of choices that you made, and none is listed twice. If there are any, the fortune's last line and the day's night are each about one. During play, one is found exactly when your latest choice closes a circle. Choices that fit one order never give one. | That the page lists and draws them, and mentions the one that was just found. That the shorter way round is preferred. |
 | The fortune is built from what you kept preferring. | After the first choice there's always a leading wish. It's a favorite, no wish outranks it, and the fortune's first line is about it. Each facet that you chose from has just one favorite, which no wish of that facet outranks. If the facet has a chosen wish that nothing outranks, nothing outranks its favorite. No other favorite, places aside, outranks the title's subject. The leading wish comes first in the order of the glass. | Which of the wishes that qualify is picked, by comparing with a plain model on every turn of random games. That the title's words, the day's picture, the legend, the copied words and the drawn center follow the picks. |
 | The day is a whole one, and each detail comes from your answers. | It has every hour that your choices give something to say, once each and in order. Each facet's hours hold that facet's favorite, or if you always traded it away, say so. The afternoon has the best record among the other chosen wishes, and teatime the never-chosen wish that you gave up most. With no dilemma, the night has an open question, if any two chosen wishes leave one. The day ends with the leading wish. | The passages and the clock times. Which open questions are shown. |
@@ -41,11 +53,11 @@ It's written in Stet, whose pages are experimental. It has only been tried in Ch
 
 **Checked as it runs.** A saved game is checked against the session's rules each time that it's loaded, and one that breaks them gives way to a fresh start. The words and the drawing keep a few guards on indexes and sums.
 
-**The tests.** Page tests read back the words, the citations, and pixels of the pictures and the kaleidoscope, and compare them with games that were worked out by hand. test/saved_picture.py saves the picture for three games, and checks its words, its citations and its rim in the PNG itself. The glass in that picture isn't tested, and nor are the two notices for a browser that won't save or copy.
+**The tests.** Page tests read back the words, the citations, and pixels of the pictures and the kaleidoscope, and compare them with games that were worked out by hand. test/saved_picture.py saves the picture for three games, and checks its words, its citations and its rim in the PNG itself. test/wiped_canvases.py checks that every canvas comes back after the browser wipes it. The glass in the saved picture isn't tested, and nor are the two notices for a browser that won't save or copy.
 
 ## The code
 
-It's all in site/src, apart from the script in test/.
+It's all in site/src, apart from the scripts in test/.
 
 | Part | Files |
 |-|-|
