@@ -11,28 +11,21 @@ It's written in Stet, whose pages are experimental. It has only been tried in Ch
     stet test --scripts    # runs the tests, and the scripts that read the built site's canvases
     stet release           # writes the site to site/dist
 
-## Open questions for the owner
-
-The rules below allow each of these. The counts come from 1,000 simulated people who keep to one order, and 1,000 who answer at random.
-
-1. **Should a wish that wasn't mostly chosen be able to lead?** On a circle nothing outranks, and losses to the other favorites count before the record. So a wish that was chosen on 1 of 3 offers can lead over one that was chosen on 4 of 5. The leader had no more wins than losses in 11 random games, and in no orderly one. The record could count first.
-2. **Should the day be built on a favorite that was mostly given up?** Its note says "You were divided". That's so in about a quarter of orderly games. Such a facet could get the plain hours.
-3. **Should the afternoon respect outranking?** It goes by record, so in 41 orderly games it had a wish that another runner-up outranked. It could be picked as the favorites are.
-4. **Should every dilemma that's announced during play be in the fortune?** In 7 random games one wasn't, since other circles took in its choices. Listing them all would make a long list longer.
-5. **Should a hint show both sides?** When chains run both ways between a pair, it shows just the one from the left day's wish. That came up in 80 random games. It could show both, or say that they disagree.
-6. **Should the title cite its turns?** The day backs both of its wishes, but the saved picture has no day, so there the title can name a wish without its turns.
-
 ## How it reads the brief
 
 - **A day has four facets:** company, place, work and calm. Each facet has three *wishes*, such as the sea, the city or the mountains.
 - **A pair is a trade-off between two wishes.** Each day has one and goes without the other. So a pair differs in one or two facets and holds the rest the same, and all four vary from turn to turn. If all four differed at once, nobody could say which had decided it.
 - **A trade-off is uncertain** until you've answered it, or two different go-betweens imply the same answer. Choosing A over B and B over C is only a hint about A and C. Some later turns follow up such hints, which is how circles come to light.
+- **A hint** is a shortest chain of your choices between the pair on offer. When chains run both ways it says so, and shows one each way, the left day's first. A dilemma that was just found takes its place.
 - **One wish outranks another** when a chain of your choices, of any length, leads from the first down to the second, and no chain leads back. So wishes on one circle don't outrank each other.
 - **A facet's favorite** is picked from its chosen wishes that no wish outranks. If there are none, it's picked from its chosen wishes that neither of the other two outranks. If you chose none of the three, your day goes without, and says so.
 - **The leading wish** is picked from the favorites that no wish outranks. It opens your fortune, ends your day, and lies at the kaleidoscope's center, during play too.
-- **The title** names the leading wish and the favorite place. When a place leads, its subject is picked from the other favorites, leaving out any that another of those outranks.
+- **The title** names the leading wish and the favorite place. When a place leads, its subject is picked from the other favorites, leaving out any that another of those outranks. The saved picture has no day to back the title, so it cites the wish that the title names besides the leading one. "A Life" and "Anywhere" name none.
 - **Among the wishes that qualify,** the pick is the one that lost least often to the others. A tie goes to the better record (wins less losses, and then wins), and then to the one that the legend lists first.
-- **The rest goes by record alone:** the afternoon's runner-up, and the order of the glass around the center.
+- **For the lead and the title's subject, being mostly chosen counts first.** A wish with more wins than losses comes before one without, and the rule above then decides. Losses to all the wishes that qualify still count.
+- **A favorite that wasn't mostly chosen** stays in the day. If you never gave it up for a wish of its own facet, its note says so, as in "You chose the city on 1 of 3 offers, and never gave it up for another place." Any other wish with no more wins than losses gets "You were divided".
+- **The afternoon's runner-up** is picked from the chosen wishes that aren't favorites, leaving out any that another of those outranks. It's the one with the best record, and then the one that the legend lists first.
+- **The glass around the center** goes by record alone.
 - **The fortune lists enough dilemmas** to take in every choice that's part of a circle. Where circles overlap, that may not be every circle.
 - **Taking a choice back** forgets it, so its pair is asked again.
 - **A second pick, or a second Take back, within half a second** is ignored, as a slip.
