@@ -8,7 +8,7 @@ import ./hours {
 }
 import ./probe { hint_for, uncertain_pairs }
 import ./ranks { is_outranked, is_top, is_top_among, something_is_on_top, summit }
-import ./tallies { Tally, favorite_among, tally }
+import ./tallies { Tally, favorite_among, leader_among, tally, was_mostly_chosen }
 import ./wishes { Facet, Wish }
 
 const open_questions_shown = 2
@@ -62,18 +62,17 @@ fn favorite_in(choices: [Choice], facet: Facet) -> Wish? {
   claim (result is none) == every choice in choices { choice.chosen.facet != facet }
   claim if result is some(wish) { wish.facet == facet and may_be_favorite(choices, wish) }
 
-  top_favorite_among(choices, facet.wishes()) else favorite_among(choices, facet.wishes())
+  favorite_among(choices, on_top(choices, facet.wishes()))
+    else favorite_among(choices, facet.wishes())
 }
 
-// The favorite among those of `wishes` that no wish at all outranks.
-fn top_favorite_among(choices: [Choice], wishes: [Wish]) -> Wish? {
-  claim (result is none)
-    == every wish in wishes { win_count(choices, wish) == 0 or not is_top(choices, wish) }
-  claim if result is some(wish) {
-    wishes.has(wish) and win_count(choices, wish) > 0 and is_top(choices, wish)
+// Those of `wishes` that no wish at all outranks.
+fn on_top(choices: [Choice], wishes: [Wish]) -> List<Wish> {
+  claim every wish: Wish {
+    result.has(wish) == (wishes.has(wish) and is_top(choices, wish))
   }
 
-  favorite_among(choices, wishes.filter(wish => not is_outranked(choices, wish, Wish.all)))
+  wishes.filter(wish => not is_outranked(choices, wish, Wish.all))
 }
 
 // What a fortune leads with: the thing most wanted, and the first thing left unsettled.
@@ -95,8 +94,15 @@ pub fn leader(choices: [Choice]) -> Wish? {
   claim (result is none) == choices.is_empty()
   claim if result is some(wish) { favorites(choices).has(wish) and is_top(choices, wish) }
 
+  // A wish that wasn't mostly chosen never leads while one that was could.
+  claim every other in favorites(choices) {
+    if is_top(choices, other) and was_mostly_chosen(choices, other) {
+      result is some(wish) and was_mostly_chosen(choices, wish)
+    }
+  }
+
   proof some_favorite_is_on_top(choices)
-  top_favorite_among(choices, favorites(choices))
+  leader_among(choices, on_top(choices, favorites(choices)))
 }
 
 // Some chosen wish is on top, and so its facet's favorite is too.
@@ -116,6 +122,13 @@ pub fn subject(choices: [Choice]) -> Wish? {
   claim (result is none) == others.is_empty()
   claim if result is some(wish) { others.has(wish) and is_top_among(choices, wish, others) }
   claim if leader(choices) is some(wish) and wish.facet != :place { result == wish }
+  claim if leader(choices) is some(place) and place.facet == :place {
+    every other in others {
+      if is_top_among(choices, other, others) and was_mostly_chosen(choices, other) {
+        result is some(wish) and was_mostly_chosen(choices, wish)
+      }
+    }
+  }
 
   // Every favorite was chosen, so there's a pick unless there are no others.
   prove if not others.is_empty() {
@@ -124,7 +137,7 @@ pub fn subject(choices: [Choice]) -> Wish? {
 
   match leader(choices) {
     some(wish) if wish.facet != :place => wish
-    else => favorite_among(choices, favorites(choices).filter(wish => wish.facet != :place))
+    else => leader_among(choices, favorites(choices).filter(wish => wish.facet != :place))
   }
 }
 

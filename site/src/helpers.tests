@@ -139,3 +139,77 @@ pub const workbench_game: List<(Wish, Wish)> = [
   (:craft, :care),
   (:sea, :partner),
 ]
+
+// Being needed wins 5 of 6 and slow hours 1 of 3, but turn 11 goes to slow hours. Turns 14, 11 and
+// 9 put them on one circle.
+pub const open_door_game: List<(Wish, Wish)> = [
+  (:sea, :solitude),
+  (:craft, :slowness),
+  (:care, :city),
+  (:partner, :rhythm),
+  (:friends, :mountains),
+  (:discovery, :surprise),
+  (:care, :craft),
+  (:friends, :partner),
+  (:care, :discovery),
+  (:sea, :friends),
+  (:slowness, :care),
+  (:surprise, :rhythm),
+  (:mountains, :city),
+  (:discovery, :slowness),
+  (:care, :sea),
+  (:mountains, :surprise),
+  (:care, :friends),
+  (:surprise, :solitude),
+  (:partner, :mountains),
+  (:friends, :surprise),
+]
+
+// The sea leads. Being needed wins 2 of 5 and time alone 3 of 5, but turn 11 goes to being needed.
+pub const own_room_game: List<(Wish, Wish)> = [
+  (:city, :discovery),
+  (:sea, :surprise),
+  (:partner, :rhythm),
+  (:solitude, :slowness),
+  (:mountains, :craft),
+  (:friends, :care),
+  (:solitude, :partner),
+  (:sea, :mountains),
+  (:solitude, :friends),
+  (:sea, :city),
+  (:care, :solitude),
+  (:surprise, :slowness),
+  (:discovery, :craft),
+  (:partner, :care),
+  (:surprise, :rhythm),
+  (:sea, :solitude),
+  (:care, :slowness),
+  (:surprise, :discovery),
+  (:city, :care),
+  (:partner, :sea),
+]
+
+// Slow hours wins 5 of 6 and the city 1 of 3, but turn 11 goes to the city. The mountains have the
+// best record of the runners-up, but turns 14, 11 and 20 put being needed above them.
+pub const long_afternoon_game: List<(Wish, Wish)> = [
+  (:surprise, :sea),
+  (:slowness, :care),
+  (:rhythm, :city),
+  (:discovery, :mountains),
+  (:solitude, :craft),
+  (:friends, :partner),
+  (:slowness, :surprise),
+  (:solitude, :friends),
+  (:slowness, :rhythm),
+  (:discovery, :solitude),
+  (:city, :slowness),
+  (:care, :craft),
+  (:mountains, :sea),
+  (:care, :city),
+  (:slowness, :discovery),
+  (:mountains, :solitude),
+  (:discovery, :friends),
+  (:mountains, :surprise),
+  (:discovery, :care),
+  (:slowness, :mountains),
+]

@@ -1,5 +1,5 @@
 import ./fortune { favorites }
-import ./helpers { answers, solitude_game }
+import ./helpers { answers, open_door_game, solitude_game }
 
 fn gem(beads: [Bead], wish: Wish) -> Bead {
   beads.first_where(bead => bead.cut == :gem and bead.wish == wish) else panic("a gem is missing")
@@ -37,6 +37,10 @@ fn center(pairs: [(Wish, Wish)], seed: u32) -> Wish? {
 
 test "a finished pattern's center is a wish that nothing outranks" (seed: u32) {
   expect center(solitude_game, seed) == Wish.solitude
+}
+
+test "a favorite that was mostly chosen is at the center, and not one that beat it" (seed: u32) {
+  expect center(open_door_game, seed) == Wish.care
 }
 
 test "during play, the top of a chain is at the center, however well its foot has done" (

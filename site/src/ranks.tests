@@ -42,6 +42,14 @@ fn plain_best(choices: [Choice], qualified: [Wish], rivals: [Wish]) -> Wish? {
     .first()
 }
 
+// As above, but only among those with more wins than losses, if there are any.
+fn plain_lead(choices: [Choice], qualified: [Wish], rivals: [Wish]) -> Wish? {
+  mostly_chosen = qualified.filter(
+    wish => choices.count(it => it.chosen == wish) > choices.count(it => it.passed == wish)
+  )
+  plain_best(choices, mostly_chosen, rivals) else plain_best(choices, qualified, rivals)
+}
+
 fn expect_plain_picks(choices: [Choice]) {
   winners = Facet.all.filter_map(facet => {
     three = Wish.all.filter(wish => wish.facet == facet)
@@ -55,11 +63,11 @@ fn expect_plain_picks(choices: [Choice]) {
 
   expect favorites(choices) == winners
 
-  first = plain_best(choices, plain_tops(choices, winners, Wish.all), winners)
+  first = plain_lead(choices, plain_tops(choices, winners, Wish.all), winners)
   expect leader(choices) == first
 
   others = winners.filter(wish => wish.facet != :place)
-  next = plain_best(choices, plain_tops(choices, others, others), others)
+  next = plain_lead(choices, plain_tops(choices, others, others), others)
   expect subject(choices) == if first?.facet == Facet.place { next } else { first }
 }
 

@@ -1,5 +1,8 @@
 import test_tabs { css, role }
-import ./helpers { city_game, open_after, pick, sample_game, solitude_game, workbench_game }
+import ./helpers {
+  city_game, long_afternoon_game, open_after, open_door_game, own_room_game, pick, sample_game,
+  solitude_game, workbench_game,
+}
 
 with test_tabs
 
@@ -185,4 +188,24 @@ test "when a place leads, the title names the favorite that a chain of choices p
   expect tab.texts(css(".legend .favorite .wish"))
     == ["One dear person", "The sea", "Making things", "A steady rhythm"]
   expect tab.texts(css(".opening h2")) == ["The Workbench by the Sea"]
+}
+
+test "a favorite that was mostly chosen leads over one that wasn't, and ends the day" {
+  tab = open_after(open_door_game)
+  expect tab.texts(css(".opening h2")) == ["The Open Door by the Sea"]
+  expect tab.texts(css(".opening .note"))[0] == "You chose being needed on 5 of 6 offers."
+  expect tab.texts(css(".opening .sources"))[0] == "3 7 9 15 17 but not 11"
+  expect tab.texts(css(".detail .note")).last() == "You chose being needed on 5 of 6 offers."
+}
+
+test "a place that wasn't mostly chosen gives up the lead, and stays in the title" {
+  tab = open_after(long_afternoon_game)
+  expect tab.texts(css(".opening .note"))[0] == "You chose slow hours on 5 of 6 offers."
+  expect tab.texts(css(".opening h2")) == ["The Long Afternoon above the City"]
+}
+
+test "when a place leads, the title prefers a favorite that was mostly chosen" {
+  tab = open_after(own_room_game)
+  expect tab.texts(css(".prophecy"))[0] == "You will tell the time by the tide."
+  expect tab.texts(css(".opening h2")) == ["A Room of Your Own by the Sea"]
 }
