@@ -8,7 +8,7 @@ import ./hours {
 }
 import ./probe { hint_for, uncertain_pairs }
 import ./ranks { is_outranked, is_top, is_top_among, something_is_on_top, summit }
-import ./tallies { Tally, favorite_among, leader_among, tally, was_mostly_chosen }
+import ./tallies { Tally, favorite_among, leader_among, tally, unbeaten_among, was_mostly_chosen }
 import ./wishes { Facet, Wish }
 
 const open_questions_shown = 2
@@ -250,7 +250,9 @@ fn runner_up(choices: [Choice]) -> Finding? {
 
   winners = favorites(choices)
   others = Wish.all.filter(wish => not winners.has(wish) and win_count(choices, wish) > 0)
-  :favored(tally(choices, try others.max_by(wish => margin(choices, wish))))
+  best = try unbeaten_among(choices, others)
+    .max_by(wish => (margin(choices, wish), win_count(choices, wish)))
+  :favored(tally(choices, best))
 }
 
 fn most_refused(choices: [Choice]) -> Finding? {

@@ -1,4 +1,5 @@
-import ./helpers { answers, city_game, sample_game }
+import ./helpers { answers, city_game, long_afternoon_game, open_door_game, sample_game }
+import ./wishes { Wish }
 
 fn summary(finding: Finding) -> Text {
   subject = match finding {
@@ -42,6 +43,22 @@ test "a day with a favorite in every facet has each in its own hours, and ends w
     "evening, favored solitude: 6 9 11 13 17",
     "sleep, favored solitude: 6 9 11 13 17",
   ]
+}
+
+fn afternoon(pairs: [(Wish, Wish)]) -> Text? { runner_up(answers(pairs)).map(summary) }
+
+test "the afternoon passes over a better record that another runner-up outranks" {
+  expect afternoon(open_door_game) == "favored discovery: 6 14"
+  expect afternoon(long_afternoon_game) == "favored care: 12 14"
+}
+
+test "runners-up with the same margin are told apart by their wins, and then by the legend" {
+  pairs: List<(Wish, Wish)> = [
+    (:sea, :mountains), (:sea, :city), (:mountains, :craft), (:city, :craft), (:mountains, :care),
+    (:sea, :rhythm), (:friends, :mountains),
+  ]
+  expect afternoon(pairs[..4]) == "favored city: 4"
+  expect afternoon(pairs) == "favored mountains: 3 5"
 }
 
 test "dilemmas come before open questions" {

@@ -4,6 +4,7 @@ import ./choices { Choice, is_uncertain, loss_count, win_count }
 import ./dilemmas { has_circle }
 import ./findings { Finding }
 import ./fortune { Hour, favorites, leader }
+import ./ranks { outranks }
 import ./wishes { Facet, Wish }
 
 // Whether the choices give this hour anything to say.
@@ -51,14 +52,22 @@ pub spec fn is_also_ran(choices: [Choice], wish: Wish) -> Bool {
   win_count(choices, wish) > 0 and not favorites(choices).has(wish)
 }
 
-pub spec fn is_runner_up(choices: [Choice], wish: Wish) -> Bool {
+// No other also-ran outranks it.
+spec fn is_top_also_ran(choices: [Choice], wish: Wish) -> Bool {
   is_also_ran(choices, wish) and every other: Wish {
-    if is_also_ran(choices, other) { net_wins(choices, other) <= net_wins(choices, wish) }
+    if is_also_ran(choices, other) { not outranks(choices, other, wish) }
   }
 }
 
-spec fn net_wins(choices: [Choice], wish: Wish) -> Int {
-  win_count(choices, wish) - loss_count(choices, wish)
+pub spec fn is_runner_up(choices: [Choice], wish: Wish) -> Bool {
+  is_top_also_ran(choices, wish) and every other: Wish {
+    if is_top_also_ran(choices, other) { record(choices, other) <= record(choices, wish) }
+  }
+}
+
+// Wins less losses, and then wins.
+spec fn record(choices: [Choice], wish: Wish) -> (Int, Int) {
+  (win_count(choices, wish) - loss_count(choices, wish), win_count(choices, wish))
 }
 
 pub spec fn is_refused(choices: [Choice], wish: Wish) -> Bool {

@@ -1,7 +1,7 @@
 // Compares the fortune's picks with a slow, plain reading of the rules in README.md, which shares
 // no code with them.
 import random
-import ./fortune { favorites, leader, subject }
+import ./fortune { details, favorites, leader, subject }
 import ./helpers { answers }
 import ./session { Session }
 import ./wishes { Facet }
@@ -50,6 +50,11 @@ fn plain_lead(choices: [Choice], qualified: [Wish], rivals: [Wish]) -> Wish? {
   plain_best(choices, mostly_chosen, rivals) else plain_best(choices, qualified, rivals)
 }
 
+fn afternoon_wish(choices: [Choice]) -> Wish? {
+  detail = try details(choices).first_where(it => it.hour == :afternoon)
+  if detail.finding is :favored(it) { it.wish } else { none }
+}
+
 fn expect_plain_picks(choices: [Choice]) {
   winners = Facet.all.filter_map(facet => {
     three = Wish.all.filter(wish => wish.facet == facet)
@@ -69,11 +74,13 @@ fn expect_plain_picks(choices: [Choice]) {
   others = winners.filter(wish => wish.facet != :place)
   next = plain_lead(choices, plain_tops(choices, others, others), others)
   expect subject(choices) == if first?.facet == Facet.place { next } else { first }
+
+  // In the afternoon, losses to the other runners-up count no more than any others.
+  rest = Wish.all.filter(wish => not winners.has(wish) and choices.any(it => it.chosen == wish))
+  expect afternoon_wish(choices) == plain_best(choices, plain_tops(choices, rest, rest), [])
 }
 
-test "on every turn of a game, the favorites, the leader and the subject are as the rules say" (
-  seed: u32,
-) {
+test "on every turn of a game, each of the fortune's picks is as the rules say" (seed: u32) {
   var session = Session(seed), rng = random.new(seed)
   while session.pair() is some(pair) {
     if rng.below(2) == 0 {

@@ -82,7 +82,7 @@ pub spec fn was_mostly_chosen(choices: [Choice], wish: Wish) -> Bool {
 }
 
 // The rivals that were ever chosen, and that no other rival outranks.
-fn unbeaten_among(choices: [Choice], rivals: [Wish]) -> List<Wish> {
+pub fn unbeaten_among(choices: [Choice], rivals: [Wish]) -> List<Wish> {
   claim result.is_empty() == every wish in rivals { win_count(choices, wish) == 0 }
   claim every wish: Wish {
     result.has(wish)
