@@ -5,7 +5,10 @@ import ./tallies { Tally, is_true_tally }
 import ./wishes { Facet }
 
 pub type Finding =
+  // This wish is its facet's favorite.
   | favored(Tally)
+  // This wish was chosen at times, but isn't a favorite.
+  | runner_up(Tally)
   | refused(Tally)
   // Whenever this facet had something to offer, the person took something else.
   | let_go(facet: Facet, given_up: List<Choice>)
@@ -16,7 +19,7 @@ pub type Finding =
 // What each kind of finding has to mean.
 pub spec fn is_borne_out(choices: [Choice], finding: Finding) -> Bool {
   match finding {
-    :favored(it) => is_true_tally(choices, it) and not it.won.is_empty()
+    :favored(it) | :runner_up(it) => is_true_tally(choices, it) and not it.won.is_empty()
     :refused(it) => is_true_tally(choices, it) and it.won.is_empty() and not it.lost.is_empty()
     :let_go(facet, given_up) => not given_up.is_empty()
       and every choice in choices { choice.chosen.facet != facet }
@@ -33,7 +36,7 @@ pub spec fn is_borne_out(choices: [Choice], finding: Finding) -> Bool {
 // The choices that speak for a finding.
 pub fn Finding.cited(self) -> List<Choice> {
   match self {
-    :favored(it) => it.won
+    :favored(it) | :runner_up(it) => it.won
     :refused(it) => it.lost
     :let_go(_, given_up) => given_up
     :torn(dilemma) => dilemma.circle
@@ -43,7 +46,7 @@ pub fn Finding.cited(self) -> List<Choice> {
 
 // The choices that speak against it, which are shown too.
 pub fn Finding.despite(self) -> List<Choice> {
-  if self is :favored(it) { it.lost } else { [] }
+  if self is :favored(it) | :runner_up(it) { it.lost } else { [] }
 }
 
 // Nobody is told something on no evidence, or shown a choice that they didn't make.
@@ -59,12 +62,12 @@ pub proof fn findings_cite_real_choices(choices: [Choice], finding: Finding) {
 pub proof fn findings_cite_every_turn(choices: [Choice], finding: Finding, choice: Choice) {
   require is_borne_out(choices, finding) and choices.has(choice)
   claim finding.cited().has(choice) == match finding {
-    :favored(it) => choice.chosen == it.wish
+    :favored(it) | :runner_up(it) => choice.chosen == it.wish
     :refused(it) => choice.passed == it.wish
     :let_go(facet, _) => choice.passed.facet == facet
     :torn(dilemma) => dilemma.circle.has(choice)
     :left_open(a, b) => choice.chosen == a.wish or choice.chosen == b.wish
   }
 
-  claim finding.despite().has(choice) == (finding is :favored(it) and choice.passed == it.wish)
+  claim finding.despite().has(choice) == (finding is :favored(it) | :runner_up(it) and choice.passed == it.wish)
 }

@@ -195,11 +195,9 @@ pub fn details(choices: [Choice]) -> List<Detail> {
     result.last() is some(detail) and detail.finding is :favored(it) and it.wish == wish
   }
 
-  // Only the afternoon has room for a wish that isn't a favorite.
+  // Only a favorite is spoken of as one.
   claim every detail in result {
-    if detail.finding is :favored(it) and detail.hour != :afternoon {
-      favorites(choices).has(it.wish)
-    }
+    if detail.finding is :favored(it) { favorites(choices).has(it.wish) }
   }
 
   day = Hour.all.filter_map(hour => Detail { hour, finding: try finding_at(choices, hour) })
@@ -215,7 +213,7 @@ pub fn details(choices: [Choice]) -> List<Detail> {
 
 fn finding_at(choices: [Choice], hour: Hour) -> Finding? {
   claim if result is some(finding) { is_borne_out(choices, finding) }
-  claim if result is some(:favored(it)) and hour != :afternoon { favorites(choices).has(it.wish) }
+  claim if result is some(:favored(it)) { favorites(choices).has(it.wish) }
   claim (result is not none) == is_called_for(choices, hour)
   claim if result is some(finding) { suits(choices, hour, finding) }
 
@@ -246,13 +244,13 @@ fn verdict_on(choices: [Choice], facet: Facet) -> Finding? {
 fn runner_up(choices: [Choice]) -> Finding? {
   claim if result is some(finding) { is_borne_out(choices, finding) }
   claim (result is not none) == any wish: Wish { is_also_ran(choices, wish) }
-  claim if result is some(finding) { finding is :favored(it) and is_runner_up(choices, it.wish) }
+  claim if result is some(finding) { finding is :runner_up(it) and is_runner_up(choices, it.wish) }
 
   winners = favorites(choices)
   others = Wish.all.filter(wish => not winners.has(wish) and win_count(choices, wish) > 0)
   best = try unbeaten_among(choices, others)
     .max_by(wish => (margin(choices, wish), win_count(choices, wish)))
-  :favored(tally(choices, best))
+  :runner_up(tally(choices, best))
 }
 
 fn most_refused(choices: [Choice]) -> Finding? {

@@ -4,6 +4,7 @@ import ./wishes { Wish }
 fn summary(finding: Finding) -> Text {
   subject = match finding {
     :favored(it) => "favored {it.wish.name}"
+    :runner_up(it) => "runner-up {it.wish.name}"
     :refused(it) => "refused {it.wish.name}"
     :let_go(facet, _) => "let go {facet.name}"
     :torn(_) => "torn"
@@ -19,7 +20,7 @@ test "each hour of the day rests on the finding that was worked out by hand" {
     "let go calm: 2 3 4 12 13 16 20",
     "favored craft: 8 10 17",
     "favored friends: 2 9 14 19",
-    "favored partner: 4 12 15 18",
+    "runner-up partner: 4 12 15 18",
     "refused slowness: 2 12 13",
     "favored sea: 1 7 11 20",
     "favored friends: 2 9 14 19",
@@ -37,7 +38,7 @@ test "a day with a favorite in every facet has each in its own hours, and ends w
     "breakfast, favored rhythm: 12 15 18 20",
     "morning, favored craft: 1 8",
     "noon, favored solitude: 6 9 11 13 17",
-    "afternoon, favored partner: 3 7 14",
+    "afternoon, runner-up partner: 3 7 14",
     "teatime, refused mountains: 4 14 16",
     "dusk, favored city: 5 10",
     "evening, favored solitude: 6 9 11 13 17",
@@ -48,8 +49,8 @@ test "a day with a favorite in every facet has each in its own hours, and ends w
 fn afternoon(pairs: [(Wish, Wish)]) -> Text? { runner_up(answers(pairs)).map(summary) }
 
 test "the afternoon passes over a better record that another runner-up outranks" {
-  expect afternoon(open_door_game) == "favored discovery: 6 14"
-  expect afternoon(long_afternoon_game) == "favored care: 12 14"
+  expect afternoon(open_door_game) == "runner-up discovery: 6 14"
+  expect afternoon(long_afternoon_game) == "runner-up care: 12 14"
 }
 
 test "runners-up with the same margin are told apart by their wins, and then by the legend" {
@@ -57,8 +58,8 @@ test "runners-up with the same margin are told apart by their wins, and then by 
     (:sea, :mountains), (:sea, :city), (:mountains, :craft), (:city, :craft), (:mountains, :care),
     (:sea, :rhythm), (:friends, :mountains),
   ]
-  expect afternoon(pairs[..4]) == "favored city: 4"
-  expect afternoon(pairs) == "favored mountains: 3 5"
+  expect afternoon(pairs[..4]) == "runner-up city: 4"
+  expect afternoon(pairs) == "runner-up mountains: 3 5"
 }
 
 test "dilemmas come before open questions" {

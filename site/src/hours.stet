@@ -28,7 +28,7 @@ pub spec fn suits(choices: [Choice], hour: Hour, finding: Finding) -> Bool {
     :breakfast => is_verdict_on(choices, :calm, finding)
     :morning => is_verdict_on(choices, :work, finding)
     :noon | :evening => is_verdict_on(choices, :company, finding)
-    :afternoon => finding is :favored(it) and is_runner_up(choices, it.wish)
+    :afternoon => finding is :runner_up(it) and is_runner_up(choices, it.wish)
     :teatime => finding is :refused(it) and is_most_refused(choices, it.wish)
     :night => if has_circle(choices) { finding is :torn(_) } else { finding is :left_open(_, _) }
     :sleep => finding is :favored(it) and leader(choices) == it.wish

@@ -1,5 +1,5 @@
 import test_tabs { becomes_true }
-import ./helpers { open_after, sample_game, solitude_game }
+import ./helpers { city_game, open_after, sample_game, solitude_game }
 
 with test_tabs
 
@@ -37,5 +37,18 @@ test "the copied words lead with a wish that nothing outranks" {
     "",
     "You will turn out to be excellent company.",
     "[You chose time alone on 4 of 5 offers. See turns 3, 7, 9, 11, but not turn 13.]",
+  ]
+}
+
+test "the copied words say which favorites were never given up within their facet" {
+  tab = open_after(city_game)
+  tab.click("Copy the words")
+  notes = (tab.copied() else "").lines().filter(line => line.starts_with("["))
+  expect notes.map(line => Text(line))[2..5] == [
+    "[You chose the city on 2 of 4 offers, and never gave it up for another place. "
+      + "See turns 5, 10, but not turns 13, 18.]",
+    "[You chose a steady rhythm on 4 of 5 offers. See turns 12, 15, 18, 20, but not turn 6.]",
+    "[You chose making things on 2 of 5 offers, and never gave it up for other work. "
+      + "See turns 1, 8, but not turns 10, 17, 20.]",
   ]
 }

@@ -52,7 +52,7 @@ fn plain_lead(choices: [Choice], qualified: [Wish], rivals: [Wish]) -> Wish? {
 
 fn afternoon_wish(choices: [Choice]) -> Wish? {
   detail = try details(choices).first_where(it => it.hour == :afternoon)
-  if detail.finding is :favored(it) { it.wish } else { none }
+  if detail.finding is :runner_up(it) { it.wish } else { none }
 }
 
 fn expect_plain_picks(choices: [Choice]) {

@@ -1,4 +1,4 @@
-import test_tabs { css, role }
+import test_tabs { BrowserTab, css, role }
 import ./helpers {
   city_game, long_afternoon_game, open_after, open_door_game, own_room_game, pick, sample_game,
   solitude_game, workbench_game,
@@ -208,4 +208,34 @@ test "when a place leads, the title prefers a favorite that was mostly chosen" {
   tab = open_after(own_room_game)
   expect tab.texts(css(".prophecy"))[0] == "You will tell the time by the tide."
   expect tab.texts(css(".opening h2")) == ["A Room of Your Own by the Sea"]
+}
+
+// The note and the turns beside one of the day's details, counted from 1.
+fn evidence_at(tab: BrowserTab, position: Int) -> List<Text> {
+  tab.texts(css(".detail:nth-child({position}) :is(.note, .sources)"))
+}
+
+test "a favorite that was given up only for other things isn't called divided" {
+  tab = open_after(city_game)
+  expect evidence_at(tab, 1) == [
+    "You chose the city on 2 of 4 offers, and never gave it up for another place.",
+    "5 10 but not 13 18",
+  ]
+  expect evidence_at(tab, 2)[0] == "You chose a steady rhythm on 4 of 5 offers."
+  expect evidence_at(tab, 3) == [
+    "You chose making things on 2 of 5 offers, and never gave it up for other work.",
+    "1 8 but not 10 17 20",
+  ]
+  expect evidence_at(open_after(open_door_game), 2) == [
+    "You chose slow hours on 1 of 3 offers, and never gave it up for another kind of calm.",
+    "11 but not 2 14",
+  ]
+}
+
+test "the afternoon's wish isn't a favorite, so it's still called divided" {
+  tab = open_after(long_afternoon_game)
+  expect evidence_at(tab, 4)[0]
+    == "You chose time alone on 2 of 4 offers, and never gave it up for other company."
+  expect evidence_at(tab, 5)
+    == ["You were divided, and chose being needed on 2 of 4 offers.", "12 14 but not 2 19"]
 }

@@ -1,4 +1,4 @@
-import ./fortune { details, unsettled }
+import ./fortune { details, headlines, unsettled }
 import ./helpers { answers, sample_game }
 import ./session { Session }
 import ./tallies { tally }
@@ -14,10 +14,25 @@ test "a title names the leading wish and the place" {
 test "a note owns up when a wish lost as often as it won" {
   choices = answers(sample_game)
   expect note(:favored(tally(choices, :craft))) == "You chose making things on 3 of 4 offers."
-  expect note(:favored(tally(choices, :discovery)))
+  expect note(:runner_up(tally(choices, :discovery)))
     == "You were divided, and chose a big question on 1 of 3 offers."
-  expect note(:favored(tally(choices[..8], :craft)))
+  expect note(:runner_up(tally(choices[..8], :craft)))
     == "You were divided, and chose making things on 1 of 2 offers."
+}
+
+test "a favorite is called divided only once it's been given up within its own facet" {
+  choices = answers([(:sea, :city), (:craft, :sea), (:city, :mountains), (:mountains, :sea)])
+  expect note(:favored(tally(choices[..1], :sea))) == "You chose the sea on 1 of 1 offer."
+  expect note(:favored(tally(choices[..3], :sea)))
+    == "You chose the sea on 1 of 2 offers, and never gave it up for another place."
+  expect note(:favored(tally(choices, :sea)))
+    == "You were divided, and chose the sea on 1 of 3 offers."
+}
+
+test "a leading wish that wasn't mostly chosen has a favorite's note too" {
+  choices = answers([(:sea, :craft), (:craft, :friends), (:friends, :sea)])
+  expect note(headlines(choices)[0])
+    == "You chose a full table on 1 of 2 offers, and never gave it up for other company."
 }
 
 test "the night's argument climbs the circle in the direction that was chosen" {
@@ -92,13 +107,12 @@ test "every wish has words of its own for each hour that it can have" {
     }
 
     record = tally([], wish)
-    passages = (own_hours + [Hour.afternoon, Hour.sleep]).map(hour => fiction(Detail {
-      hour,
-      finding: :favored(record),
-    }))
+    passages =
+      (own_hours + [Hour.sleep]).map(hour => fiction(Detail { hour, finding: :favored(record) }))
 
+    cameo = fiction(Detail { hour: :afternoon, finding: :runner_up(record) })
     farewell = fiction(Detail { hour: :teatime, finding: :refused(record) })
-    for passage in passages + [farewell, prophecy(:favored(record))] {
+    for passage in passages + [cameo, farewell, prophecy(:favored(record))] {
       expect not passage.is_blank() and not said_so_far.has(passage)
       said_so_far.add(passage)
     }

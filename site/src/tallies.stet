@@ -30,6 +30,19 @@ pub fn Tally.offers(self) -> Int { @won.size + @lost.size }
 
 pub fn Tally.margin(self) -> Int { @won.size - @lost.size }
 
+// Whether its wish was never given up for another of the same facet.
+pub fn Tally.held_its_facet(self) -> Bool {
+  @lost.all(choice => choice.chosen.facet != @wish.facet)
+}
+
+// "Never" covers every choice that was made, and isn't withheld from anyone it's true of.
+pub proof fn never_means_never(choices: [Choice], cited: Tally) {
+  require is_true_tally(choices, cited)
+  claim cited.held_its_facet() == every choice in choices {
+    if choice.passed == cited.wish { choice.chosen.facet != choice.passed.facet }
+  }
+}
+
 // How often `wish` was given up for one of `rivals`.
 pub fn defeats(choices: [Choice], wish: Wish, rivals: [Wish]) -> Int {
   choices.count(choice => choice.passed == wish and rivals.has(choice.chosen))

@@ -1,6 +1,9 @@
 // Compares what's said of each finding with a plain reading of the choices, on any answers.
+import ./fortune { favorites }
 import ./helpers { answers }
 import ./wishes { Wish }
+
+const plain_others = ["other company", "another place", "other work", "another kind of calm"]
 
 fn plain_turns(choices: [Choice]) -> Text {
   numbers = choices.map(choice => "{choice.turn}")
@@ -14,13 +17,21 @@ fn plain_offers(count: Int) -> Text {
 // This takes just the finding's subject from it, and counts the choices again for itself.
 fn plain_note(choices: [Choice], finding: Finding) -> Text {
   match finding {
-    :favored(it) => {
+    :favored(it) | :runner_up(it) => {
       won = choices.filter(choice => choice.chosen == it.wish)
       lost = choices.filter(choice => choice.passed == it.wish)
-      start = if won.size > lost.size { "You chose" } else { "You were divided, and chose" }
+      score = "{it.wish.label} on {won.size} of {plain_offers(won.size + lost.size)}"
+      lost_at_home = lost.any(choice => choice.chosen.facet == choice.passed.facet)
+      start = if won.size > lost.size {
+        "You chose {score}"
+      } else if favorites(choices).has(it.wish) and not lost_at_home {
+        "You chose {score}, and never gave it up for {plain_others[Int(it.wish.facet)]}"
+      } else {
+        "You were divided, and chose {score}"
+      }
+
       end = if lost.is_empty() { "." } else { ", but not {plain_turns(lost)}." }
-      "{start} {it.wish.label} on {won.size} of {plain_offers(won.size + lost.size)}. "
-        + "See {plain_turns(won)}{end}"
+      "{start}. See {plain_turns(won)}{end}"
     }
     :refused(it) => {
       lost = choices.filter(choice => choice.passed == it.wish)
