@@ -5,6 +5,8 @@ import ./citations { Evidence, Turns }
 import ./dilemmas { latest_dilemma }
 import ./probe { Pair, hint_for }
 import ./tallies { tally }
+import ./wishes { Wish }
+import ./words { capitalized }
 
 pub view Aside(choices: [Choice], pair: Pair) {
   live hint = hint_for(choices, pair)
@@ -26,9 +28,22 @@ pub view Aside(choices: [Choice], pair: Pair) {
       <p>"Neither of these has come up yet."</p>
     } else if @hint.is_empty() {
       <p>"Nothing you've chosen so far says how these two compare."</p>
-    } else {
+    } else if @hint.for_left.is_empty() or @hint.for_right.is_empty() {
       <p>"These turns hint at an answer, but you may surprise yourself."</p>
-      <Turns choices={@hint}/>
+      <Turns choices={@hint.for_left + @hint.for_right}/>
+    } else {
+      <p>"Your turns point both ways."</p>
+      <div class="ways">
+        <Way upper={pair.left} lower={pair.right} chain={@hint.for_left}/>
+        <Way upper={pair.right} lower={pair.left} chain={@hint.for_right}/>
+      </div>
     }
+  </div>
+}
+
+view Way(upper: Wish, lower: Wish, chain: [Choice]) {
+  <div class="way">
+    <p>"{capitalized(upper.label)} over {lower.label}"</p>
+    <Turns choices={chain}/>
   </div>
 }

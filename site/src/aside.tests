@@ -1,5 +1,6 @@
 import test_tabs { css, wait }
-import ./helpers { offered, open_after, pick, sample_game }
+import ./helpers { answers, offered, open_after, pick, sample_game }
+import ./probe { next_pair }
 import ./wishes { Wish }
 
 with test_tabs
@@ -48,4 +49,78 @@ test "a long circle is mentioned on the turn after it closes, and only then" {
   wait(500ms)
   tab.click("Take back")
   expect tab.is_visible("Turn 5 of 20") and not tab.is_visible("You've found a dilemma.")
+}
+
+// With seed 7, the next pair is making things and the mountains, and chains join them both ways.
+const both_ways_game: List<(Wish, Wish)> = [
+  (:city, :slowness),
+  (:sea, :craft),
+  (:partner, :care),
+  (:solitude, :discovery),
+  (:mountains, :surprise),
+  (:rhythm, :friends),
+  (:city, :sea),
+  (:solitude, :partner),
+  (:city, :mountains),
+  (:rhythm, :solitude),
+  (:surprise, :city),
+  (:craft, :discovery),
+  (:surprise, :rhythm),
+  (:craft, :city),
+  (:care, :friends),
+  (:solitude, :slowness),
+]
+
+test "when chains run both ways, the hint shows a shortest one each way, the left day's first" {
+  tab = open_after(both_ways_game, seed: 7)
+  expect offered(tab) == ["making things", "the mountains"]
+  expect tab.texts(css(".aside p")) == [
+    "Your turns point both ways.",
+    "Making things over the mountains",
+    "The mountains over making things",
+  ]
+  expect tab.texts(css(".way .turns")) == ["14 9", "5 11 7 2"]
+}
+
+test "each bead of either chain brings back its turn" {
+  tab = open_after(both_ways_game, seed: 7)
+  for turn in [14, 9, 5, 11, 7, 2] {
+    (chosen, passed) = both_ways_game[turn - 1]
+    said = "{chosen.label} over {passed.label}"
+    tab.click("Turn {turn}: {said}")
+    expect tab.texts(css("dialog h2")) == ["On turn {turn} you chose {said}"]
+    tab.click("Close")
+  }
+}
+
+test "the two chains are kept apart, on a phone too" {
+  tab = open_after(both_ways_game, seed: 7)
+  tab.resize(each(340, 1000, 1366), 700)
+  [left, right] = tab.bounding_boxes(css(".way")) else panic("there are two chains")
+  expect left.x + left.width + 8.0 <= right.x
+  expect not tab.overflows_horizontally(css("html"))
+  expect not tab.overflows_horizontally(css(".way:first-child"))
+  expect not tab.overflows_horizontally(css(".way:last-child"))
+}
+
+test "a chain that runs just one way is shown alone, with no label" {
+  tab = open_after(sample_game[..19])
+  expect tab.texts(css(".aside p"))
+    == ["These turns hint at an answer, but you may surprise yourself."]
+  expect tab.texts(css(".aside .citation")) == ["8", "9"]
+}
+
+test "a dilemma that was just found takes the place of a hint that points both ways" {
+  pairs: List<(Wish, Wish)> = [
+    (:partner, :care), (:friends, :city), (:slowness, :mountains), (:sea, :discovery),
+    (:surprise, :craft), (:rhythm, :solitude), (:slowness, :surprise), (:friends, :partner),
+    (:rhythm, :slowness), (:friends, :sea), (:mountains, :rhythm), (:craft, :discovery),
+    (:sea, :mountains), (:care, :friends), (:solitude, :city), (:craft, :care),
+  ]
+  hint = hint_for(answers(pairs), next_pair(answers(pairs), 385))
+  expect not hint.for_left.is_empty() and not hint.for_right.is_empty()
+
+  tab = open_after(pairs, seed: 385)
+  expect tab.is_visible("You've found a dilemma.")
+  expect not tab.is_visible("Your turns point both ways.") and tab.count(css(".way")) == 0
 }

@@ -60,22 +60,27 @@ fn all_pairs() -> List<Pair> {
   Wish.all.flat_map(left => Wish.all.map(right => Pair { left, right }))
 }
 
-// A chain of choices between a pair's wishes, in either direction. It's empty if there's none.
-pub fn hint_for(choices: [Choice], pair: Pair) -> List<Choice> {
-  claim every choice in result { choices.has(choice) }
-  claim if not result.is_empty() {
-    is_chain(choices, result, pair.left, pair.right)
-      or is_chain(choices, result, pair.right, pair.left)
-  }
+// A shortest chain from each day's wish down to the other's. A side is empty if no chain runs that
+// way.
+pub data Hint { for_left: List<Choice>, for_right: List<Choice> }
 
+pub fn Hint.is_empty(self) -> Bool { @for_left.is_empty() and @for_right.is_empty() }
+
+pub fn hint_for(choices: [Choice], pair: Pair) -> Hint {
+  claim every choice in result.for_left + result.for_right { choices.has(choice) }
+  claim result.for_left.is_empty() or is_chain(choices, result.for_left, pair.left, pair.right)
+  claim result.for_right.is_empty() or is_chain(choices, result.for_right, pair.right, pair.left)
+
+  // A chain that runs one way never hides one that runs the other.
   claim if pair.left != pair.right {
-    result.is_empty()
-      == (not leads_down(choices, pair.left, pair.right)
-        and not leads_down(choices, pair.right, pair.left))
+    result.for_left.is_empty() == not leads_down(choices, pair.left, pair.right)
+      and result.for_right.is_empty() == not leads_down(choices, pair.right, pair.left)
   }
 
-  if chains_from(choices, pair.left).get(pair.right) is some(links) { return links }
-  chains_from(choices, pair.right).get(pair.left) else []
+  Hint {
+    for_left: chains_from(choices, pair.left).get(pair.right) else [],
+    for_right: chains_from(choices, pair.right).get(pair.left) else [],
+  }
 }
 
 fn standing(choices: [Choice], wish: Wish) -> Standing {
