@@ -18,6 +18,26 @@ COLORS = {
     "slowness": "a98bff", "rhythm": "cfe0ff", "surprise": "ec6bff",
 }
 
+# These are workbench_game and city_game in site/src/helpers.tests.
+WORKBENCH = """
+    rhythm>mountains care>city discovery>friends sea>craft solitude>surprise partner>slowness
+    care>discovery partner>solitude sea>rhythm care>partner sea>mountains slowness>surprise sea>care
+    rhythm>slowness craft>city partner>friends care>solitude partner>rhythm craft>care sea>partner
+"""
+CITY = """
+    craft>sea care>surprise partner>discovery friends>mountains city>slowness solitude>rhythm
+    partner>friends craft>care solitude>partner city>craft solitude>discovery rhythm>surprise
+    solitude>city partner>mountains rhythm>slowness sea>mountains solitude>craft rhythm>city
+    sea>care rhythm>craft
+"""
+
+# Only places are ever chosen, so the title names no other wish.
+ONLY_PLACES = """
+    sea>friends sea>partner sea>solitude sea>craft sea>care sea>discovery sea>slowness sea>rhythm
+    sea>surprise city>friends city>partner city>solitude city>craft city>care city>discovery
+    city>slowness city>rhythm city>surprise mountains>friends mountains>partner
+"""
+
 # Turns 9 to 20 go round all twelve wishes, which makes the longest dilemma that there can be.
 LONGEST = """
     solitude>friends sea>partner city>solitude mountains>sea craft>city care>mountains
@@ -29,6 +49,7 @@ LONGEST = """
 CASES = {
     "a game with a dilemma": (SAMPLE, [
         "The Long Table by the Sea",
+        "You chose the sea on 4 of 5 offers. See turns 1, 7, 11, 20, but not turn 14.",
         "You will never own enough chairs.",
         "You chose a full table on 4 of 5 offers. See turns 2, 9, 14, 19, but not turn 8.",
         "You will never quite decide between the sea, making things and a full table.",
@@ -38,6 +59,7 @@ CASES = {
     ]),
     "a game without one": (SAMPLE.replace("friends>sea", "sea>friends"), [
         "The Workbench by the Sea",
+        "You chose making things on 3 of 4 offers. See turns 8, 10, 17, but not turn 1.",
         "You will tell the time by the tide.",
         "You chose the sea on 5 of 5 offers. See turns 1, 7, 11, 14, 20.",
         "You may yet have to choose between a full table and the city.",
@@ -45,8 +67,40 @@ CASES = {
         "answers don't settle it. See turns 2, 9, 19, 5, 13.",
         FOOTER,
     ]),
+    "a game that a place leads": (WORKBENCH, [
+        "The Workbench by the Sea",
+        "You chose making things on 2 of 3 offers. See turns 15, 19, but not turn 4.",
+        "You will tell the time by the tide.",
+        "You chose the sea on 5 of 5 offers. See turns 4, 9, 11, 13, 20.",
+        "You may yet have to choose between one dear person and a big question.",
+        "You chose one dear person, and you chose a big question, but never between them. Your "
+        "other answers don't settle it. See turns 6, 8, 16, 18, 3.",
+        FOOTER,
+    ]),
+    "a place that wasn't mostly chosen": (CITY, [
+        "A Room of Your Own above the City",
+        "You chose the city on 2 of 4 offers, and never gave it up for another place. "
+        "See turns 5, 10, but not turns 13, 18.",
+        "You will turn out to be excellent company.",
+        "You chose time alone on 5 of 5 offers. See turns 6, 9, 11, 13, 17.",
+        "You may yet have to choose between one dear person and a steady rhythm.",
+        "You chose one dear person, and you chose a steady rhythm, but never between them. Your "
+        "other answers don't settle it. See turns 3, 7, 14, 12, 15, 18, 20.",
+        FOOTER,
+    ]),
+    "a title with just one wish": (ONLY_PLACES, [
+        "A Life by the Sea",
+        "You will tell the time by the tide.",
+        "You chose the sea on 9 of 9 offers. See turns 1, 2, 3, 4, 5, 6, 7, 8, 9.",
+        "You may yet have to choose between the sea and the city.",
+        "You chose the sea, and you chose the city, but never between them. Your other answers "
+        "don't settle it. See turns 1, 2, 3, 4, 5, 6, 7, 8, 9, 10, 11, 12, 13, 14, 15, 16, 17, 18.",
+        FOOTER,
+    ]),
     "the longest dilemma": (LONGEST, [
         "The Unfinished Map by the Sea",
+        "You were divided, and chose the sea on 2 of 4 offers. "
+        "See turns 2, 12, but not turns 4, 11.",
         "You will be wrong in ways that nobody has ever been wrong before.",
         "You chose a big question on 2 of 3 offers. See turns 7, 17, but not turn 16.",
         "You will never quite decide between a full table, one dear person, time alone, the sea, "

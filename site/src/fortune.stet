@@ -141,6 +141,25 @@ pub fn subject(choices: [Choice]) -> Wish? {
   }
 }
 
+// A title names its subject and the favorite place.
+spec fn is_in_title(choices: [Choice], wish: Wish) -> Bool {
+  subject(choices) == wish or (wish.facet == :place and favorites(choices).has(wish))
+}
+
+// What backs the wish that the title names besides the leading one, if it names another.
+pub fn title_backing(choices: [Choice]) -> Finding? {
+  claim if result is some(finding) { is_borne_out(choices, finding) }
+  claim if result is some(finding) { finding is :favored(it) and favorites(choices).has(it.wish) }
+  claim every wish: Wish {
+    (result is some(:favored(it)) and it.wish == wish)
+      == (is_in_title(choices, wish) and leader(choices) != wish)
+  }
+
+  first = try leader(choices)
+  other = if first.facet == :place { subject(choices) } else { favorite_in(choices, :place) }
+  :favored(tally(choices, try other))
+}
+
 fn heart(choices: [Choice]) -> Finding? {
   claim if result is some(finding) { is_borne_out(choices, finding) }
 

@@ -1,4 +1,6 @@
-import ./helpers { answers, city_game, long_afternoon_game, open_door_game, sample_game }
+import ./helpers {
+  answers, city_game, long_afternoon_game, open_door_game, sample_game, workbench_game,
+}
 import ./wishes { Wish }
 
 fn summary(finding: Finding) -> Text {
@@ -71,4 +73,14 @@ test "nothing is said about a facet that never came up" {
   expect details([]).is_empty()
   expect details(answers([(:sea, :city)])).map(detail => detail.hour)
     == [Hour.waking, Hour.teatime, Hour.dusk, Hour.sleep]
+}
+
+test "a title is backed by its place, or if that leads, by its subject" {
+  expect title_backing(answers(sample_game)).map(summary) == "favored sea: 1 7 11 20"
+  expect title_backing(answers(workbench_game)).map(summary) == "favored craft: 15 19"
+}
+
+test "\"A Life\" and \"Anywhere\" have nothing to back" {
+  expect title_backing(answers([(:mountains, :sea)])) is none
+  expect title_backing(answers([(:rhythm, :sea), (:craft, :city)])) is none
 }

@@ -1,7 +1,8 @@
 // Paints a pattern and its fortune as a picture to keep.
 import browser
 import ./brush { Brush, brush_for }
-import ./fortune { headlines }
+import ./findings { Finding }
+import ./fortune { headlines, title_backing }
 import ./mirrors { Sight, paint_kaleidoscope }
 import ./story { prophecy, title }
 import ./transcript { sourced_note }
@@ -36,15 +37,20 @@ fn new_canvas(pixels_across: Int, pixels_down: Int) -> HTMLCanvasElement {
 fn paint_words(brush: Brush, sight: Sight) -> F64 {
   var y = 568.0
   write(brush, edit y, title(sight.choices), 36, "#f7efe2")
+  if title_backing(sight.choices) is some(finding) { write_note(brush, edit y, finding) }
   for finding in headlines(sight.choices) {
     y += 14.0
     write(brush, edit y, prophecy(finding), 20, "#e3bc72", slant: "italic")
-    write(brush, edit y, sourced_note(finding), 12, "#b3a9cc")
+    write_note(brush, edit y, finding)
   }
 
   y += 24.0
   write(brush, edit y, "A work of fiction, from A Kaleidoscope of Somedays", 12, "#8f86ab")
   y + 30.0
+}
+
+fn write_note(brush: Brush, edit y: F64, finding: Finding) {
+  write(brush, edit y, sourced_note(finding), 12, "#b3a9cc")
 }
 
 // Writes centered lines below `y`, and moves it down past them.
