@@ -12,12 +12,25 @@ import threading
 
 SITE = pathlib.Path(os.environ["SITE"])
 
-# This is sample_game in site/src/helpers.tests.
+COLORS = {
+    "friends": "ff7849", "partner": "ff4f8b", "solitude": "ffb8c6",
+    "sea": "2cd3f0", "city": "5b8cff", "mountains": "35dd96",
+    "craft": "ffab24", "care": "b9e648", "discovery": "ffe97a",
+    "slowness": "a98bff", "rhythm": "cfe0ff", "surprise": "ec6bff",
+}
+
+# These are sample_game and city_game in site/src/helpers.tests.
 SAMPLE = """
     sea>craft friends>slowness care>rhythm partner>surprise city>solitude mountains>discovery
     sea>city craft>friends friends>partner craft>care sea>mountains partner>slowness city>slowness
     friends>sea partner>care discovery>rhythm craft>discovery partner>mountains friends>solitude
     sea>surprise
+"""
+CITY = """
+    craft>sea care>surprise partner>discovery friends>mountains city>slowness solitude>rhythm
+    partner>friends craft>care solitude>partner city>craft solitude>discovery rhythm>surprise
+    solitude>city partner>mountains rhythm>slowness sea>mountains solitude>craft rhythm>city
+    sea>care rhythm>craft
 """
 
 

@@ -7,28 +7,16 @@ of it, which presses the button and reports each line that it finds in the PNG.
 import pathlib
 import sys
 
-from built_site import SAMPLE, report_from
+from built_site import CITY, COLORS, SAMPLE, report_from
 
 READER = pathlib.Path(__file__).with_suffix(".js")
 FOOTER = "A work of fiction, from A Kaleidoscope of Somedays"
-COLORS = {
-    "friends": "ff7849", "partner": "ff4f8b", "solitude": "ffb8c6",
-    "sea": "2cd3f0", "city": "5b8cff", "mountains": "35dd96",
-    "craft": "ffab24", "care": "b9e648", "discovery": "ffe97a",
-    "slowness": "a98bff", "rhythm": "cfe0ff", "surprise": "ec6bff",
-}
 
-# These are workbench_game and city_game in site/src/helpers.tests.
+# This is workbench_game in site/src/helpers.tests.
 WORKBENCH = """
     rhythm>mountains care>city discovery>friends sea>craft solitude>surprise partner>slowness
     care>discovery partner>solitude sea>rhythm care>partner sea>mountains slowness>surprise sea>care
     rhythm>slowness craft>city partner>friends care>solitude partner>rhythm craft>care sea>partner
-"""
-CITY = """
-    craft>sea care>surprise partner>discovery friends>mountains city>slowness solitude>rhythm
-    partner>friends craft>care solitude>partner city>craft solitude>discovery rhythm>surprise
-    solitude>city partner>mountains rhythm>slowness sea>mountains solitude>craft rhythm>city
-    sea>care rhythm>craft
 """
 
 # Only places are ever chosen, so the title names no other wish.
