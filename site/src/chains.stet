@@ -22,11 +22,21 @@ spec fn is_closed(choices: [Choice], reached: Map<Wish, List<Choice>>) -> Bool {
   }
 }
 
+// Whether no choice gives a shorter way to a wish than the chain that reached it.
+spec fn has_no_shortcut(choices: [Choice], reached: Map<Wish, List<Choice>>) -> Bool {
+  every choice in choices {
+    if reached.has(choice.chosen) and reached.has(choice.passed) {
+      reached[choice.passed].size <= reached[choice.chosen].size + 1
+    }
+  }
+}
+
 // Finds every wish that a chain leads down to from `start`, with a shortest chain to each.
 pub fn chains_from(choices: [Choice], start: Wish) -> Map<Wish, List<Choice>> {
   claim result.has(start) and is_closed(choices, result)
   claim every end, links in result { is_chain(choices, links, start, end) }
   claim every end: Wish { result.has(end) == leads_down(choices, start, end) }
+  claim result[start].is_empty() and has_no_shortcut(choices, result)
   claim terminates
 
   var chains = Map<Wish, List<Choice>>()
@@ -36,6 +46,14 @@ pub fn chains_from(choices: [Choice], start: Wish) -> Map<Wish, List<Choice>> {
     invariant chains.size + unreached_count(Wish.all, chains) <= Wish.all.size + 1
     invariant every _, links in chains { links.size < chains.size }
     decreases unreached_count(Wish.all, chains)
+
+    // The nearest wishes are reached first.
+    invariant has_no_shortcut(choices, chains)
+    invariant every choice in choices {
+      if chains.has(choice.chosen) and not chains.has(choice.passed) {
+        every _, links in chains { links.size <= chains[choice.chosen].size + 1 }
+      }
+    }
 
     exits = choices.filter(choice => chains.has(choice.chosen) and not chains.has(choice.passed))
     nearest = exits.min_by(choice => chains[choice.chosen].size) else break
@@ -87,6 +105,7 @@ proof fn chain_is_reached(
 ) {
   require is_closed(choices, reached) and reached.has(from) and is_chain(choices, links, from, to)
   claim reached.has(to)
+  claim if has_no_shortcut(choices, reached) { reached[to].size <= reached[from].size + links.size }
 
   if not links.is_empty() {
     chain_is_reached(choices, reached, links[1..], links[0].passed, to)
@@ -104,4 +123,12 @@ pub proof fn chains_join(choices: [Choice], from: Wish, middle: Wish, to: Wish) 
   } by {
     chain_is_reached(choices, reached, links, middle, to)
   }
+}
+
+// No chain between two wishes is shorter than the one that's found.
+pub proof fn found_chain_is_shortest(choices: [Choice], links: [Choice], from: Wish, to: Wish) {
+  require is_chain(choices, links, from, to)
+  claim chains_from(choices, from).get(to) is some(found) and found.size <= links.size
+
+  chain_is_reached(choices, chains_from(choices, from), links, from, to)
 }

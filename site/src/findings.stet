@@ -69,5 +69,6 @@ pub proof fn findings_cite_every_turn(choices: [Choice], finding: Finding, choic
     :left_open(a, b) => choice.chosen == a.wish or choice.chosen == b.wish
   }
 
-  claim finding.despite().has(choice) == (finding is :favored(it) | :runner_up(it) and choice.passed == it.wish)
+  claim finding.despite().has(choice)
+    == (finding is :favored(it) | :runner_up(it) and choice.passed == it.wish)
 }

@@ -27,6 +27,11 @@ fn save_poster() {
 }
 
 fn copy_words() {
+  // Nobody is told that their fortune was kept when it wasn't.
+  claim before toasts.show(_, kind, _) {
+    if kind != :error { Clipboard.write returned true }
+  }
+
   if await Clipboard.write(transcript(game.choices)) {
     toasts.show("Your fortune is copied, ready to paste.", kind: :success)
   } else {

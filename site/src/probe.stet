@@ -1,7 +1,7 @@
 // Picks the next trade-off to ask about. The rule is that it has to be uncertain. The weights here
 // only say which of the uncertain ones would teach the most.
 import random
-import ./chains { chains_from, is_chain, leads_down }
+import ./chains { chains_from, found_chain_is_shortest, is_chain, leads_down }
 import ./choices { Choice, is_uncertain, turn_count }
 import ./enough_questions { something_is_uncertain }
 import ./tallies { defeats, tally }
@@ -80,6 +80,20 @@ pub fn hint_for(choices: [Choice], pair: Pair) -> Hint {
   Hint {
     for_left: chains_from(choices, pair.left).get(pair.right) else [],
     for_right: chains_from(choices, pair.right).get(pair.left) else [],
+  }
+}
+
+pub proof fn hints_are_shortest(choices: [Choice], pair: Pair, links: [Choice]) {
+  spec hint = hint_for(choices, pair)
+  claim if is_chain(choices, links, pair.left, pair.right) { hint.for_left.size <= links.size }
+  claim if is_chain(choices, links, pair.right, pair.left) { hint.for_right.size <= links.size }
+
+  if is_chain(choices, links, pair.left, pair.right) {
+    found_chain_is_shortest(choices, links, pair.left, pair.right)
+  }
+
+  if is_chain(choices, links, pair.right, pair.left) {
+    found_chain_is_shortest(choices, links, pair.right, pair.left)
   }
 }
 
