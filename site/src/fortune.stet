@@ -259,7 +259,8 @@ fn verdict_on(choices: [Choice], facet: Facet) -> Finding? {
   if given_up.is_empty() { none } else { :let_go(facet, given_up) }
 }
 
-// The best of the wishes that were chosen at times, but lost their facet to another.
+// The best of the wishes that were chosen at times, but lost their facet to another, leaving out
+// any that another of them outranks.
 fn runner_up(choices: [Choice]) -> Finding? {
   claim if result is some(finding) { is_borne_out(choices, finding) }
   claim (result is not none) == any wish: Wish { is_also_ran(choices, wish) }

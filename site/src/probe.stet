@@ -89,6 +89,7 @@ pub proof fn hints_are_shortest(choices: [Choice], pair: Pair, links: [Choice]) 
   claim if is_chain(choices, links, pair.right, pair.left) { hint.for_right.size <= links.size }
 
   if is_chain(choices, links, pair.left, pair.right) {
+    // Each side is what the search found from that day's wish.
     found_chain_is_shortest(choices, links, pair.left, pair.right)
   }
 
