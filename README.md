@@ -2,7 +2,7 @@
 
 A fortune toy for someone who's wondering what they want from life. Each turn shows two ordinary days, ten years from now. Pick the one that you'd rather wake up in, by clicking it or with ← and →, and the beads shift.
 
-After twenty turns you get your pattern, a fortune, and one whole day written as fiction. Each detail has numbered beads beside it, and pressing one brings back the turn that it came from. You can take choices back, save the picture, or copy the words. Your choices stay in your browser.
+After twenty turns you get your pattern, a fortune, and one whole day written as fiction. Each detail has numbered beads beside it, and pressing one brings back the turn that it came from. You can go on to settle its close calls and answer its open questions, take choices back, save the picture, or copy the words. Your choices stay in your browser.
 
 It's written in Stet, whose pages are experimental. It has only been tried in Chromium. These commands need Node 22.15 or later, the tests need Chromium too, and the scripts need Python 3.10 or later.
 
@@ -23,12 +23,24 @@ It's written in Stet, whose pages are experimental. It has only been tried in Ch
 - **The title** names the leading wish and the favorite place. When a place leads, its subject is picked from the other favorites, leaving out any that another of those outranks. The saved picture has no day to back the title, so it cites the wish that the title names besides the leading one. "A Life" and "Anywhere" name none.
 - **Among the wishes that qualify,** the pick is the one that lost least often to the others. A tie goes to the better record (wins less losses, and then wins), and then to the one that the legend lists first.
 - **For the lead and the title's subject, being mostly chosen counts first.** A wish with more wins than losses comes before one without, and the rule above then decides. Losses to all the wishes that qualify still count.
-- **A favorite that wasn't mostly chosen** stays in the day. If you never gave it up for a wish of its own facet, its note says so, as in "You chose the city on 1 of 3 offers, and never gave it up for another place." Any other wish with no more wins than losses gets "You were divided".
+- **A favorite that wasn't mostly chosen** stays in the day. If you never gave it up for a wish of its own facet, its note says so, as in "You chose the city on 1 of 3 offers, and never gave it up for another place." Any other chosen wish gets just its count.
 - **The afternoon's runner-up** is picked from the chosen wishes that aren't favorites, leaving out any that another of those outranks. It's the one with the best record, and then the one that the legend lists first.
 - **The glass around the center** goes by record alone.
 - **The fortune lists enough dilemmas** to take in every choice that's part of a circle. Where circles overlap, that may not be every circle.
-- **Taking a choice back** forgets it, so its pair is asked again.
-- **A second pick, or a second Take back, within half a second** is ignored, as a slip.
+- **Taking a choice back** forgets it, so its pair is asked again, extra or not.
+- **A second pick, or a second Take back, within half a second** is ignored, as a slip. So is a pick that soon after Settle the close calls or Answer it.
+- **The saved picture's title** never has one word alone on a line.
+
+## Going on past twenty
+
+- **A close call** is a facet's favorite and another wish of that facet, with no chain of choices between them either way. Wherever the favorite's note appears, it ends by naming them, as in "Nothing yet compares it with the sea or the mountains."
+- **Settle the close calls** offers the first, by the legend's order of facets and then of rivals. They're worked out afresh after each answer, and can be settled however many choices you've made.
+- **Answer it** offers an open question's pair, until you've made thirty choices.
+- **An extra turn** has the wish that the legend lists first on the left. If its pair was a close call and another is left, that one follows your answer. Otherwise the fortune returns, from its top. Back to my fortune leaves without answering, and so does a reload.
+- **When another tab changes the game,** an extra pair stays on offer only if it's still a close call, or still an open question with a button. Once it has gone, it doesn't come back unasked.
+- **Extra choices count like any others.** Past twenty, the rim spaces them all evenly.
+- **What changed** follows the fortune's opening lines, on the page and in the copied words, and cites every extra turn. It compares each favorite, and then the lead, with those of your first twenty choices.
+- **With no dilemma and no open question,** "What you couldn't settle" is left out.
 
 ## The rules, and how they're checked
 
