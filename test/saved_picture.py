@@ -87,7 +87,7 @@ CASES = {
     ]),
     "the longest dilemma": (LONGEST, [
         "The Unfinished Map by the Sea",
-        "You were divided, and chose the sea on 2 of 4 offers. "
+        "You chose the sea on 2 of 4 offers. "
         "See turns 2, 12, but not turns 4, 11.",
         "You will be wrong in ways that nobody has ever been wrong before.",
         "You chose a big question on 2 of 3 offers. See turns 7, 17, but not turn 16.",

@@ -215,7 +215,7 @@ fn evidence_at(tab: BrowserTab, position: Int) -> List<Text> {
   tab.texts(css(".detail:nth-child({position}) :is(.note, .sources)"))
 }
 
-test "a favorite that was given up only for other things isn't called divided" {
+test "a favorite that was given up only for other things has a note that says so" {
   tab = open_after(city_game)
   expect evidence_at(tab, 1) == [
     "You chose the city on 2 of 4 offers, and never gave it up for another place.",
@@ -232,10 +232,9 @@ test "a favorite that was given up only for other things isn't called divided" {
   ]
 }
 
-test "the afternoon's wish isn't a favorite, so it's still called divided" {
+test "the afternoon's wish isn't a favorite, so its note has just its count" {
   tab = open_after(long_afternoon_game)
   expect evidence_at(tab, 4)[0]
     == "You chose time alone on 2 of 4 offers, and never gave it up for other company."
-  expect evidence_at(tab, 5)
-    == ["You were divided, and chose being needed on 2 of 4 offers.", "12 14 but not 2 19"]
+  expect evidence_at(tab, 5) == ["You chose being needed on 2 of 4 offers.", "12 14 but not 2 19"]
 }

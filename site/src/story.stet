@@ -65,10 +65,9 @@ fn wondering(first: Str, second: Str) -> Text {
 // What the choices show, with nothing added.
 pub fn note(finding: Finding) -> Text {
   match finding {
-    :favored(it) | :runner_up(it) if it.margin() > 0 => "You chose {score(it)}."
-    :favored(it) if it.held_its_facet() =>
+    :favored(it) if it.margin() <= 0 and it.held_its_facet() =>
       "You chose {score(it)}, and never gave it up for {another(it.wish.facet)}."
-    :favored(it) | :runner_up(it) => "You were divided, and chose {score(it)}."
+    :favored(it) | :runner_up(it) => "You chose {score(it)}."
     :refused(it) => "You gave up {it.wish.label} on {share(it.lost.size, it.offers())}."
     :let_go(facet, _) => "Whenever {facet.name} was at stake, you traded it for something else."
     :torn(dilemma) => "You chose {listed(dilemma.circle.map(said))}. That goes round in a circle."

@@ -11,22 +11,21 @@ test "a title names the leading wish and the place" {
   expect title(answers([(:mountains, :sea)])) == "A Life in the Mountains"
 }
 
-test "a note owns up when a wish lost as often as it won" {
+test "a note gives just the count, even when a wish lost as often as it won" {
   choices = answers(sample_game)
   expect note(:favored(tally(choices, :craft))) == "You chose making things on 3 of 4 offers."
   expect note(:runner_up(tally(choices, :discovery)))
-    == "You were divided, and chose a big question on 1 of 3 offers."
+    == "You chose a big question on 1 of 3 offers."
   expect note(:runner_up(tally(choices[..8], :craft)))
-    == "You were divided, and chose making things on 1 of 2 offers."
+    == "You chose making things on 1 of 2 offers."
 }
 
-test "a favorite is called divided only once it's been given up within its own facet" {
+test "a favorite's note stops saying never once it's been given up within its own facet" {
   choices = answers([(:sea, :city), (:craft, :sea), (:city, :mountains), (:mountains, :sea)])
   expect note(:favored(tally(choices[..1], :sea))) == "You chose the sea on 1 of 1 offer."
   expect note(:favored(tally(choices[..3], :sea)))
     == "You chose the sea on 1 of 2 offers, and never gave it up for another place."
-  expect note(:favored(tally(choices, :sea)))
-    == "You were divided, and chose the sea on 1 of 3 offers."
+  expect note(:favored(tally(choices, :sea))) == "You chose the sea on 1 of 3 offers."
 }
 
 test "a leading wish that wasn't mostly chosen has a favorite's note too" {

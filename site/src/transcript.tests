@@ -27,7 +27,7 @@ fn plain_note(choices: [Choice], finding: Finding) -> Text {
       } else if favorites(choices).has(it.wish) and not lost_at_home {
         "You chose {score}, and never gave it up for {plain_others[Int(it.wish.facet)]}"
       } else {
-        "You were divided, and chose {score}"
+        "You chose {score}"
       }
 
       end = if lost.is_empty() { "." } else { ", but not {plain_turns(lost)}." }
