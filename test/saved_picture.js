@@ -80,5 +80,6 @@ function locate({ text, x, y, style, transform }, saved) {
 
   const shows =
     letters.length > 0 && letters.every((green) => green > 100) && gaps.every((green) => green < 100);
-  return { text, shows, left: start.x, right: end.x, top: start.y, bottom: end.y };
+  const edges = { left: start.x, right: end.x, top: start.y, bottom: end.y };
+  return { text, font: style.font, shows, ...edges };
 }

@@ -115,6 +115,11 @@ def problems_in(picture, answers, paragraphs):
     if words != " ".join(paragraphs):
         yield f"it says\n    {words}\n  in place of\n    {' '.join(paragraphs)}"
 
+    title_font = picture["lines"][0]["font"]
+    title_lines = [line["text"] for line in picture["lines"] if line["font"] == title_font]
+    if " ".join(title_lines) != paragraphs[0] or any(" " not in line for line in title_lines):
+        yield f"its title is broken as {title_lines}"
+
     bottom_so_far = 0
     for line in picture["lines"]:
         if not line["shows"]:

@@ -1,3 +1,6 @@
+import ./passages { passages_for }
+import ./wishes { Wish }
+
 type Word = a | sea | mountains
 
 test "wrapping keeps every word in order, and overruns only for a word that's too long alone" (
@@ -6,7 +9,21 @@ test "wrapping keeps every word in order, and overruns only for a word that's to
   room: u8,
 ) {
   text = ([first] + rest).map(word => Text(word.name)).join(" ")
-  lines = wrapped(text, line => line.size <= room)
+  lines = wrapped(words_of(text), line => line.size <= room)
   expect lines.join(" ") == text
   expect lines.all(line => line.size <= room or not line.has(' '))
+}
+
+// A line holds about 30 letters of a title, depending on the font.
+test "no title leaves a word alone on a line" {
+  starts = Wish.all.filter(wish => wish.facet != :place).map(wish => passages_for(wish).title)
+  ends: List<Text> = [" by the Sea", " above the City", " in the Mountains", ", Anywhere"]
+  room = each(24..40)
+  for start in starts + [Text("A Life")] {
+    for end in ends {
+      lines = wrapped(title_pieces(start + end), line => line.size <= room)
+      expect lines.join(" ") == start + end
+      expect lines.all(line => line.has(' ') and line.size <= room)
+    }
+  }
 }
