@@ -19,7 +19,7 @@ COLORS = {
     "slowness": "a98bff", "rhythm": "cfe0ff", "surprise": "ec6bff",
 }
 
-# These are sample_game and city_game in site/src/helpers.tests.
+# These are sample_game, city_game and close_game in site/src/helpers.tests.
 SAMPLE = """
     sea>craft friends>slowness care>rhythm partner>surprise city>solitude mountains>discovery
     sea>city craft>friends friends>partner craft>care sea>mountains partner>slowness city>slowness
@@ -31,6 +31,12 @@ CITY = """
     partner>friends craft>care solitude>partner city>craft solitude>discovery rhythm>surprise
     solitude>city partner>mountains rhythm>slowness sea>mountains solitude>craft rhythm>city
     sea>care rhythm>craft
+"""
+CLOSE = """
+    rhythm>sea craft>surprise city>discovery care>mountains slowness>solitude partner>friends
+    care>craft slowness>rhythm city>partner care>slowness city>friends mountains>sea care>city
+    slowness>sea partner>solitude surprise>discovery care>partner slowness>city surprise>mountains
+    slowness>partner
 """
 
 

@@ -7,7 +7,7 @@ of it, which presses the button and reports each line that it finds in the PNG.
 import pathlib
 import sys
 
-from built_site import CITY, COLORS, SAMPLE, report_from
+from built_site import CITY, CLOSE, COLORS, SAMPLE, report_from
 
 READER = pathlib.Path(__file__).with_suffix(".js")
 FOOTER = "A work of fiction, from A Kaleidoscope of Somedays"
@@ -76,10 +76,22 @@ CASES = {
         "other answers don't settle it. See turns 3, 7, 14, 12, 15, 18, 20.",
         FOOTER,
     ]),
+    "a place with two close calls": (CLOSE, [
+        "The Open Door above the City",
+        "You chose the city on 3 of 5 offers. Nothing yet compares it with the sea or the "
+        "mountains. See turns 3, 9, 11, but not turns 13, 18.",
+        "You will be the turning point in other people's stories.",
+        "You chose being needed on 5 of 5 offers. See turns 4, 7, 10, 13, 17.",
+        "You may yet have to choose between the city and room for surprise.",
+        "You chose the city, and you chose room for surprise, but never between them. Your "
+        "other answers don't settle it. See turns 3, 9, 11, 16, 19.",
+        FOOTER,
+    ]),
     "a title with just one wish": (ONLY_PLACES, [
         "A Life by the Sea",
         "You will tell the time by the tide.",
-        "You chose the sea on 9 of 9 offers. See turns 1, 2, 3, 4, 5, 6, 7, 8, 9.",
+        "You chose the sea on 9 of 9 offers. Nothing yet compares it with the city or the "
+        "mountains. See turns 1, 2, 3, 4, 5, 6, 7, 8, 9.",
         "You may yet have to choose between the sea and the city.",
         "You chose the sea, and you chose the city, but never between them. Your other answers "
         "don't settle it. See turns 1, 2, 3, 4, 5, 6, 7, 8, 9, 10, 11, 12, 13, 14, 15, 16, 17, 18.",

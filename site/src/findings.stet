@@ -1,12 +1,13 @@
 // Everything that the fortune says about someone is a Finding, which carries the choices behind it.
 import ./choices { Choice, is_uncertain }
 import ./dilemmas { Dilemma, is_circle }
+import ./ranks { are_uncompared }
 import ./tallies { Tally, is_true_tally }
-import ./wishes { Facet }
+import ./wishes { Facet, Wish }
 
 pub type Finding =
-  // This wish is its facet's favorite.
-  | favored(Tally)
+  // This wish is its facet's favorite, though nothing compares it with these rivals.
+  | favored(record: Tally, uncompared: List<Wish>)
   // This wish was chosen at times, but isn't a favorite.
   | runner_up(Tally)
   | refused(Tally)
@@ -19,7 +20,10 @@ pub type Finding =
 // What each kind of finding has to mean.
 pub spec fn is_borne_out(choices: [Choice], finding: Finding) -> Bool {
   match finding {
-    :favored(it) | :runner_up(it) => is_true_tally(choices, it) and not it.won.is_empty()
+    :favored(it, uncompared) => is_true_tally(choices, it)
+      and not it.won.is_empty()
+      and every rival: Wish { uncompared.has(rival) == are_uncompared(choices, it.wish, rival) }
+    :runner_up(it) => is_true_tally(choices, it) and not it.won.is_empty()
     :refused(it) => is_true_tally(choices, it) and it.won.is_empty() and not it.lost.is_empty()
     :let_go(facet, given_up) => not given_up.is_empty()
       and every choice in choices { choice.chosen.facet != facet }
@@ -36,7 +40,7 @@ pub spec fn is_borne_out(choices: [Choice], finding: Finding) -> Bool {
 // The choices that speak for a finding.
 pub fn Finding.cited(self) -> List<Choice> {
   match self {
-    :favored(it) | :runner_up(it) => it.won
+    :favored(it, _) | :runner_up(it) => it.won
     :refused(it) => it.lost
     :let_go(_, given_up) => given_up
     :torn(dilemma) => dilemma.circle
@@ -46,7 +50,7 @@ pub fn Finding.cited(self) -> List<Choice> {
 
 // The choices that speak against it, which are shown too.
 pub fn Finding.despite(self) -> List<Choice> {
-  if self is :favored(it) | :runner_up(it) { it.lost } else { [] }
+  if self is :favored(it, _) | :runner_up(it) { it.lost } else { [] }
 }
 
 // Nobody is told something on no evidence, or shown a choice that they didn't make.
@@ -62,7 +66,7 @@ pub proof fn findings_cite_real_choices(choices: [Choice], finding: Finding) {
 pub proof fn findings_cite_every_turn(choices: [Choice], finding: Finding, choice: Choice) {
   require is_borne_out(choices, finding) and choices.has(choice)
   claim finding.cited().has(choice) == match finding {
-    :favored(it) | :runner_up(it) => choice.chosen == it.wish
+    :favored(it, _) | :runner_up(it) => choice.chosen == it.wish
     :refused(it) => choice.passed == it.wish
     :let_go(facet, _) => choice.passed.facet == facet
     :torn(dilemma) => dilemma.circle.has(choice)
@@ -70,5 +74,5 @@ pub proof fn findings_cite_every_turn(choices: [Choice], finding: Finding, choic
   }
 
   claim finding.despite().has(choice)
-    == (finding is :favored(it) | :runner_up(it) and choice.passed == it.wish)
+    == (finding is :favored(it, _) | :runner_up(it) and choice.passed == it.wish)
 }

@@ -7,7 +7,7 @@ import ./hours {
   is_verdict_on, suits,
 }
 import ./probe { hint_for, uncertain_pairs }
-import ./ranks { is_outranked, is_top, is_top_among, something_is_on_top, summit }
+import ./ranks { is_outranked, is_top, is_top_among, something_is_on_top, summit, uncompared_with }
 import ./tallies { Tally, favorite_among, leader_among, tally, unbeaten_among, was_mostly_chosen }
 import ./wishes { Facet, Wish }
 
@@ -81,7 +81,7 @@ pub fn headlines(choices: [Choice]) -> List<Finding> {
   claim terminates
   claim every finding in result { is_borne_out(choices, finding) }
   claim if leader(choices) is some(wish) {
-    result.first() is some(:favored(it)) and it.wish == wish
+    result.first() is some(:favored(it, _)) and it.wish == wish
   }
 
   claim if has_circle(choices) { result.last() is some(:torn(_)) }
@@ -149,21 +149,28 @@ spec fn is_in_title(choices: [Choice], wish: Wish) -> Bool {
 // What backs the wish that the title names besides the leading one, if it names another.
 pub fn title_backing(choices: [Choice]) -> Finding? {
   claim if result is some(finding) { is_borne_out(choices, finding) }
-  claim if result is some(finding) { finding is :favored(it) and favorites(choices).has(it.wish) }
+  claim if result is some(finding) {
+    finding is :favored(it, _) and favorites(choices).has(it.wish)
+  }
+
   claim every wish: Wish {
-    (result is some(:favored(it)) and it.wish == wish)
+    (result is some(:favored(it, _)) and it.wish == wish)
       == (is_in_title(choices, wish) and leader(choices) != wish)
   }
 
   first = try leader(choices)
   other = if first.facet == :place { subject(choices) } else { favorite_in(choices, :place) }
-  :favored(tally(choices, try other))
+  favored(choices, try other)
 }
 
 fn heart(choices: [Choice]) -> Finding? {
   claim if result is some(finding) { is_borne_out(choices, finding) }
 
-  :favored(tally(choices, try leader(choices)))
+  favored(choices, try leader(choices))
+}
+
+fn favored(choices: [Choice], wish: Wish) -> Finding {
+  :favored(tally(choices, wish), uncompared_with(choices, wish))
 }
 
 // Every dilemma, and then the closest of the questions that were never reached.
@@ -207,16 +214,16 @@ pub fn details(choices: [Choice]) -> List<Detail> {
 
   // Nobody reads a day that leaves out one of their favorites, or ends on anything but the leader.
   claim every wish in favorites(choices) {
-    any detail in result { detail.finding is :favored(it) and it.wish == wish }
+    any detail in result { detail.finding is :favored(it, _) and it.wish == wish }
   }
 
   claim if leader(choices) is some(wish) {
-    result.last() is some(detail) and detail.finding is :favored(it) and it.wish == wish
+    result.last() is some(detail) and detail.finding is :favored(it, _) and it.wish == wish
   }
 
   // Only a favorite is spoken of as one.
   claim every detail in result {
-    if detail.finding is :favored(it) { favorites(choices).has(it.wish) }
+    if detail.finding is :favored(it, _) { favorites(choices).has(it.wish) }
   }
 
   day = Hour.all.filter_map(hour => Detail { hour, finding: try finding_at(choices, hour) })
@@ -232,7 +239,7 @@ pub fn details(choices: [Choice]) -> List<Detail> {
 
 fn finding_at(choices: [Choice], hour: Hour) -> Finding? {
   claim if result is some(finding) { is_borne_out(choices, finding) }
-  claim if result is some(:favored(it)) { favorites(choices).has(it.wish) }
+  claim if result is some(:favored(it, _)) { favorites(choices).has(it.wish) }
   claim (result is not none) == is_called_for(choices, hour)
   claim if result is some(finding) { suits(choices, hour, finding) }
 
@@ -250,11 +257,11 @@ fn finding_at(choices: [Choice], hour: Hour) -> Finding? {
 
 fn verdict_on(choices: [Choice], facet: Facet) -> Finding? {
   claim if result is some(finding) { is_borne_out(choices, finding) }
-  claim if result is some(:favored(it)) { favorites(choices).has(it.wish) }
+  claim if result is some(:favored(it, _)) { favorites(choices).has(it.wish) }
   claim (result is not none) == came_up(choices, facet)
   claim if result is some(finding) { is_verdict_on(choices, facet, finding) }
 
-  if favorite_in(choices, facet) is some(wish) { return :favored(tally(choices, wish)) }
+  if favorite_in(choices, facet) is some(wish) { return favored(choices, wish) }
   given_up = choices.filter(choice => choice.passed.facet == facet)
   if given_up.is_empty() { none } else { :let_go(facet, given_up) }
 }

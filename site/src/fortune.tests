@@ -5,7 +5,7 @@ import ./wishes { Wish }
 
 fn summary(finding: Finding) -> Text {
   subject = match finding {
-    :favored(it) => "favored {it.wish.name}"
+    :favored(it, _) => "favored {it.wish.name}"
     :runner_up(it) => "runner-up {it.wish.name}"
     :refused(it) => "refused {it.wish.name}"
     :let_go(facet, _) => "let go {facet.name}"

@@ -13,6 +13,30 @@ pub fn answers(pairs: [(Wish, Wish)]) -> List<Choice> {
   choices
 }
 
+// Every (upper, lower) pair that a chain of choices joins.
+pub fn plain_chains(choices: [Choice]) -> Set<(Wish, Wish)> {
+  var joined = Set.of(choices.map(choice => (choice.chosen, choice.passed)))
+  for middle in Wish.all {
+    for upper in Wish.all {
+      for lower in Wish.all {
+        if joined.has((upper, middle)) and joined.has((middle, lower)) {
+          joined.add((upper, lower))
+        }
+      }
+    }
+  }
+
+  joined
+}
+
+// The other wishes of its facet that no chain joins to `wish`.
+pub fn plain_uncompared(choices: [Choice], wish: Wish) -> List<Wish> {
+  joined = plain_chains(choices)
+  Wish.all
+    .filter(other => other != wish and other.facet == wish.facet)
+    .filter(other => not joined.has((wish, other)) and not joined.has((other, wish)))
+}
+
 // Saves a session that has these answers. A page that's open takes it for another tab's work.
 pub fn store_game(tab: BrowserTab, pairs: [(Wish, Wish)], seed: u32 = 1) {
   tab.store(:local, "somedays", "\{\"seed\":{seed},\"choices\":{json.encode(answers(pairs))}}")
@@ -113,6 +137,30 @@ pub const city_game: List<(Wish, Wish)> = [
   (:rhythm, :city),
   (:sea, :care),
   (:rhythm, :craft),
+]
+
+// Nothing compares the city with the sea or the mountains, or slow hours with room for surprise.
+pub const close_game: List<(Wish, Wish)> = [
+  (:rhythm, :sea),
+  (:craft, :surprise),
+  (:city, :discovery),
+  (:care, :mountains),
+  (:slowness, :solitude),
+  (:partner, :friends),
+  (:care, :craft),
+  (:slowness, :rhythm),
+  (:city, :partner),
+  (:care, :slowness),
+  (:city, :friends),
+  (:mountains, :sea),
+  (:care, :city),
+  (:slowness, :sea),
+  (:partner, :solitude),
+  (:surprise, :discovery),
+  (:care, :partner),
+  (:slowness, :city),
+  (:surprise, :mountains),
+  (:slowness, :partner),
 ]
 
 // The sea leads. One dear person has a better record than making things, but turns 19 and 10 put

@@ -31,7 +31,7 @@ pub spec fn suits(choices: [Choice], hour: Hour, finding: Finding) -> Bool {
     :afternoon => finding is :runner_up(it) and is_runner_up(choices, it.wish)
     :teatime => finding is :refused(it) and is_most_refused(choices, it.wish)
     :night => if has_circle(choices) { finding is :torn(_) } else { finding is :left_open(_, _) }
-    :sleep => finding is :favored(it) and leader(choices) == it.wish
+    :sleep => finding is :favored(it, _) and leader(choices) == it.wish
   }
 }
 
@@ -42,7 +42,7 @@ pub spec fn came_up(choices: [Choice], facet: Facet) -> Bool {
 // A facet's hours hold its favorite. Only if it has none do they say that it was let go.
 pub spec fn is_verdict_on(choices: [Choice], facet: Facet, finding: Finding) -> Bool {
   match finding {
-    :favored(it) => it.wish.facet == facet and favorites(choices).has(it.wish)
+    :favored(it, _) => it.wish.facet == facet and favorites(choices).has(it.wish)
     :let_go(lost, _) => lost == facet and every wish in favorites(choices) { wish.facet != facet }
     else => false
   }

@@ -49,6 +49,6 @@ test "the copied words say which favorites were never given up within their face
       + "See turns 5, 10, but not turns 13, 18.]",
     "[You chose a steady rhythm on 4 of 5 offers. See turns 12, 15, 18, 20, but not turn 6.]",
     "[You chose making things on 2 of 5 offers, and never gave it up for other work. "
-      + "See turns 1, 8, but not turns 10, 17, 20.]",
+      + "Nothing yet compares it with a big question. See turns 1, 8, but not turns 10, 17, 20.]",
   ]
 }

@@ -68,3 +68,17 @@ proof fn outranking_carries_down(choices: [Choice], upper: Wish) {
     if leads_down(choices, a, b) and leads_down(choices, b, c) { chains_join(choices, a, b, c) }
   }
 }
+
+// They're two wishes of one facet, and no chain runs between them either way.
+pub spec fn are_uncompared(choices: [Choice], a: Wish, b: Wish) -> Bool {
+  a != b and a.facet == b.facet and not leads_down(choices, a, b) and not leads_down(choices, b, a)
+}
+
+// The other wishes of its facet that nothing compares with `wish`, in the legend's order.
+pub fn uncompared_with(choices: [Choice], wish: Wish) -> List<Wish> {
+  claim every rival: Wish { result.has(rival) == are_uncompared(choices, wish, rival) }
+
+  below = chains_from(choices, wish)
+  wish.facet.wishes()
+    .filter(rival => not below.has(rival) and not chains_from(choices, rival).has(wish))
+}

@@ -2,25 +2,9 @@
 // no code with them.
 import random
 import ./fortune { details, favorites, leader, subject }
-import ./helpers { answers }
+import ./helpers { answers, plain_chains }
 import ./session { Session }
 import ./wishes { Facet }
-
-// Every (upper, lower) pair that a chain of choices joins.
-fn plain_chains(choices: [Choice]) -> Set<(Wish, Wish)> {
-  var joined = Set.of(choices.map(choice => (choice.chosen, choice.passed)))
-  for middle in Wish.all {
-    for upper in Wish.all {
-      for lower in Wish.all {
-        if joined.has((upper, middle)) and joined.has((middle, lower)) {
-          joined.add((upper, lower))
-        }
-      }
-    }
-  }
-
-  joined
-}
 
 // The chosen wishes among `wishes` that none of `judges` outranks.
 fn plain_tops(choices: [Choice], wishes: [Wish], judges: [Wish]) -> List<Wish> {

@@ -1,7 +1,7 @@
 import test_tabs { BrowserTab, css, role }
 import ./helpers {
-  city_game, long_afternoon_game, open_after, open_door_game, own_room_game, pick, sample_game,
-  solitude_game, workbench_game,
+  city_game, close_game, long_afternoon_game, open_after, open_door_game, own_room_game, pick,
+  sample_game, solitude_game, workbench_game,
 }
 
 with test_tabs
@@ -223,7 +223,8 @@ test "a favorite that was given up only for other things has a note that says so
   ]
   expect evidence_at(tab, 2)[0] == "You chose a steady rhythm on 4 of 5 offers."
   expect evidence_at(tab, 3) == [
-    "You chose making things on 2 of 5 offers, and never gave it up for other work.",
+    "You chose making things on 2 of 5 offers, and never gave it up for other work. "
+      + "Nothing yet compares it with a big question.",
     "1 8 but not 10 17 20",
   ]
   expect evidence_at(open_after(open_door_game), 2) == [
@@ -237,4 +238,17 @@ test "the afternoon's wish isn't a favorite, so its note has just its count" {
   expect evidence_at(tab, 4)[0]
     == "You chose time alone on 2 of 4 offers, and never gave it up for other company."
   expect evidence_at(tab, 5) == ["You chose being needed on 2 of 4 offers.", "12 14 but not 2 19"]
+}
+
+test "a favorite's note owns up to its close calls, and a runner-up has none" {
+  tab = open_after(close_game)
+  expect evidence_at(tab, 1) == [
+    "You chose the city on 3 of 5 offers. Nothing yet compares it with the sea or the mountains.",
+    "3 9 11 but not 13 18",
+  ]
+  expect evidence_at(tab, 7) == evidence_at(tab, 1)
+  expect evidence_at(tab, 2)[0]
+    == "You chose slow hours on 5 of 6 offers. Nothing yet compares it with room for surprise."
+  expect evidence_at(tab, 3)[0] == "You chose being needed on 5 of 5 offers."
+  expect evidence_at(tab, 5)[0] == "You chose making things on 1 of 2 offers."
 }

@@ -19,7 +19,7 @@ pub fn title(choices: [Choice]) -> Text {
 
 pub fn prophecy(finding: Finding) -> Text {
   match finding {
-    :favored(it) | :runner_up(it) => passages_for(it.wish).prophecy
+    :favored(it, _) | :runner_up(it) => passages_for(it.wish).prophecy
     :refused(it) => "You will not miss {it.wish.label}."
     :let_go(facet, _) => "You will not fuss about {facet.name}."
     :torn(dilemma) => {
@@ -33,7 +33,7 @@ pub fn prophecy(finding: Finding) -> Text {
 pub fn fiction(detail: Detail) -> Text {
   is_reprise = detail.hour is :dusk | :evening
   match detail.finding {
-    :favored(it) | :runner_up(it) => passage_at(detail.hour, it.wish)
+    :favored(it, _) | :runner_up(it) => passage_at(detail.hour, it.wish)
     :refused(it) => passages_for(it.wish).farewell
     :let_go(facet, _) => if is_reprise { plain_passages(facet).1 } else { plain_passages(facet).0 }
     :torn(dilemma) => circling(dilemma.circle.map(choice => passages_for(choice.chosen).longing))
@@ -65,15 +65,24 @@ fn wondering(first: Str, second: Str) -> Text {
 // What the choices show, with nothing added.
 pub fn note(finding: Finding) -> Text {
   match finding {
-    :favored(it) if it.margin() <= 0 and it.held_its_facet() =>
-      "You chose {score(it)}, and never gave it up for {another(it.wish.facet)}."
-    :favored(it) | :runner_up(it) => "You chose {score(it)}."
+    :favored(it, uncompared) => favorite_note(it) + caveat(uncompared)
+    :runner_up(it) => "You chose {score(it)}."
     :refused(it) => "You gave up {it.wish.label} on {share(it.lost.size, it.offers())}."
     :let_go(facet, _) => "Whenever {facet.name} was at stake, you traded it for something else."
     :torn(dilemma) => "You chose {listed(dilemma.circle.map(said))}. That goes round in a circle."
     :left_open(a, b) => "You chose {a.wish.label}, and you chose {b.wish.label}, but never between "
       + "them. Your other answers don't settle it."
   }
+}
+
+fn favorite_note(it: Tally) -> Text {
+  if it.margin() > 0 or not it.held_its_facet() { return "You chose {score(it)}." }
+  "You chose {score(it)}, and never gave it up for {another(it.wish.facet)}."
+}
+
+fn caveat(uncompared: [Wish]) -> Text {
+  if uncompared.is_empty() { return "" }
+  " Nothing yet compares it with {uncompared.map(rival => Text(rival.label)).join(" or ")}."
 }
 
 table another(facet: Facet) -> Str {

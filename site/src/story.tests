@@ -13,7 +13,7 @@ test "a title names the leading wish and the place" {
 
 test "a note gives just the count, even when a wish lost as often as it won" {
   choices = answers(sample_game)
-  expect note(:favored(tally(choices, :craft))) == "You chose making things on 3 of 4 offers."
+  expect note(:favored(tally(choices, :craft), [])) == "You chose making things on 3 of 4 offers."
   expect note(:runner_up(tally(choices, :discovery)))
     == "You chose a big question on 1 of 3 offers."
   expect note(:runner_up(tally(choices[..8], :craft)))
@@ -22,16 +22,17 @@ test "a note gives just the count, even when a wish lost as often as it won" {
 
 test "a favorite's note stops saying never once it's been given up within its own facet" {
   choices = answers([(:sea, :city), (:craft, :sea), (:city, :mountains), (:mountains, :sea)])
-  expect note(:favored(tally(choices[..1], :sea))) == "You chose the sea on 1 of 1 offer."
-  expect note(:favored(tally(choices[..3], :sea)))
+  expect note(:favored(tally(choices[..1], :sea), [])) == "You chose the sea on 1 of 1 offer."
+  expect note(:favored(tally(choices[..3], :sea), []))
     == "You chose the sea on 1 of 2 offers, and never gave it up for another place."
-  expect note(:favored(tally(choices, :sea))) == "You chose the sea on 1 of 3 offers."
+  expect note(:favored(tally(choices, :sea), [])) == "You chose the sea on 1 of 3 offers."
 }
 
 test "a leading wish that wasn't mostly chosen has a favorite's note too" {
   choices = answers([(:sea, :craft), (:craft, :friends), (:friends, :sea)])
   expect note(headlines(choices)[0])
-    == "You chose a full table on 1 of 2 offers, and never gave it up for other company."
+    == "You chose a full table on 1 of 2 offers, and never gave it up for other company. "
+      + "Nothing yet compares it with one dear person or time alone."
 }
 
 test "the night's argument climbs the circle in the direction that was chosen" {
@@ -106,12 +107,14 @@ test "every wish has words of its own for each hour that it can have" {
     }
 
     record = tally([], wish)
-    passages =
-      (own_hours + [Hour.sleep]).map(hour => fiction(Detail { hour, finding: :favored(record) }))
+    passages = (own_hours + [Hour.sleep]).map(hour => fiction(Detail {
+      hour,
+      finding: :favored(record, []),
+    }))
 
     cameo = fiction(Detail { hour: :afternoon, finding: :runner_up(record) })
     farewell = fiction(Detail { hour: :teatime, finding: :refused(record) })
-    for passage in passages + [cameo, farewell, prophecy(:favored(record))] {
+    for passage in passages + [cameo, farewell, prophecy(:favored(record, []))] {
       expect not passage.is_blank() and not said_so_far.has(passage)
       said_so_far.add(passage)
     }

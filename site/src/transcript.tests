@@ -1,6 +1,6 @@
 // Compares what's said of each finding with a plain reading of the choices, on any answers.
 import ./fortune { favorites }
-import ./helpers { answers }
+import ./helpers { answers, plain_uncompared }
 import ./wishes { Wish }
 
 const plain_others = ["other company", "another place", "other work", "another kind of calm"]
@@ -17,7 +17,7 @@ fn plain_offers(count: Int) -> Text {
 // This takes just the finding's subject from it, and counts the choices again for itself.
 fn plain_note(choices: [Choice], finding: Finding) -> Text {
   match finding {
-    :favored(it) | :runner_up(it) => {
+    :favored(it, _) | :runner_up(it) => {
       won = choices.filter(choice => choice.chosen == it.wish)
       lost = choices.filter(choice => choice.passed == it.wish)
       score = "{it.wish.label} on {won.size} of {plain_offers(won.size + lost.size)}"
@@ -30,8 +30,15 @@ fn plain_note(choices: [Choice], finding: Finding) -> Text {
         "You chose {score}"
       }
 
+      caveat = match plain_uncompared(choices, it.wish) {
+        _ if not favorites(choices).has(it.wish) => ""
+        [one] => " Nothing yet compares it with {one.label}."
+        [one, other] => " Nothing yet compares it with {one.label} or {other.label}."
+        else => ""
+      }
+
       end = if lost.is_empty() { "." } else { ", but not {plain_turns(lost)}." }
-      "{start}. See {plain_turns(won)}{end}"
+      "{start}.{caveat} See {plain_turns(won)}{end}"
     }
     :refused(it) => {
       lost = choices.filter(choice => choice.passed == it.wish)
