@@ -2,7 +2,11 @@
 import json { Json }
 import ./wishes { Wish }
 
+// The fortune comes after this many choices.
 pub const turn_count = 20
+
+// After this turn, only close calls can be answered.
+pub const last_open_turn = 30
 
 // On this turn, counted from 1, the person took the day with one wish and gave up the other.
 pub data Choice { turn: Int, chosen: Wish, passed: Wish } where chosen != passed

@@ -6,7 +6,7 @@ import ./hours {
   came_up, has_open_question, is_also_ran, is_called_for, is_most_refused, is_refused, is_runner_up,
   is_verdict_on, suits,
 }
-import ./probe { hint_for, uncertain_pairs }
+import ./probe { Pair, hint_for, uncertain_pairs }
 import ./ranks { is_outranked, is_top, is_top_among, something_is_on_top, summit, uncompared_with }
 import ./tallies { Tally, favorite_among, leader_among, tally, unbeaten_among, was_mostly_chosen }
 import ./wishes { Facet, Wish }
@@ -291,12 +291,17 @@ fn most_refused(choices: [Choice]) -> Finding? {
   :refused(tally(choices, try refused.max_by(wish => loss_count(choices, wish))))
 }
 
-// A question matters most when no chain hints at its answer, and even its weaker wish did well.
 fn open_questions(choices: [Choice]) -> List<Finding> {
   claim every finding in result { is_borne_out(choices, finding) }
   claim every finding in result { finding is :left_open(_, _) }
   claim result.is_empty() == not has_open_question(choices)
 
+  open_pairs(choices)
+    .map(pair => Finding.left_open(tally(choices, pair.left), tally(choices, pair.right)))
+}
+
+// A question matters most when no chain hints at its answer, and even its weaker wish did well.
+pub fn open_pairs(choices: [Choice]) -> List<Pair> {
   var pairs = uncertain_pairs(choices).filter(
     pair => Int(pair.left) < Int(pair.right)
       and win_count(choices, pair.left) > 0
@@ -309,7 +314,7 @@ fn open_questions(choices: [Choice]) -> List<Finding> {
     )
   )
   pairs.truncate(open_questions_shown)
-  pairs.map(pair => Finding.left_open(tally(choices, pair.left), tally(choices, pair.right)))
+  pairs
 }
 
 fn margin(choices: [Choice], wish: Wish) -> Int {

@@ -34,4 +34,4 @@ pub fn start_over() { save(:start_over(new_seed())) }
 
 // The claims in app.stet say when this may be called, and that nothing else writes to storage. They
 // let off whatever it does, so keep it to this one line.
-fn save(change: Change) { @saved.change(it => it.apply(change)) }
+fn save(change: Change) { _ = @saved.change(it => it.apply(change)) }

@@ -37,9 +37,14 @@ pub fn plain_uncompared(choices: [Choice], wish: Wish) -> List<Wish> {
     .filter(other => not joined.has((wish, other)) and not joined.has((other, wish)))
 }
 
+// The text that a session with these answers is saved as.
+pub fn saved_text(pairs: [(Wish, Wish)], seed: u32 = 1) -> Text {
+  "\{\"seed\":{seed},\"choices\":{json.encode(answers(pairs))}}"
+}
+
 // Saves a session that has these answers. A page that's open takes it for another tab's work.
 pub fn store_game(tab: BrowserTab, pairs: [(Wish, Wish)], seed: u32 = 1) {
-  tab.store(:local, "somedays", "\{\"seed\":{seed},\"choices\":{json.encode(answers(pairs))}}")
+  tab.store(:local, "somedays", saved_text(pairs, seed: seed))
 }
 
 // Opens the page on a saved session that has these answers.
@@ -137,6 +142,20 @@ pub const city_game: List<(Wish, Wish)> = [
   (:rhythm, :city),
   (:sea, :care),
   (:rhythm, :craft),
+]
+
+// These ten extra choices leave no dilemma and no open question, but still one close call.
+pub const answered_game: List<(Wish, Wish)> = city_game + [
+  (Wish.partner, Wish.rhythm),
+  (Wish.friends, Wish.sea),
+  (Wish.friends, Wish.rhythm),
+  (Wish.solitude, Wish.friends),
+  (Wish.friends, Wish.city),
+  (Wish.partner, Wish.sea),
+  (Wish.friends, Wish.care),
+  (Wish.partner, Wish.craft),
+  (Wish.city, Wish.sea),
+  (Wish.rhythm, Wish.care),
 ]
 
 // Nothing compares the city with the sea or the mountains, or slow hours with room for surprise.

@@ -1,17 +1,22 @@
-// One person's run of up to twenty choices. Other files can't write its fields, and saved text that
+// One person's run of choices. Other files can't write its fields, and saved text that
 // breaks its claims isn't loaded, so they hold for every session that the page ever has.
 import json { Json }
-import ./choices { Choice, is_uncertain, turn_count }
+import ./choices { Choice, is_uncertain, last_open_turn, turn_count }
+import ./extras { can_ask, close_calls, is_close_call, pair_of }
 import ./probe { Pair, next_pair }
 import ./wishes { Wish }
 
 pub type Session { pub readonly seed: u32, pub readonly choices: List<Choice> }
-  claim @choices.size <= turn_count
   claim every i, choice in @choices { choice.turn == i + 1 }
+  // A close call stays within one facet. This says no more than that, so that a change to how
+  // favorites are picked can't lose anyone's game.
+  claim every i, choice in @choices {
+    i < last_open_turn or choice.chosen.facet == choice.passed.facet
+  }
   // Each choice answered something that the ones before it had left uncertain.
   claim every i, choice in @choices { is_uncertain(@choices[..i], choice.chosen, choice.passed) }
   // No two wishes meet twice, even with their sides swapped.
-  // allow(slow-guard): The first claim keeps the list to twenty.
+  // allow(slow-guard): There are only 66 pairs to be uncertain about.
   claim every later, choice in @choices {
     every earlier in 0..later { not @choices[earlier].weighs(choice.chosen, choice.passed) }
   }
@@ -24,22 +29,28 @@ pub fn Session.new(seed: u32) -> Session {
   Session { seed, choices: [] }
 }
 
-// The pair to show now, or none once all the choices are made.
-pub fn Session.pair(self) -> Pair? {
+// The pair to show now, or none for the fortune. From twenty choices on, there's one only if it was
+// asked for, and still can be.
+pub fn Session.pair(self, asked: Pair? = none) -> Pair? {
   claim never panics
   claim terminates
-  claim (result is none) == (@choices.size == turn_count)
+  claim if @choices.size < turn_count {
+    result is not none
+  } else {
+    result is none or result == asked
+  }
+
   claim if result is some(pair) {
     is_uncertain(@choices, pair.left, pair.right)
       and every choice in @choices { not choice.weighs(pair.left, pair.right) }
   }
 
-  if @choices.size == turn_count { return none }
-  next_pair(@choices, @seed)
+  if @choices.size < turn_count { return next_pair(@choices, @seed) }
+  if can_ask(@choices, try asked) { asked } else { none }
 }
 
 spec fn is_on_offer(session: Session, a: Wish, b: Wish) -> Bool {
-  session.pair() is some(pair)
+  session.pair(asked: pair_of(a, b)) is some(pair)
     and (pair == Pair { left: a, right: b } or pair == Pair { left: b, right: a })
 }
 
@@ -53,7 +64,7 @@ pub fn Session.choose(edit self, chosen: Wish, passed: Wish) {
     @choices == old @choices
   }
 
-  pair = @pair() else return
+  pair = @pair(asked: pair_of(chosen, passed)) else return
   if chosen == passed { return }
   choice = Choice { turn: @choices.size + 1, chosen, passed }
   if choice.weighs(pair.left, pair.right) { @choices.push(choice) }
@@ -69,7 +80,8 @@ pub fn Session.take_back(edit self) {
 // All that the page can do to a session.
 pub type Change = choose(chosen: Wish, passed: Wish) | take_back | start_over(seed: u32)
 
-pub fn Session.apply(edit self, change: Change) {
+// Returns the extra pair to ask next, if there is one.
+pub fn Session.apply(edit self, change: Change) -> Pair? {
   spec earlier = old @choices
   claim @seed == if change is :start_over(seed) { seed } else { old @seed }
   claim match change {
@@ -82,9 +94,30 @@ pub fn Session.apply(edit self, change: Change) {
     :start_over(_) => @choices.is_empty()
   }
 
+  claim result == match change {
+    :choose(chosen, passed)
+      if earlier.size >= turn_count and is_close_call(earlier, chosen, passed) =>
+        close_calls(@choices).first()
+    :take_back if earlier.size > turn_count =>
+      earlier.last().map(it => pair_of(it.chosen, it.passed))
+    else => none
+  }
+
   match change {
-    :choose(chosen, passed) => @choose(chosen, passed)
-    :take_back => @take_back()
-    :start_over(seed) => self = Session(seed)
+    :choose(chosen, passed) => {
+      is_settling =
+        @choices.size >= turn_count and close_calls(@choices).has(pair_of(chosen, passed))
+      @choose(chosen, passed)
+      if is_settling { close_calls(@choices).first() } else { none }
+    }
+    :take_back => {
+      last = try @choices.last()
+      @take_back()
+      if last.turn > turn_count { pair_of(last.chosen, last.passed) } else { none }
+    }
+    :start_over(seed) => {
+      self = Session(seed)
+      none
+    }
   }
 }

@@ -1,4 +1,4 @@
-import ./helpers { answers, sample_game }
+import ./helpers { answered_game, answers, sample_game, saved_text }
 import ./wishes { Wish }
 
 fn choose_left(edit session: Session) {
@@ -6,7 +6,7 @@ fn choose_left(edit session: Session) {
   session.choose(pair.left, pair.right)
 }
 
-test "a session ends after twenty choices, and reads back as it was saved" (seed: u32) {
+test "a session offers twenty pairs unasked, and reads back as it was saved" (seed: u32) {
   var session = Session(seed)
   for _ in 0..25 { choose_left(edit session) }
   expect session.choices.size == 20 and session.pair() is none
@@ -42,9 +42,7 @@ test "saved choices that break the rules aren't loaded" {
   expect not loads_with(`{"turn":7,"chosen":"care","passed":"sea"}`)
 }
 
-fn loads(pairs: [(Wish, Wish)]) -> Bool {
-  json.try_decode<Session>("\{\"seed\":1,\"choices\":{json.encode(answers(pairs))}}") is not none
-}
+fn loads(pairs: [(Wish, Wish)]) -> Bool { json.try_decode<Session>(saved_text(pairs)) is not none }
 
 test "a saved choice isn't loaded if two go-betweens had already settled it" {
   start: List<(Wish, Wish)> = [(:sea, :craft), (:craft, :friends), (:sea, :rhythm)]
@@ -55,7 +53,13 @@ test "a saved choice isn't loaded if two go-betweens had already settled it" {
   expect not loads(settled + [(Wish.sea, Wish.friends)])
 }
 
-test "a twenty-first saved choice isn't loaded" {
-  expect loads(sample_game) and is_uncertain(answers(sample_game), :partner, :city)
-  expect not loads(sample_game + [(Wish.partner, Wish.city)])
+test "an extra saved choice is loaded, unless it repeats a pair" {
+  expect loads(sample_game) and loads(sample_game + [(Wish.partner, Wish.city)])
+  expect not loads(sample_game + [(Wish.craft, Wish.sea)])
+}
+
+test "a thirty-first saved choice is loaded only if it's within one facet" {
+  expect loads(answered_game + [(Wish.discovery, Wish.craft)])
+  expect is_uncertain(answers(answered_game), :discovery, :sea)
+  expect not loads(answered_game + [(Wish.discovery, Wish.sea)])
 }

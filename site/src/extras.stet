@@ -1,0 +1,38 @@
+// The pairs that someone can ask for once they have their fortune.
+import ./choices { Choice, is_uncertain, last_open_turn, turn_count }
+import ./fortune { favorites, open_pairs }
+import ./probe { Pair }
+import ./ranks { are_uncompared, uncompared_with }
+import ./wishes { Wish }
+
+// The wish that the legend lists first is on the left, as it is in an open question. So a pair has
+// the same sides however it comes to be asked.
+pub fn pair_of(a: Wish, b: Wish) -> Pair {
+  if Int(a) < Int(b) { Pair { left: a, right: b } } else { Pair { left: b, right: a } }
+}
+
+// One is its facet's favorite, and nothing compares it with the other.
+pub spec fn is_close_call(choices: [Choice], a: Wish, b: Wish) -> Bool {
+  are_uncompared(choices, a, b) and (favorites(choices).has(a) or favorites(choices).has(b))
+}
+
+// They go by the legend's order of facets, and then of rivals.
+pub fn close_calls(choices: [Choice]) -> List<Pair> {
+  claim every pair: Pair {
+    result.has(pair)
+      == (Int(pair.left) < Int(pair.right) and is_close_call(choices, pair.left, pair.right))
+  }
+
+  favorites(choices)
+    .flat_map(wish => uncompared_with(choices, wish).map(rival => pair_of(wish, rival)))
+}
+
+pub fn takes_open_questions(choices: [Choice]) -> Bool { choices.size < last_open_turn }
+
+pub fn can_ask(choices: [Choice], pair: Pair) -> Bool {
+  claim if result { is_uncertain(choices, pair.left, pair.right) }
+
+  if choices.size < turn_count { return false }
+  close_calls(choices).has(pair)
+    or (takes_open_questions(choices) and open_pairs(choices).has(pair))
+}
