@@ -32,10 +32,11 @@ async function report(png, written) {
   fetch("/", { method: "POST", body: JSON.stringify({ width, height, lines, rim: rimOf(saved) }) });
 }
 
-// The colors of the twenty sockets round the pattern, clockwise from the top.
+// The colors of the sockets round the pattern, clockwise from the top.
 function rimOf(saved) {
-  return Array.from({ length: 20 }, (_, turn) => {
-    const angle = (2 * Math.PI * turn) / 20;
+  const { length } = JSON.parse(localStorage.somedays).choices;
+  return Array.from({ length }, (_, turn) => {
+    const angle = (2 * Math.PI * turn) / length;
     const column = Math.round(600 + 472.5 * Math.sin(angle));
     const row = Math.round(580 - 472.5 * Math.cos(angle));
     const at = 4 * (row * saved.width + column);

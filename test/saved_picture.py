@@ -34,6 +34,12 @@ LONGEST = """
     rhythm>surprise surprise>friends
 """
 
+# This is answered_game in site/src/helpers.tests.
+ANSWERED = CITY + """
+    partner>rhythm friends>sea friends>rhythm solitude>friends friends>city partner>sea
+    friends>care partner>craft city>sea rhythm>care
+"""
+
 CASES = {
     "a game with a dilemma": (SAMPLE, [
         "The Long Table by the Sea",
@@ -85,6 +91,25 @@ CASES = {
         "You may yet have to choose between the city and room for surprise.",
         "You chose the city, and you chose room for surprise, but never between them. Your "
         "other answers don't settle it. See turns 3, 9, 11, 16, 19.",
+        FOOTER,
+    ]),
+    "two extra choices": (CLOSE + "sea>city surprise>slowness", [
+        "The Open Door in the Mountains",
+        "You chose the mountains on 1 of 3 offers, and never gave it up for another place. "
+        "See turn 12, but not turns 4, 19.",
+        "You will be the turning point in other people's stories.",
+        "You chose being needed on 5 of 5 offers. See turns 4, 7, 10, 13, 17.",
+        "You may yet have to choose between the mountains and slow hours.",
+        "You chose the mountains, and you chose slow hours, but never between them. Your "
+        "other answers don't settle it. See turns 12, 5, 8, 14, 18, 20.",
+        FOOTER,
+    ]),
+    "nothing left open": (ANSWERED, [
+        "A Room of Your Own above the City",
+        "You chose the city on 3 of 6 offers, and never gave it up for another place. "
+        "See turns 5, 10, 29, but not turns 13, 18, 25.",
+        "You will turn out to be excellent company.",
+        "You chose time alone on 6 of 6 offers. See turns 6, 9, 11, 13, 17, 24.",
         FOOTER,
     ]),
     "a title with just one wish": (ONLY_PLACES, [

@@ -78,7 +78,12 @@ fn fit_to_screen(canvas: HTMLCanvasElement) -> Bool {
 }
 
 fn glide(sight: Sight, take goal: Sight, fraction: F64) -> Sight {
-  for i, edit bead in goal.beads { bead = sight.beads[i].toward(bead, fraction) }
+  for i, edit bead in goal.beads {
+    // An extra choice's pearl is new, and grows where it lies.
+    start = sight.beads.get(i) else Bead { ..bead, size: 0.0 }
+    bead = start.toward(bead, fraction)
+  }
+
   goal.spin = between(sight.spin, goal.spin, fraction)
   goal.sway = between(sight.sway, goal.sway, fraction)
   goal

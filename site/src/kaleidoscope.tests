@@ -1,6 +1,6 @@
 import math { pi, tau }
 import test_tabs { BrowserTab, css, wait }
-import ./helpers { open_after, pick, sample_game, solitude_game }
+import ./helpers { answered_game, open_after, pick, sample_game, solitude_game, store_game }
 import ./wishes { Wish }
 
 with test_tabs
@@ -23,6 +23,17 @@ test "the rim holds each chosen wish, clockwise from the top" {
   wait(1s)
   sockets = List.filled_by(4, i => color_at(tab, F64(i) / 20.0, 0.945))
   expect sockets == ["#2cd3f0", "#ff4f8b", "#b9e648", "#241a3d"]
+}
+
+test "past twenty, the rim spaces all the choices evenly, as they come and go" {
+  tab = open_after(answered_game[..20])
+  wait(1s)
+  for count in [22, 30, 21] {
+    store_game(tab, answered_game[..count])
+    wait(1s)
+    expect List.filled_by(count, i => color_at(tab, F64(i) / F64(count), 0.945))
+      == answered_game[..count].map(((chosen, _)) => Text(chosen.color))
+  }
 }
 
 test "with reduced motion the beads lie still, until a choice shifts them" {

@@ -137,8 +137,9 @@ fn paint_rim(brush: Brush, choices: [Choice]) {
   brush.ring(0, 0, socket_radius, "#241a3d", 10)
   brush.ring(0, 0, socket_radius - 5.0, "#e3bc72", 0.9)
   brush.ring(0, 0, socket_radius + 4.7, "#b08a4a", 1.2)
-  for i in 0..turn_count {
-    angle = tau * F64(i) / F64(turn_count) - pi / 2.0
+  socket_count = max(turn_count, choices.size)
+  for i in 0..socket_count {
+    angle = tau * F64(i) / F64(socket_count) - pi / 2.0
     (x, y) = (socket_radius * angle.cos(), socket_radius * angle.sin())
     if choices.get(i) is some(choice) {
       brush.disc(x, y, 2.9, choice.chosen.color)

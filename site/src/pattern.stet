@@ -12,8 +12,9 @@ pub type Cut = pane | gem | pearl
 // other, at 1.
 pub data Bead { wish: Wish, cut: Cut, distance: F64, across: F64, size: F64, tilt: F64 }
 
-// Lists the beads from back to front. Every pattern has the same number in the same order, so that
-// one can glide into the next, and those that don't show have no size.
+// Lists the beads from back to front. Every pattern has the same ones in the same order, so that
+// one can glide into the next, and those that don't show have no size. Extra choices' pearls come
+// last.
 pub fn beads_for(choices: [Choice], seed: u32) -> List<Bead> {
   var rng = random.stream(seed, 200 + choices.size)
   tallies = ranked(choices, seed)
@@ -29,8 +30,10 @@ pub fn beads_for(choices: [Choice], seed: u32) -> List<Bead> {
     panes.push(scatter(edit rng, wish, :pane, 0.2 + 0.24 * F64(min(rank, 4)), pane_size))
   }
 
-  pearls = List.filled_by(turn_count, i => {
-    distance = 0.2 + 0.78 * (F64(i * 7 % turn_count) / F64(turn_count)).sqrt()
+  pearls = List.filled_by(max(turn_count, choices.size), i => {
+    // Each further twenty lie a little farther out, so that no pearl can hide an earlier one.
+    place = F64(i * 7 % turn_count) + 0.4 * F64(i / turn_count)
+    distance = 0.2 + 0.78 * (place / F64(turn_count)).sqrt()
     (wish, size) = if choices.get(i) is some(made) { (made.chosen, 0.017) } else { (Wish.sea, 0.0) }
     scatter(edit rng, wish, :pearl, distance, size)
   })

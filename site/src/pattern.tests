@@ -1,5 +1,5 @@
 import ./fortune { favorites }
-import ./helpers { answers, open_door_game, solitude_game }
+import ./helpers { answered_game, answers, open_door_game, solitude_game }
 
 fn gem(beads: [Bead], wish: Wish) -> Bead {
   beads.first_where(bead => bead.cut == :gem and bead.wish == wish) else panic("a gem is missing")
@@ -10,6 +10,15 @@ test "each choice adds one pearl, in the color of the wish that was chosen" (see
   pearls = beads.filter(bead => bead.cut == :pearl and bead.size > 0.0)
   expect pearls.map(bead => bead.wish) == [Wish.city, Wish.care]
   expect beads.size == beads_for([], seed).size
+}
+
+test "each extra choice has a pearl too, at a distance of its own" (seed: u32) {
+  pearls = beads_for(answers(answered_game), seed).filter(bead => bead.cut == :pearl)
+  expect pearls.map(bead => bead.wish) == answered_game.map(((chosen, _)) => chosen)
+  for pearl in pearls {
+    expect pearl.size > 0.0 and pearl.distance < 1.0
+    expect pearls.count(other => other.distance == pearl.distance) == 1
+  }
 }
 
 test "the wish that did best lies nearest the center, and the worst at the edge" (seed: u32) {
