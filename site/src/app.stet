@@ -3,6 +3,7 @@ import widgets/dialog
 import widgets/shortcuts
 import widgets/toasts
 import widgets/tooltips
+import ./asking
 import ./choosing { Choosing }
 import ./citations { RecalledTurn }
 import ./game
@@ -22,6 +23,9 @@ claim before game.save(change) {
 // Nothing answers for the person, or takes an answer back, but the controls that are there for it.
 claim never uses game.choose except [press, choosing.Option]
 claim never uses game.take_back except [TakeBack]
+
+// Going on is up to the person.
+claim never uses game.ask except [asking.Ask]
 
 type Move = pick_left | pick_right
 

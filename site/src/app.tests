@@ -1,17 +1,11 @@
 import json
 import random
 import test_tabs { BrowserTab, TestColor, css, open_tab, wait }
-import ./helpers { offered, open_after, pick, sample_game, store_game }
+import ./helpers { offered, open_after, pick, sample_game, saved_labels, store_game }
 import ./session { Session }
 import ./wishes { Wish }
 
 with test_tabs
-
-// Each saved choice, as the labels of the wish that was taken and the one that was given up.
-fn saved_labels(tab: BrowserTab) -> List<List<Text>> {
-  saved = json.decode<Session>(tab.stored(:local, "somedays") else "")
-  saved.choices.map(choice => [choice.chosen.label, choice.passed.label])
-}
 
 test "twenty picks are saved as they were shown, and no pair comes twice" {
   set_time_limit(120s)

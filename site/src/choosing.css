@@ -11,7 +11,7 @@
 }
 
 hgroup { grid-area: ask; text-align: center; }
-h2 { margin: 0; font-size: clamp(1.5rem, 5dvh, 2.5rem); line-height: 1.15; }
+h2 { margin: 0; outline: none; font-size: clamp(1.5rem, 5dvh, 2.5rem); line-height: 1.15; }
 hgroup p { margin: 0.5rem 0 0; color: var(--dim); font-size: 1rem; }
 
 .option {
@@ -35,6 +35,18 @@ hgroup p { margin: 0.5rem 0 0; color: var(--dim); font-size: 1rem; }
 .middle { grid-area: middle; display: grid; align-content: start; gap: 0.3rem; contain: size; text-align: center; }
 .turn { margin: 0.6rem 0 0; font: 1.35rem var(--serif); color: var(--brass); }
 
+/* It's under a day, since a long hint can spill out below the middle. */
+.back {
+  grid-column: 1;
+  justify-self: start;
+  min-height: 2.6rem;
+  padding-inline: 1.1rem;
+  border-radius: 2rem;
+  background: none;
+  box-shadow: inset 0 0 0 1px #ffffff44;
+}
+.back:hover { background: var(--panel); }
+
 @media (width < 60rem) {
   .choosing {
     grid-template:
@@ -55,4 +67,5 @@ hgroup p { margin: 0.5rem 0 0; color: var(--dim); font-size: 1rem; }
   hgroup p { margin-top: 0.2rem; font-size: clamp(0.75rem, 2.2vw, 1rem); line-height: 1.3; }
   .turn { grid-area: turn; margin: 0.2rem 0.3rem; font-size: 1.05rem; text-align: start; }
   .option { margin: 0.7rem 0; }
+  .back { grid-column: 1 / -1; justify-self: center; margin-top: 0.7rem; }
 }

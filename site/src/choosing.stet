@@ -1,4 +1,4 @@
-// The screen on which the twenty choices are made.
+// The screen on which the choices are made.
 import ./aside { Aside }
 import ./choices { turn_count }
 import ./game
@@ -10,11 +10,13 @@ import ./wishes { Wish }
 
 pub view Choosing(pair: Pair) {
   live turn = game.choices.size + 1
+  live is_extra = @turn > turn_count
   live days = days_for(pair.left, pair.right, Occasion { seed: game.current.seed, turn: @turn })
 
-  <main class="choosing">
+  <main class="choosing" on.mount={Window.scroll("html", 0, 0)}>
     <hgroup>
-      <h2>"Which day would you rather wake up in?"</h2>
+      // The button that asked for an extra turn has gone, so the keyboard goes on from here.
+      <h2 tabindex="-1" autofocus={@is_extra}>"Which day would you rather wake up in?"</h2>
       <p>
         "Two ordinary days, ten years from now. Each has something that the other goes without."
       </p>
@@ -22,10 +24,15 @@ pub view Choosing(pair: Pair) {
     <Option side="left" day={@days.0} offered={pair.left} withheld={pair.right} turn={@turn}/>
     <div class="middle">
       <Kaleidoscope/>
-      <p class="turn" role="status">"Turn {@turn} of {turn_count}"</p>
+      <p class="turn" role="status">
+        if @is_extra { "Turn {@turn}" } else { "Turn {@turn} of {turn_count}" }
+      </p>
       <Aside choices={game.choices} pair={pair}/>
     </div>
     <Option side="right" day={@days.1} offered={pair.right} withheld={pair.left} turn={@turn}/>
+    if @is_extra {
+      <button class="back" on.click={game.back_to_fortune()}>"Back to my fortune"</button>
+    }
   </main>
 }
 

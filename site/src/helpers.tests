@@ -1,6 +1,7 @@
 import json
 import test_tabs { BrowserTab, css, open_blank_tab, wait }
 import ./choices { Choice }
+import ./session { Session }
 import ./wishes { Wish }
 
 // Numbers some (chosen, passed) answers from turn 1.
@@ -54,6 +55,17 @@ pub fn open_after(pairs: [(Wish, Wish)], seed: u32 = 1) -> BrowserTab {
   store_game(tab, pairs, seed: seed)
   tab.visit("/")
   tab
+}
+
+// Each saved choice, as the labels of the wish that was taken and the one that was given up.
+pub fn saved_labels(tab: BrowserTab) -> List<List<Text>> {
+  saved = json.decode<Session>(tab.stored(:local, "somedays") else "")
+  saved.choices.map(choice => [choice.chosen.label, choice.passed.label])
+}
+
+// The note and the turns beside one of the day's details, counted from 1.
+pub fn evidence_at(tab: BrowserTab, position: Int) -> List<Text> {
+  tab.texts(css(".detail:nth-child({position}) :is(.note, .sources)"))
 }
 
 // The labels of the wishes on offer, left and then right.

@@ -1,6 +1,8 @@
-// The screen that follows the last choice.
+// The screen that follows the twentieth choice, and any extra ones.
+import ./asking { Ask }
 import ./choices { Choice }
 import ./citations { Evidence }
+import ./extras { close_calls }
 import ./fortune { details, favorites, headlines }
 import ./glimpses { Day }
 import ./kaleidoscope { Kaleidoscope }
@@ -11,7 +13,7 @@ import ./scene/picture { Picture }
 import ./story { disclaimer, fiction, prophecy, title }
 
 pub view Reading(choices: [Choice]) {
-  <main class="reading">
+  <main class="reading" on.mount={Window.scroll("html", 0, 0)}>
     <Opening choices={choices}/>
     <OneDay choices={choices}/>
     <LooseEnds choices={choices}/>
@@ -25,6 +27,9 @@ view Opening(choices: [Choice]) {
     <div>
       <p class="eyebrow">"Your pattern, and your fortune"</p>
       <h2 tabindex="-1" autofocus>{title(choices)}</h2>
+      if close_calls(choices).first() is some(pair) {
+        <Ask pair={pair}>"Settle the close calls"</Ask>
+      }
       for i, finding in headlines(choices) key i {
         <p class="prophecy">{prophecy(finding)}</p>
         <Evidence finding={finding}/>

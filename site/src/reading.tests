@@ -1,7 +1,7 @@
-import test_tabs { BrowserTab, css, role }
+import test_tabs { css, role }
 import ./helpers {
-  city_game, close_game, long_afternoon_game, open_after, open_door_game, own_room_game, pick,
-  sample_game, solitude_game, workbench_game,
+  city_game, close_game, evidence_at, long_afternoon_game, open_after, open_door_game,
+  own_room_game, pick, sample_game, solitude_game, workbench_game,
 }
 
 with test_tabs
@@ -208,11 +208,6 @@ test "when a place leads, the title prefers a favorite that was mostly chosen" {
   tab = open_after(own_room_game)
   expect tab.texts(css(".prophecy"))[0] == "You will tell the time by the tide."
   expect tab.texts(css(".opening h2")) == ["A Room of Your Own by the Sea"]
-}
-
-// The note and the turns beside one of the day's details, counted from 1.
-fn evidence_at(tab: BrowserTab, position: Int) -> List<Text> {
-  tab.texts(css(".detail:nth-child({position}) :is(.note, .sources)"))
 }
 
 test "a favorite that was given up only for other things has a note that says so" {

@@ -1,0 +1,150 @@
+// Extra turns on the page.
+import test_tabs { BrowserTab, css, open_tab, wait }
+import ./helpers {
+  city_game, close_game, evidence_at, offered, open_after, pick, saved_labels, saved_text,
+  store_game,
+}
+import ./wishes { Wish }
+
+with test_tabs
+
+const settle = "Settle the close calls"
+const back = "Back to my fortune"
+
+// Waits long enough afterward that the next press isn't a slip.
+fn press(tab: BrowserTab, target: Str) {
+  tab.click(target)
+  wait(500ms)
+}
+
+fn day_with(tab: BrowserTab, wish: Wish) -> Text {
+  expect offered(tab).has(wish.label)
+  css(if offered(tab)[0] == wish.label { ".option.left" } else { ".option.right" })
+}
+
+fn choose(tab: BrowserTab, wish: Wish) { press(tab, day_with(tab, wish)) }
+
+// The turn and its pair, or else the fortune's title.
+fn showing(tab: BrowserTab) -> List<Text> { tab.texts(css(".turn, .opening h2")) + offered(tab) }
+
+test "a close call can be looked at and left, and the game is as it was" {
+  tab = open_after(city_game)
+  fortune = tab.screen()
+  press(tab, settle)
+  expect showing(tab) == ["Turn 21", "making things", "a big question"]
+  expect tab.texts(css(".aside")) == ["Nothing you've chosen so far says how these two compare."]
+  tab.click(back)
+  expect tab.screen() == fortune and tab.stored(:local, "somedays") == saved_text(city_game)
+}
+
+test "a settled close call changes the day, and its bead brings back the days that were seen" {
+  tab = open_after(city_game)
+  press(tab, settle)
+  shown = tab.texts(css(".option .glimpse"))
+  choose(tab, :discovery)
+  expect not tab.is_visible(settle)
+  expect tab.texts(css(".fiction"))[2].starts_with("You go back to the question")
+  expect evidence_at(tab, 3) == [
+    "You chose a big question on 1 of 3 offers, and never gave it up for other work.",
+    "21 but not 3 11",
+  ]
+  tab.click(css(".legend .won .citation", text: "21"))
+  expect tab.texts(css(".recalled .glimpse")) == shown.reversed()
+}
+
+test "close calls are worked out afresh after each answer" {
+  tab = open_after(close_game)
+  press(tab, settle)
+  expect showing(tab) == ["Turn 21", "the sea", "the city"]
+  choose(tab, :sea)
+  expect showing(tab) == ["Turn 22", "slow hours", "room for surprise"]
+  choose(tab, :surprise)
+  expect showing(tab) == ["The Open Door in the Mountains"]
+}
+
+test "a reload shows the fortune, and Take back asks each pair again" {
+  tab = open_after(close_game)
+  press(tab, settle)
+  choose(tab, :city)
+  expect showing(tab) == ["Turn 22", "the city", "the mountains"]
+  tab.reload()
+  expect evidence_at(tab, 1)[0]
+    == "You chose the city on 4 of 6 offers. Nothing yet compares it with the mountains."
+  press(tab, "Take back")
+  expect showing(tab) == ["Turn 21", "the sea", "the city"]
+  press(tab, "Take back")
+  expect showing(tab)[0] == "Turn 20 of 20" and not tab.is_visible(back)
+  pick(tab, "left")
+  expect tab.is_visible(css(".reading"))
+}
+
+test "a pair goes when another tab does away with it, and doesn't come back unasked" {
+  tab = open_after(city_game)
+  for elsewhere in [city_game + [(Wish.sea, Wish.partner)], city_game[..19].list()] {
+    press(tab, settle)
+    store_game(tab, elsewhere)
+    expect not tab.is_visible(back)
+    store_game(tab, city_game)
+    expect showing(tab) == ["A Room of Your Own above the City"]
+  }
+}
+
+test "a pair that can still be asked stays on offer when another tab answers something else" {
+  tab = open_after(close_game)
+  press(tab, settle)
+  store_game(tab, close_game + [(Wish.slowness, Wish.surprise)])
+  expect showing(tab) == ["Turn 22", "the sea", "the city"]
+}
+
+test "a tab that's settling follows another tab's start over" {
+  first = open_after(city_game)
+  second = open_tab("/")
+  press(first, settle)
+  second.click("Start over")
+  second.click("Shake them out")
+  expect showing(first)[0] == "Turn 1 of 20" and showing(first) == showing(second)
+}
+
+test "a tab that hasn't heard of a change can't answer a lapsed pair, and takes back the newest" {
+  tab = open_after(city_game)
+  press(tab, settle)
+  elsewhere = city_game + [(Wish.sea, Wish.partner)]
+  tab.store(:local, "somedays", saved_text(elsewhere), is_heard: false)
+  choose(tab, :discovery)
+  expect saved_labels(tab)[20..] == [["the sea", "one dear person"]] and offered(tab).is_empty()
+
+  tab.store(
+    :local,
+    "somedays",
+    saved_text(city_game + [(Wish.partner, Wish.rhythm)]),
+    is_heard: false,
+  )
+  tab.click("Take back")
+  expect showing(tab) == ["Turn 21", "one dear person", "a steady rhythm"]
+}
+
+test "a pick is a slip for half a second after asking, and after another pick" {
+  tab = open_after(close_game)
+  tab.click(settle)
+  tab.click(day_with(tab, :sea))
+  wait(450ms)
+  tab.press("left")
+  expect showing(tab) == ["Turn 21", "the sea", "the city"]
+  wait(50ms)
+  tab.double_click(day_with(tab, :city))
+  wait(2s)
+  expect showing(tab) == ["Turn 22", "the city", "the mountains"] and saved_labels(tab).size == 21
+}
+
+test "the keyboard alone can settle, choose and come back" {
+  tab = open_after(close_game)
+  for key in ["tab", "enter"] { tab.press(key) }
+  wait(500ms)
+  tab.press("right")
+  wait(500ms)
+  for key in ["tab", "enter"] { tab.press(key) }
+  expect showing(tab) == ["Turn 23", "slow hours", "room for surprise"]
+  for key in ["tab", "tab", "enter"] { tab.press(key) }
+  expect tab.is_focused(css(".opening h2"))
+  expect saved_labels(tab)[20..] == [["the city", "the sea"], ["the city", "the mountains"]]
+}
