@@ -1,7 +1,11 @@
+// The buttons that lead from the fortune to an extra turn, and back.
 import ./game
 import ./probe { Pair }
 
-// A button on the fortune that offers `pair` as an extra turn.
 pub view Ask(pair: Pair, children: view(), ...button) {
   <button class="ask" on.click={game.ask(pair)} ...>children()</button>
+}
+
+pub view BackToFortune() {
+  <button class="back" on.click={game.back_to_fortune()}>"Back to my fortune"</button>
 }

@@ -1,10 +1,11 @@
 // Extra turns on the page.
-import test_tabs { BrowserTab, css, open_tab, wait }
+import test_tabs { BrowserTab, css, in_row, open_tab, wait }
 import ./helpers {
-  city_game, close_game, evidence_at, offered, open_after, pick, saved_labels, saved_text,
-  store_game,
+  answered_game, city_game, close_game, evidence_at, offered, open_after, pick, sample_game,
+  saved_labels, saved_text, store_game,
 }
 import ./wishes { Wish }
+import ./words { capitalized }
 
 with test_tabs
 
@@ -23,6 +24,17 @@ fn day_with(tab: BrowserTab, wish: Wish) -> Text {
 }
 
 fn choose(tab: BrowserTab, wish: Wish) { press(tab, day_with(tab, wish)) }
+
+// The button on the open question between two wishes.
+fn question(a: Wish, b: Wish) -> Text {
+  wishes = Wish.all.filter(wish => wish == a or wish == b)
+  in_row("{capitalized(wishes[0].label)}, or {wishes[1].label}?", "Answer it")
+}
+
+fn answer(tab: BrowserTab, chosen: Wish, passed: Wish) {
+  press(tab, question(chosen, passed))
+  choose(tab, chosen)
+}
 
 // The turn and its pair, or else the fortune's title.
 fn showing(tab: BrowserTab) -> List<Text> { tab.texts(css(".turn, .opening h2")) + offered(tab) }
@@ -136,6 +148,33 @@ test "a pick is a slip for half a second after asking, and after another pick" {
   expect showing(tab) == ["Turn 22", "the city", "the mountains"] and saved_labels(tab).size == 21
 }
 
+test "the second half of a double click does nothing on the screen that the first half brought" {
+  tab = open_after(close_game)
+  tab.resize(340, 640)
+  button = tab.bounding_box(settle)
+  tab.double_click(settle)
+  wait(1s)
+  expect tab.bounding_box(css(".option.left")).overlaps(button)
+  expect showing(tab) == ["Turn 21", "the sea", "the city"]
+  press(tab, back)
+
+  tab.double_click(question(:city, :surprise))
+  wait(1s)
+  expect showing(tab) == ["Turn 21", "the city", "room for surprise"]
+}
+
+test "a double click on a day doesn't press the button that the fortune puts in its place" {
+  tab = open_after(city_game + [(Wish.partner, Wish.rhythm)])
+  tab.resize(340, 640)
+  button = tab.bounding_box(settle)
+  press(tab, "Take back")
+  day = day_with(tab, :partner)
+  box = tab.bounding_box(day)
+  tab.point_at(day, button.x + 40.0 - box.x, button.y + 25.0 - box.y)
+  tab.double_click(day)
+  expect tab.is_visible(settle) and saved_labels(tab).size == 21
+}
+
 test "the keyboard alone can settle, choose and come back" {
   tab = open_after(close_game)
   for key in ["tab", "enter"] { tab.press(key) }
@@ -144,7 +183,86 @@ test "the keyboard alone can settle, choose and come back" {
   wait(500ms)
   for key in ["tab", "enter"] { tab.press(key) }
   expect showing(tab) == ["Turn 23", "slow hours", "room for surprise"]
-  for key in ["tab", "tab", "enter"] { tab.press(key) }
+  for key in ["tab", "enter"] { tab.press(key) }
   expect tab.is_focused(css(".opening h2"))
   expect saved_labels(tab)[20..] == [["the city", "the sea"], ["the city", "the mountains"]]
+}
+
+test "an open question that was a close call too is followed by the next close call" {
+  tab = open_after(close_game)
+  answer(tab, :slowness, :surprise)
+  expect showing(tab) == ["Turn 22", "the sea", "the city"]
+}
+
+test "the fortune returns after each open question, which can have a hint and close a circle" {
+  tab = open_after(sample_game)
+  expect not tab.is_visible(settle)
+  answer(tab, :city, :partner)
+  answer(tab, :mountains, :care)
+  press(tab, question(:city, :friends))
+  expect showing(tab)[0] == "Turn 23" and tab.texts(css(".aside .citation")) == ["14", "7"]
+  choose(tab, :city)
+  expect showing(tab) == ["The Workbench by the Sea"]
+  expect tab.texts(css(".dilemma .citation")) == ["14", "7", "23", "14", "1", "8"]
+}
+
+test "open questions lose their buttons at thirty choices, but a close call can still be settled" {
+  set_time_limit(120s)
+  tab = open_after(city_game)
+  expect tab.has_text(css(".loose-ends header"), "But twenty turns can't ask everything.")
+  for _ in 0..10 {
+    expect tab.count(css(".question .ask")) == 2
+    press(tab, css(".question:nth-last-child(2) .ask"))
+    pick(tab, "left")
+  }
+
+  expect saved_labels(tab)[29..] == [["time alone", "being needed"]]
+  expect showing(tab) == ["Two Cups by the Sea"]
+  expect tab.count(css(".question")) == 2 and not tab.is_visible("Answer it")
+  press(tab, settle)
+  expect showing(tab) == ["Turn 31", "making things", "a big question"]
+  choose(tab, :craft)
+  tab.reload()
+  expect tab.count(css(".legend .won .citation")) == 31
+}
+
+test "with nothing left open, neither the page nor the copied words have a heading for it" {
+  set_time_limit(120s)
+  tab = open_after(city_game)
+  for (chosen, passed) in answered_game[20..29] { answer(tab, chosen, passed) }
+  expect tab.has_text(css(".loose-ends header"), "But 29 turns can't ask everything.")
+  answer(tab, :rhythm, :care)
+  expect tab.count(css(".loose-ends")) == 0 and tab.count(css(".prophecy")) == 1
+  expect not tab.texts(css(".clock")).has("10:30 pm")
+  tab.click("Copy the words")
+  copied = tab.copied() else ""
+  expect copied.ends_with("30. A steady rhythm over being needed") and not copied.contains("SETTLE")
+}
+
+test "a close call goes when another tab's answer to an open question settles it" {
+  first = open_after(city_game)
+  second = open_tab("/")
+  second.set_frame_rate(4)
+  press(first, settle)
+  answer(second, :sea, :partner)
+  expect offered(first).is_empty() and not first.is_visible(settle)
+  expect first.count(css(".legend .won .citation")) == 21
+}
+
+test "on a small phone nothing overlaps, and an extra turn and the fortune each start at the top" {
+  tab = open_after(close_game)
+  tab.resize(340, 560)
+  press(tab, question(:city, :surprise))
+  expect tab.bounding_box(css(".masthead")).y == 0.0
+  expect not tab.overflows_horizontally(css("html"))
+  boxes = tab.bounding_boxes(css("hgroup, .kaleidoscope, .turn, .option, .aside, .back"))
+  expect boxes.size == 7 and boxes.all(box => boxes.count(other => box.overlaps(other)) == 1)
+  press(tab, back)
+  expect tab.bounding_box(css(".masthead")).y == 0.0
+
+  press(tab, question(:city, :surprise))
+  tab.scroll_by(day_with(tab, :city), 0.0, 100.0)
+  expect tab.bounding_box(css(".masthead")).y < 0.0
+  choose(tab, :surprise)
+  expect tab.is_visible(settle) and tab.bounding_box(css(".masthead")).y == 0.0
 }

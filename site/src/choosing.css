@@ -35,18 +35,6 @@ hgroup p { margin: 0.5rem 0 0; color: var(--dim); font-size: 1rem; }
 .middle { grid-area: middle; display: grid; align-content: start; gap: 0.3rem; contain: size; text-align: center; }
 .turn { margin: 0.6rem 0 0; font: 1.35rem var(--serif); color: var(--brass); }
 
-/* It's under a day, since a long hint can spill out below the middle. */
-.back {
-  grid-column: 1;
-  justify-self: start;
-  min-height: 2.6rem;
-  padding-inline: 1.1rem;
-  border-radius: 2rem;
-  background: none;
-  box-shadow: inset 0 0 0 1px #ffffff44;
-}
-.back:hover { background: var(--panel); }
-
 @media (width < 60rem) {
   .choosing {
     grid-template:
@@ -62,10 +50,10 @@ hgroup p { margin: 0.5rem 0 0; color: var(--dim); font-size: 1rem; }
   .middle { display: contents; }
   .middle :global(.kaleidoscope) { grid-area: scope; align-self: center; }
   .middle :global(.aside) { grid-area: aside; }
+  .middle :global(.back) { grid-column: 1 / -1; }
   hgroup { align-self: end; padding-left: 0.3rem; text-align: start; }
   h2 { font-size: clamp(1.2rem, 4.4vw, 2.2rem); }
   hgroup p { margin-top: 0.2rem; font-size: clamp(0.75rem, 2.2vw, 1rem); line-height: 1.3; }
   .turn { grid-area: turn; margin: 0.2rem 0.3rem; font-size: 1.05rem; text-align: start; }
   .option { margin: 0.7rem 0; }
-  .back { grid-column: 1 / -1; justify-self: center; margin-top: 0.7rem; }
 }

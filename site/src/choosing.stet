@@ -1,5 +1,6 @@
 // The screen on which the choices are made.
 import ./aside { Aside }
+import ./asking { BackToFortune }
 import ./choices { turn_count }
 import ./game
 import ./glimpse_card { GlimpseCard }
@@ -28,11 +29,9 @@ pub view Choosing(pair: Pair) {
         if @is_extra { "Turn {@turn}" } else { "Turn {@turn} of {turn_count}" }
       </p>
       <Aside choices={game.choices} pair={pair}/>
+      if @is_extra { <BackToFortune/> }
     </div>
     <Option side="right" day={@days.1} offered={pair.right} withheld={pair.left} turn={@turn}/>
-    if @is_extra {
-      <button class="back" on.click={game.back_to_fortune()}>"Back to my fortune"</button>
-    }
   </main>
 }
 

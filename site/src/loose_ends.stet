@@ -1,8 +1,10 @@
 // The part of the reading about what the choices didn't settle.
 import math { pi, tau }
-import ./choices { Choice }
+import ./asking { Ask }
+import ./choices { Choice, turn_count }
 import ./citations { Evidence, Turns }
 import ./dilemmas { Dilemma }
+import ./extras { pair_of, takes_open_questions }
 import ./findings { Finding }
 import ./fortune { unsettled }
 import ./story { said }
@@ -12,13 +14,15 @@ import ./words { capitalized }
 pub view LooseEnds(choices: [Choice]) {
   live findings = unsettled(choices)
   live dilemma_count = @findings.count(finding => finding is :torn(_))
+  live turns = if choices.size == turn_count { "twenty turns" } else { "{choices.size} turns" }
 
+  if @findings.is_empty() { return }
   <section class="loose-ends">
     <header>
       <p class="eyebrow">"What you couldn't settle"</p>
       if @dilemma_count == 0 {
         <h2>"No dilemmas"</h2>
-        <p>"None of your choices went round in a circle. But twenty turns can't ask everything."</p>
+        <p>"None of your choices went round in a circle. But {@turns} can't ask everything."</p>
       } else {
         <h2>{@dilemma_count.with_noun("dilemma", "dilemmas")}</h2>
         <p>
@@ -31,7 +35,7 @@ pub view LooseEnds(choices: [Choice]) {
       for i, finding in @findings key i {
         match finding {
           :torn(dilemma) => <DilemmaCard dilemma={dilemma}/>
-          :left_open(a, b) => <OpenQuestion first={a.wish} second={b.wish} finding={finding}/>
+          :left_open(a, b) => <OpenQuestion first={a.wish} second={b.wish} finding={finding} is_answerable={takes_open_questions(choices)}/>
           else => {}
         }
       }
@@ -70,7 +74,7 @@ view Circle(dilemma: Dilemma) {
   </svg>
 }
 
-view OpenQuestion(first: Wish, second: Wish, finding: Finding) {
+view OpenQuestion(first: Wish, second: Wish, finding: Finding, is_answerable: Bool) {
   <article class="question">
     <svg viewBox="-50 -50 100 100" aria-hidden="true">
       <circle cx="-36" r="9.6" fill={first.color}/>
@@ -78,8 +82,11 @@ view OpenQuestion(first: Wish, second: Wish, finding: Finding) {
       <circle cx="36" r="9.6" fill={second.color}/>
     </svg>
     <div>
-      <h3>"{capitalized(first.label)}, or {second.label}?"</h3>
+      <h3 id="question-{first.name}-{second.name}">"{capitalized(first.label)}, or {second.label}?"</h3>
       <Evidence finding={finding}/>
+      if is_answerable {
+        <Ask pair={pair_of(first, second)} aria-describedby="question-{first.name}-{second.name}">"Answer it"</Ask>
+      }
     </div>
   </article>
 }

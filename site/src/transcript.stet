@@ -13,8 +13,9 @@ pub fn transcript(choices: [Choice]) -> Text {
     parts.push("{detail.hour.clock}. {fiction(detail)}\n[{sourced_note(detail.finding)}]")
   }
 
-  parts.push("WHAT YOU COULDN'T SETTLE")
-  parts += unsettled(choices).map(sourced_note)
+  loose_ends = unsettled(choices)
+  if not loose_ends.is_empty() { parts.push("WHAT YOU COULDN'T SETTLE") }
+  parts += loose_ends.map(sourced_note)
   parts.push("YOUR CHOICES")
   parts.push(choices.map(choice => "{choice.turn}. {capitalized(said(choice))}").join("\n"))
   parts.join("\n\n")

@@ -75,7 +75,7 @@ test "the copied words leave out no finding or choice, and count and cite each o
     expected.push("[{plain_note(choices, detail.finding)}]")
   }
 
-  expected.push("WHAT YOU COULDN'T SETTLE")
+  if not unsettled(choices).is_empty() { expected.push("WHAT YOU COULDN'T SETTLE") }
   expected += unsettled(choices).map(finding => plain_note(choices, finding))
   expected.push("YOUR CHOICES")
   expected += choices.map(
