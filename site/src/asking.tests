@@ -39,9 +39,12 @@ fn answer(tab: BrowserTab, chosen: Wish, passed: Wish) {
 // The turn and its pair, or else the fortune's title.
 fn showing(tab: BrowserTab) -> List<Text> { tab.texts(css(".turn, .opening h2")) + offered(tab) }
 
+fn changes(tab: BrowserTab) -> List<Text> { tab.texts(css(".revision :is(p, .turns)")) }
+
 test "a close call can be looked at and left, and the game is as it was" {
   tab = open_after(city_game)
   fortune = tab.screen()
+  expect changes(tab).is_empty()
   press(tab, settle)
   expect showing(tab) == ["Turn 21", "making things", "a big question"]
   expect tab.texts(css(".aside")) == ["Nothing you've chosen so far says how these two compare."]
@@ -55,6 +58,7 @@ test "a settled close call changes the day, and its bead brings back the days th
   shown = tab.texts(css(".option .glimpse"))
   choose(tab, :discovery)
   expect not tab.is_visible(settle)
+  expect changes(tab) == ["Your favorite work was making things, and is now a big question.", "21"]
   expect tab.texts(css(".fiction"))[2].starts_with("You go back to the question")
   expect evidence_at(tab, 3) == [
     "You chose a big question on 1 of 3 offers, and never gave it up for other work.",
@@ -72,6 +76,14 @@ test "close calls are worked out afresh after each answer" {
   expect showing(tab) == ["Turn 22", "slow hours", "room for surprise"]
   choose(tab, :surprise)
   expect showing(tab) == ["The Open Door in the Mountains"]
+  changed = "Your favorite place was the city, and is now the mountains. "
+    + "Your favorite calm was slow hours, and is now room for surprise."
+  expect changes(tab) == [changed, "21 22"]
+
+  tab.click("Copy the words")
+  lines = (tab.copied() else "").lines().map(line => Text(line))
+  expect lines[8] == "{changed} See turns 21, 22."
+  expect lines.last() == "22. Room for surprise over slow hours"
 }
 
 test "a reload shows the fortune, and Take back asks each pair again" {
@@ -80,6 +92,7 @@ test "a reload shows the fortune, and Take back asks each pair again" {
   choose(tab, :city)
   expect showing(tab) == ["Turn 22", "the city", "the mountains"]
   tab.reload()
+  expect changes(tab) == ["Your favorites and the lead still stand.", "21"]
   expect evidence_at(tab, 1)[0]
     == "You chose the city on 4 of 6 offers. Nothing yet compares it with the mountains."
   press(tab, "Take back")
@@ -203,6 +216,7 @@ test "the fortune returns after each open question, which can have a hint and cl
   expect showing(tab)[0] == "Turn 23" and tab.texts(css(".aside .citation")) == ["14", "7"]
   choose(tab, :city)
   expect showing(tab) == ["The Workbench by the Sea"]
+  expect changes(tab) == ["The lead has passed to the sea.", "21 22 23"]
   expect tab.texts(css(".dilemma .citation")) == ["14", "7", "23", "14", "1", "8"]
 }
 
@@ -218,6 +232,12 @@ test "open questions lose their buttons at thirty choices, but a close call can 
 
   expect saved_labels(tab)[29..] == [["time alone", "being needed"]]
   expect showing(tab) == ["Two Cups by the Sea"]
+  expect changes(tab) == [
+    "Your favorite company was time alone, and is now one dear person. "
+      + "Your favorite place was the city, and is now the sea. "
+      + "The lead has passed to one dear person.",
+    "21 22 23 24 25 26 27 28 29 30",
+  ]
   expect tab.count(css(".question")) == 2 and not tab.is_visible("Answer it")
   press(tab, settle)
   expect showing(tab) == ["Turn 31", "making things", "a big question"]

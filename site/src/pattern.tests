@@ -1,5 +1,5 @@
 import ./fortune { favorites }
-import ./helpers { answered_game, answers, open_door_game, solitude_game }
+import ./helpers { answered_game, answers, open_door_game, sample_game, solitude_game }
 
 fn gem(beads: [Bead], wish: Wish) -> Bead {
   beads.first_where(bead => bead.cut == :gem and bead.wish == wish) else panic("a gem is missing")
@@ -50,6 +50,12 @@ test "a finished pattern's center is a wish that nothing outranks" (seed: u32) {
 
 test "a favorite that was mostly chosen is at the center, and not one that beat it" (seed: u32) {
   expect center(open_door_game, seed) == Wish.care
+}
+
+test "extra choices can bring another wish to the center" (seed: u32) {
+  extras: List<(Wish, Wish)> = [(:city, :partner), (:mountains, :care), (:city, :friends)]
+  expect center(sample_game, seed) == Wish.friends
+  expect center(sample_game + extras, seed) == Wish.sea
 }
 
 test "during play, the top of a chain is at the center, however well its foot has done" (

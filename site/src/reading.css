@@ -10,6 +10,8 @@
 .opening > div { animation: rise 1.2s 0.4s both; }
 .opening h2 { margin: 0; outline: none; font-size: clamp(2.2rem, 4.6vw, 3.7rem); line-height: 1.05; text-wrap: balance; }
 .prophecy { margin: 1.4rem 0 0.5rem; color: var(--brass); font: italic 1.5rem/1.25 var(--serif); }
+.revision { margin-top: 1.4rem; padding-top: 1.1rem; border-top: 1px solid var(--edge); }
+.revision p { margin: 0 0 0.5rem; font: 1.1rem/1.35 var(--serif); }
 
 .frame { max-width: 50rem; margin: 0 auto 2.5rem; overflow: hidden; border: 1px solid var(--edge); border-radius: 24px; }
 .frame :global(.picture) { display: block; width: 100%; }

@@ -1,7 +1,7 @@
 // The screen that follows the twentieth choice, and any extra ones.
 import ./asking { Ask }
 import ./choices { Choice }
-import ./citations { Evidence }
+import ./citations { Evidence, Turns }
 import ./extras { close_calls }
 import ./fortune { details, favorites, headlines }
 import ./glimpses { Day }
@@ -9,8 +9,9 @@ import ./kaleidoscope { Kaleidoscope }
 import ./keepsakes { Keepsakes }
 import ./legend { Legend }
 import ./loose_ends { LooseEnds }
+import ./revision { revision_of }
 import ./scene/picture { Picture }
-import ./story { disclaimer, fiction, prophecy, title }
+import ./story { disclaimer, fiction, prophecy, title, what_changed }
 
 pub view Reading(choices: [Choice]) {
   <main class="reading" on.mount={Window.scroll("html", 0, 0)}>
@@ -33,6 +34,12 @@ view Opening(choices: [Choice]) {
       for i, finding in headlines(choices) key i {
         <p class="prophecy">{prophecy(finding)}</p>
         <Evidence finding={finding}/>
+      }
+      if revision_of(choices) is some(revision) {
+        <div class="revision">
+          <p>{what_changed(revision)}</p>
+          <Turns choices={revision.cited}/>
+        </div>
       }
       <Keepsakes/>
     </div>

@@ -3,6 +3,7 @@ import ./choices { Choice }
 import ./findings { Finding }
 import ./fortune { Detail, Hour, favorites, subject }
 import ./passages { passages_for, plain_passages }
+import ./revision { Revision }
 import ./tallies { Tally }
 import ./wishes { Facet, Wish }
 import ./words { listed }
@@ -90,6 +91,19 @@ table another(facet: Facet) -> Str {
   :place   => "another place"
   :work    => "other work"
   :calm    => "another kind of calm"
+}
+
+pub fn what_changed(revision: Revision) -> Text {
+  var sentences = revision.new_favorites.map(change => {
+    start = "Your favorite {change.now.facet.name}"
+    match change.was {
+      some(was) => "{start} was {was.label}, and is now {change.now.label}."
+      none => "{start} is now {change.now.label}."
+    }
+  })
+
+  if revision.new_leader is some(wish) { sentences.push("The lead has passed to {wish.label}.") }
+  if sentences.is_empty() { "Your favorites and the lead still stand." } else { sentences.join(" ") }
 }
 
 pub fn said(choice: Choice) -> Text { "{choice.chosen.label} over {choice.passed.label}" }

@@ -2,12 +2,17 @@
 import ./choices { Choice }
 import ./findings { Finding }
 import ./fortune { details, headlines, unsettled }
-import ./story { disclaimer, fiction, note, prophecy, said, title }
+import ./revision { revision_of }
+import ./story { disclaimer, fiction, note, prophecy, said, title, what_changed }
 import ./words { capitalized }
 
 pub fn transcript(choices: [Choice]) -> Text {
   var parts: List<Text> = [title(choices)]
   parts += headlines(choices).map(finding => "{prophecy(finding)}\n[{sourced_note(finding)}]")
+  if revision_of(choices) is some(revision) {
+    parts.push("{what_changed(revision)} See {turns(revision.cited)}.")
+  }
+
   parts.push("A TUESDAY, TEN YEARS FROM NOW\n{disclaimer}")
   for detail in details(choices) {
     parts.push("{detail.hour.clock}. {fiction(detail)}\n[{sourced_note(detail.finding)}]")

@@ -1,7 +1,7 @@
 // Compares what's said of each finding with a plain reading of the choices, on any answers.
-import ./fortune { favorites }
-import ./helpers { answers, plain_uncompared }
-import ./wishes { Wish }
+import ./fortune { favorites, leader }
+import ./helpers { answers, plain_uncompared, sample_game }
+import ./wishes { Facet, Wish }
 
 const plain_others = ["other company", "another place", "other work", "another kind of calm"]
 
@@ -60,15 +60,33 @@ fn plain_note(choices: [Choice], finding: Finding) -> Text {
   }
 }
 
-test "the copied words leave out no finding or choice, and count and cite each one rightly" (
-  pairs: List<(Wish, Wish)>,
-) {
+fn plain_changes(choices: [Choice]) -> Text {
+  var text = ""
+  for facet in Facet.all {
+    now = favorites(choices).first_where(wish => wish.facet == facet) else continue
+    match favorites(choices[..20]).first_where(wish => wish.facet == facet) {
+      some(was) if was == now => {}
+      some(was) => text += "Your favorite {facet.name} was {was.label}, and is now {now.label}. "
+      none => text += "Your favorite {facet.name} is now {now.label}. "
+    }
+  }
+
+  if leader(choices) is some(wish) and leader(choices[..20]) != wish {
+    text += "The lead has passed to {wish.label}. "
+  }
+
+  if text == "" { text = "Your favorites and the lead still stand. " }
+  "{text}See {plain_turns(choices[20..])}."
+}
+
+fn expect_plain_words(pairs: [(Wish, Wish)]) {
   choices = answers(pairs.filter(((chosen, passed)) => chosen != passed))
   var expected: List<Text> = [title(choices)]
   for finding in headlines(choices) {
     expected += [prophecy(finding), "[{plain_note(choices, finding)}]"]
   }
 
+  if choices.size > 20 { expected.push(plain_changes(choices)) }
   expected += ["A TUESDAY, TEN YEARS FROM NOW", disclaimer]
   for detail in details(choices) {
     expected.push("{detail.hour.clock}. {fiction(detail)}")
@@ -82,4 +100,14 @@ test "the copied words leave out no finding or choice, and count and cite each o
     choice => "{choice.turn}. {capitalized(choice.chosen.label)} over {choice.passed.label}"
   )
   expect transcript(choices).lines().filter(line => line != "").map(line => Text(line)) == expected
+}
+
+test "the copied words leave out no finding or choice, and count and cite each one rightly" (
+  pairs: List<(Wish, Wish)>,
+) {
+  expect_plain_words(pairs)
+}
+
+test "after any extra choices, the copied words say what changed" (extras: List<(Wish, Wish)>) {
+  expect_plain_words(sample_game + extras)
 }
