@@ -1,5 +1,5 @@
 // Chains of choices, such as "the sea over the city, and the city over slow hours".
-import ./choices { Choice }
+import ./choices { Choice, beats }
 import ./wishes { Wish }
 
 // Whether each link is one of `choices`, and picks up the wish that the link before it gave up.
@@ -110,6 +110,12 @@ proof fn chain_is_reached(
   if not links.is_empty() {
     chain_is_reached(choices, reached, links[1..], links[0].passed, to)
   }
+}
+
+pub proof fn a_choice_is_a_chain(choices: [Choice], from: Wish, to: Wish) {
+  claim if beats(choices, from, to) { leads_down(choices, from, to) }
+
+  prove if beats(choices, from, to) { chains_from(choices, from).has(to) }
 }
 
 // One chain can be followed by another.

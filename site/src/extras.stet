@@ -2,7 +2,7 @@
 import ./choices { Choice, is_uncertain, last_open_turn, turn_count }
 import ./fortune { favorites, open_pairs }
 import ./probe { Pair }
-import ./ranks { are_uncompared, uncompared_with }
+import ./ranks { are_uncompared, uncompared_is_uncertain, uncompared_with }
 import ./wishes { Wish }
 
 // The wish that the legend lists first is on the left, as it is in an open question. So a pair has
@@ -23,15 +23,31 @@ pub fn close_calls(choices: [Choice]) -> List<Pair> {
       == (Int(pair.left) < Int(pair.right) and is_close_call(choices, pair.left, pair.right))
   }
 
-  favorites(choices)
-    .flat_map(wish => uncompared_with(choices, wish).map(rival => pair_of(wish, rival)))
+  favorites(choices).flat_map(favorite => close_calls_of(choices, favorite))
+}
+
+fn close_calls_of(choices: [Choice], favorite: Wish) -> List<Pair> {
+  claim every pair: Pair {
+    result.has(pair)
+      == (Int(pair.left) < Int(pair.right)
+        and are_uncompared(choices, pair.left, pair.right)
+        and (pair.left == favorite or pair.right == favorite))
+  }
+
+  uncompared_with(choices, favorite).map(rival => pair_of(favorite, rival))
 }
 
 pub fn takes_open_questions(choices: [Choice]) -> Bool { choices.size < last_open_turn }
 
 pub fn can_ask(choices: [Choice], pair: Pair) -> Bool {
   claim if result { is_uncertain(choices, pair.left, pair.right) }
+  claim result
+    == (choices.size >= 20
+      and Int(pair.left) < Int(pair.right)
+      and (is_close_call(choices, pair.left, pair.right)
+        or (choices.size < 30 and open_pairs(choices).has(pair))))
 
+  proof uncompared_is_uncertain(choices, pair.left, pair.right)
   if choices.size < turn_count { return false }
   close_calls(choices).has(pair)
     or (takes_open_questions(choices) and open_pairs(choices).has(pair))

@@ -22,7 +22,9 @@ pub spec fn is_borne_out(choices: [Choice], finding: Finding) -> Bool {
   match finding {
     :favored(it, uncompared) => is_true_tally(choices, it)
       and not it.won.is_empty()
-      and every rival: Wish { uncompared.has(rival) == are_uncompared(choices, it.wish, rival) }
+      and every rival: Wish {
+        uncompared.has(rival) == are_uncompared(choices, it.wish, rival)
+      }
     :runner_up(it) => is_true_tally(choices, it) and not it.won.is_empty()
     :refused(it) => is_true_tally(choices, it) and it.won.is_empty() and not it.lost.is_empty()
     :let_go(facet, given_up) => not given_up.is_empty()

@@ -35,7 +35,12 @@ pub view LooseEnds(choices: [Choice]) {
       for i, finding in @findings key i {
         match finding {
           :torn(dilemma) => <DilemmaCard dilemma={dilemma}/>
-          :left_open(a, b) => <OpenQuestion first={a.wish} second={b.wish} finding={finding} is_answerable={takes_open_questions(choices)}/>
+          :left_open(a, b) => <OpenQuestion
+            first={a.wish}
+            second={b.wish}
+            finding={finding}
+            is_answerable={takes_open_questions(choices)}
+          />
           else => {}
         }
       }
@@ -82,10 +87,14 @@ view OpenQuestion(first: Wish, second: Wish, finding: Finding, is_answerable: Bo
       <circle cx="36" r="9.6" fill={second.color}/>
     </svg>
     <div>
-      <h3 id="question-{first.name}-{second.name}">"{capitalized(first.label)}, or {second.label}?"</h3>
+      <h3 id="question-{first.name}-{second.name}">
+        "{capitalized(first.label)}, or {second.label}?"
+      </h3>
       <Evidence finding={finding}/>
       if is_answerable {
-        <Ask pair={pair_of(first, second)} aria-describedby="question-{first.name}-{second.name}">"Answer it"</Ask>
+        <Ask pair={pair_of(first, second)} aria-describedby="question-{first.name}-{second.name}">
+          "Answer it"
+        </Ask>
       }
     </div>
   </article>

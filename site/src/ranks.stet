@@ -1,6 +1,6 @@
 // Which wishes the choices put above which others.
-import ./chains { chains_from, chains_join, leads_down }
-import ./choices { Choice, win_count }
+import ./chains { a_choice_is_a_chain, chains_from, chains_join, leads_down }
+import ./choices { Choice, goes_between, is_uncertain, win_count }
 import ./wishes { Wish }
 
 // A chain leads from `upper` down to `lower`, and none leads back. So wishes on one circle don't
@@ -81,4 +81,25 @@ pub fn uncompared_with(choices: [Choice], wish: Wish) -> List<Wish> {
   below = chains_from(choices, wish)
   wish.facet.wishes()
     .filter(rival => not below.has(rival) and not chains_from(choices, rival).has(wish))
+}
+
+// Whatever settles a trade-off is a chain, of one choice or two.
+pub proof fn uncompared_is_uncertain(choices: [Choice], a: Wish, b: Wish) {
+  claim if are_uncompared(choices, a, b) { is_uncertain(choices, a, b) }
+
+  a_choice_is_a_chain(choices, a, b)
+  a_choice_is_a_chain(choices, b, a)
+  a_go_between_makes_a_chain(choices, a, b)
+  a_go_between_makes_a_chain(choices, b, a)
+}
+
+proof fn a_go_between_makes_a_chain(choices: [Choice], upper: Wish, lower: Wish) {
+  claim every middle: Wish {
+    if goes_between(choices, upper, middle, lower) { leads_down(choices, upper, lower) }
+  }
+
+  middle = Wish.all.first_where(wish => goes_between(choices, upper, wish, lower)) else return
+  a_choice_is_a_chain(choices, upper, middle)
+  a_choice_is_a_chain(choices, middle, lower)
+  chains_join(choices, upper, middle, lower)
 }

@@ -28,7 +28,7 @@ pub fn revision_of(choices: [Choice]) -> Revision? {
 spec fn is_true_revision(first: [Choice], all: [Choice], revision: Revision) -> Bool {
   every wish: Wish {
     (any change in revision.new_favorites { change.now == wish })
-      == (favorites(all).has(wish) and not favorites(first).has(wish))
+        == (favorites(all).has(wish) and not favorites(first).has(wish))
       and (revision.new_leader == wish) == (leader(all) == wish and leader(first) != wish)
       and every change in revision.new_favorites {
         (change.was == wish) == (favorites(first).has(wish) and wish.facet == change.now.facet)

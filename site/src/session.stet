@@ -1,5 +1,5 @@
-// One person's run of choices. Other files can't write its fields, and saved text that
-// breaks its claims isn't loaded, so they hold for every session that the page ever has.
+// One person's run of choices. Other files can't write its fields, and saved text that breaks its
+// claims isn't loaded, so they hold for every session that the page ever has.
 import json { Json }
 import ./choices { Choice, is_uncertain, last_open_turn, turn_count }
 import ./extras { can_ask, close_calls, is_close_call, pair_of }
@@ -37,7 +37,7 @@ pub fn Session.pair(self, asked: Pair? = none) -> Pair? {
   claim if @choices.size < turn_count {
     result is not none
   } else {
-    result is none or result == asked
+    result == if asked is some(extra) and can_ask(@choices, extra) { asked } else { none }
   }
 
   claim if result is some(pair) {

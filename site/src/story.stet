@@ -103,7 +103,11 @@ pub fn what_changed(revision: Revision) -> Text {
   })
 
   if revision.new_leader is some(wish) { sentences.push("The lead has passed to {wish.label}.") }
-  if sentences.is_empty() { "Your favorites and the lead still stand." } else { sentences.join(" ") }
+  if sentences.is_empty() {
+    "Your favorites and the lead still stand."
+  } else {
+    sentences.join(" ")
+  }
 }
 
 pub fn said(choice: Choice) -> Text { "{choice.chosen.label} over {choice.passed.label}" }
