@@ -88,8 +88,10 @@ pub proof fn uncompared_is_uncertain(choices: [Choice], a: Wish, b: Wish) {
   claim if are_uncompared(choices, a, b) { is_uncertain(choices, a, b) }
 
   a_choice_is_a_chain(choices, a, b)
-  a_choice_is_a_chain(choices, b, a)
   a_go_between_makes_a_chain(choices, a, b)
+
+  // The same goes for the other way round.
+  a_choice_is_a_chain(choices, b, a)
   a_go_between_makes_a_chain(choices, b, a)
 }
 
@@ -100,6 +102,8 @@ proof fn a_go_between_makes_a_chain(choices: [Choice], upper: Wish, lower: Wish)
 
   middle = Wish.all.first_where(wish => goes_between(choices, upper, wish, lower)) else return
   a_choice_is_a_chain(choices, upper, middle)
+
+  // The second link starts where the first one ends.
   a_choice_is_a_chain(choices, middle, lower)
   chains_join(choices, upper, middle, lower)
 }
