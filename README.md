@@ -2,7 +2,7 @@
 
 A fortune toy for someone who's wondering what they want from life. Each turn shows two ordinary days, ten years from now. Pick the one that you'd rather wake up in, by clicking it or with ← and →, and the beads shift.
 
-After twenty turns you get your pattern, a fortune, and one whole day written as fiction. Each detail has numbered beads beside it, and pressing one brings back the turn that it came from. You can go on to settle its close calls and answer its open questions, take choices back, save the picture, or copy the words. Your choices stay in your browser.
+After twenty turns you get your pattern, a fortune, and one whole day written as fiction. Each detail has numbered beads beside it, and pressing one brings back the turn that it came from. You can go on to settle its close calls and answer its open questions, change an old answer, take choices back, save the picture, or copy the words. Your choices stay in your browser.
 
 It's written in Stet, whose pages are experimental. It has only been tried in Chromium. These commands need Node 22.15 or later, the tests need Chromium too, and the scripts need Python 3.10 or later.
 
@@ -27,9 +27,10 @@ It's written in Stet, whose pages are experimental. It has only been tried in Ch
 - **The afternoon's runner-up** is picked from the chosen wishes that aren't favorites, leaving out any that another of those outranks. It's the one with the best record, and then the one that the legend lists first.
 - **The glass around the center** goes by record alone.
 - **The fortune lists enough dilemmas** to take in every choice that's part of a circle. Where circles overlap, that may not be every circle.
-- **Taking a choice back** forgets it, so its pair is asked again, extra or not.
+- **Taking a choice back** forgets it, so its pair is asked again, extra or not, unless you've since changed an earlier answer (see below).
 - **A second pick, or a second Take back, within half a second** is ignored, as a slip. So is a pick that soon after Settle the close calls or Answer it.
-- **The saved picture's title** never has one word alone on a line.
+- **Each dilemma has a ring** on the glass. Past six, the rings get thinner, and share the band that six take.
+- **The saved picture** never has one word alone on a line, in its title, the fortune's lines or their notes.
 
 ## Going on past twenty
 
@@ -39,8 +40,16 @@ It's written in Stet, whose pages are experimental. It has only been tried in Ch
 - **An extra turn** has the wish that the legend lists first on the left. Keys and hints work as usual, so a dilemma that your last choice closed takes the hint's place. If its pair was a close call and another is left, that one follows your answer. Otherwise the fortune returns, from its top. Back to my fortune leaves without answering, and so does a reload.
 - **When another tab changes the game,** an extra pair stays on offer only if it's still a close call, or still an open question with a button. Once it has gone, it doesn't come back unasked.
 - **Extra choices count like any others.** Past twenty, the rim spaces them all evenly.
-- **What changed** follows the fortune's opening lines, on the page and in the copied words, and cites every extra turn. It compares each favorite, and then the lead, with those of your first twenty choices.
+- **What changed** follows the fortune's opening lines, on the page and in the copied words, and cites every extra turn. It compares each favorite, and then the lead, with those of your first twenty choices, as they now stand.
 - **With no dilemma and no open question,** "What you couldn't settle" is left out.
+
+## Changing your mind
+
+- **Take this day instead** is under the day you left, on any turn that a bead brings back while the fortune shows. It reverses that answer, closes the turn, and shows the fortune from its top. A press within half a second of bringing the turn back is a slip.
+- **A changed turn** keeps its number and its two days, and its new answer counts everywhere. It's headed "You changed turn 14 to the sea over a full table", and its line in the copied choices ends "(changed)". Changing it back removes both marks.
+- **Later turns stay,** even if the new answer would have made them needless to ask.
+- **Take back doesn't undo a change.** It forgets the last turn, with any mark on it. What's asked next goes by your answers as they now stand, so up to twenty it may be another pair. An extra pair is asked again only if it's still a close call, or an open question with a button. Otherwise the fortune stays.
+- **When another tab changes the game,** a turn that was brought back closes. A press in a tab that hasn't yet heard counts only if that turn is still as it was shown, and there's still a fortune.
 
 ## The rules, and how they're checked
 
