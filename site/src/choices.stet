@@ -8,9 +8,27 @@ pub const turn_count = 20
 // After this turn, only close calls can be answered.
 pub const last_open_turn = 30
 
+// An answer that was changed back looks like any other. But later turns may have been asked while
+// it stood the other way, which a session's rules have to allow for.
+pub type History = never_changed | changed | changed_back
+pub History is Json
+
 // On this turn, counted from 1, the person took the day with one wish and gave up the other.
-pub data Choice { turn: Int, chosen: Wish, passed: Wish } where chosen != passed
+pub data Choice { turn: Int, chosen: Wish, passed: Wish, history: History = :never_changed }
+  where chosen != passed
+
 pub Choice is Json
+
+pub fn Choice.is_changed(self) -> Bool { @history == :changed }
+
+// The same turn, with the other day taken.
+pub fn Choice.reversed(self) -> Choice {
+  claim result.turn == @turn and result.chosen == @passed and result.passed == @chosen
+  claim result.is_changed() == not @is_changed()
+
+  history: History = if @is_changed() { :changed_back } else { :changed }
+  Choice { turn: @turn, chosen: @passed, passed: @chosen, history }
+}
 
 pub fn Choice.weighs(self, a: Wish, b: Wish) -> Bool {
   (@chosen == a and @passed == b) or (@chosen == b and @passed == a)

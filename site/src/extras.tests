@@ -2,11 +2,9 @@ import json
 import random
 import ./helpers {
   answered_game, answers, city_game, close_game, plain_chains, plain_uncompared, sample_game,
-  saved_text,
+  session_after,
 }
 import ./session { Session }
-
-fn session_after(pairs: [(Wish, Wish)]) -> Session { json.decode<Session>(saved_text(pairs)) }
 
 test "close calls go by facet and then by rival, and a facet without a favorite has none" {
   expect close_calls(answers(city_game)) == [pair_of(:craft, :discovery)]

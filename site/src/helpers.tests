@@ -43,6 +43,8 @@ pub fn saved_text(pairs: [(Wish, Wish)], seed: u32 = 1) -> Text {
   "\{\"seed\":{seed},\"choices\":{json.encode(answers(pairs))}}"
 }
 
+pub fn session_after(pairs: [(Wish, Wish)]) -> Session { json.decode<Session>(saved_text(pairs)) }
+
 // Saves a session that has these answers. A page that's open takes it for another tab's work.
 pub fn store_game(tab: BrowserTab, pairs: [(Wish, Wish)], seed: u32 = 1) {
   tab.store(:local, "somedays", saved_text(pairs, seed: seed))

@@ -13,8 +13,12 @@ pub type Session { pub readonly seed: u32, pub readonly choices: List<Choice> }
   claim every i, choice in @choices {
     i < last_open_turn or choice.chosen.facet == choice.passed.facet
   }
-  // Each choice answered something that the ones before it had left uncertain.
-  claim every i, choice in @choices { is_uncertain(@choices[..i], choice.chosen, choice.passed) }
+  // Each choice answered something that the ones before it had left uncertain. Any that were ever
+  // changed are left out, since they may have stood the other way at the time.
+  // allow(slow-guard): There are only 66 pairs to be uncertain about.
+  claim every i, choice in @choices {
+    is_uncertain(never_changed(@choices[..i]), choice.chosen, choice.passed)
+  }
   // No two wishes meet twice, even with their sides swapped.
   // allow(slow-guard): There are only 66 pairs to be uncertain about.
   claim every later, choice in @choices {
@@ -22,6 +26,10 @@ pub type Session { pub readonly seed: u32, pub readonly choices: List<Choice> }
   }
 
 pub Session is Json
+
+fn never_changed(choices: [Choice]) -> List<Choice> {
+  choices.filter(choice => choice.history == :never_changed)
+}
 
 pub fn Session.new(seed: u32) -> Session {
   claim result.seed == seed and result.choices.is_empty()
@@ -77,8 +85,38 @@ pub fn Session.take_back(edit self) {
   _ = @choices.pop()
 }
 
+// There's a fortune, and `seen` is still one of its choices.
+spec fn can_reverse(choices: [Choice], seen: Choice) -> Bool {
+  choices.size >= turn_count and choices.has(seen)
+}
+
+spec fn is_reversal(before: [Choice], seen: Choice, after: [Choice]) -> Bool {
+  after.size == before.size and every i, choice in before {
+    after[i] == if choice.turn == seen.turn { seen.reversed() } else { choice }
+  }
+}
+
+// The caller gives the whole choice, so that a press on a turn that has since been changed or taken
+// back, perhaps in another tab, can't reverse an answer that the person hasn't seen.
+pub fn Session.reverse(edit self, seen: Choice) {
+  claim @seed == old @seed
+  claim if can_reverse(old @choices, seen) {
+    is_reversal(old @choices, seen, @choices)
+  } else {
+    @choices == old @choices
+  }
+
+  if @choices.size < turn_count { return }
+  at = @choices.find(seen) else return
+  @choices[at] = seen.reversed()
+}
+
 // All that the page can do to a session.
-pub type Change = choose(chosen: Wish, passed: Wish) | take_back | start_over(seed: u32)
+pub type Change =
+  | choose(chosen: Wish, passed: Wish)
+  | take_back
+  | reverse(seen: Choice)
+  | start_over(seed: u32)
 
 // Returns the extra pair to ask next, if there is one.
 pub fn Session.apply(edit self, change: Change) -> Pair? {
@@ -91,6 +129,11 @@ pub fn Session.apply(edit self, change: Change) -> Pair? {
       @choices == earlier
     }
     :take_back => @choices == earlier[..max(0, earlier.size - 1)]
+    :reverse(seen) => if can_reverse(earlier, seen) {
+      is_reversal(earlier, seen, @choices)
+    } else {
+      @choices == earlier
+    }
     :start_over(_) => @choices.is_empty()
   }
 
@@ -114,6 +157,10 @@ pub fn Session.apply(edit self, change: Change) -> Pair? {
       last = try @choices.last()
       @take_back()
       if last.turn > turn_count { pair_of(last.chosen, last.passed) } else { none }
+    }
+    :reverse(seen) => {
+      @reverse(seen)
+      none
     }
     :start_over(seed) => {
       self = Session(seed)

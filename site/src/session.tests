@@ -1,4 +1,6 @@
-import ./helpers { answered_game, answers, sample_game, saved_text }
+import random
+import ./fortune { open_pairs }
+import ./helpers { answered_game, answers, city_game, sample_game, saved_text, session_after }
 import ./wishes { Wish }
 
 fn choose_left(edit session: Session) {
@@ -62,4 +64,80 @@ test "a thirty-first saved choice is loaded only if it's within one facet" {
   expect loads(answered_game + [(Wish.discovery, Wish.craft)])
   expect is_uncertain(answers(answered_game), :discovery, :sea)
   expect not loads(answered_game + [(Wish.discovery, Wish.sea)])
+}
+
+fn reads_back(session: Session) -> Bool {
+  json.try_decode<Session>(json.encode(session)) == session
+}
+
+fn reverse_turn(edit session: Session, turn: Int) { session.reverse(session.choices[turn - 1]) }
+
+test "a game that was saved before answers could be changed loads, with none changed" {
+  text = `{"seed":7,"choices":[{"turn":1,"chosen":"sea","passed":"city"}]}`
+  session = json.decode<Session>(text)
+  expect session.choices == answers([(:sea, :city)]) and not session.choices[0].is_changed()
+}
+
+test "reversing the same answer twice counts once" {
+  var session = session_after(sample_game)
+  seen = copy session.choices[13]
+  session.reverse(seen)
+  session.reverse(seen)
+  expect session.choices[13]
+    == Choice { turn: 14, chosen: :sea, passed: :friends, history: :changed }
+}
+
+test "an answer can't be reversed before the fortune, or once another has taken its turn" {
+  var early = session_after(sample_game[..19])
+  reverse_turn(edit early, 14)
+  expect early.choices == answers(sample_game[..19])
+
+  var session = session_after(city_game + [(Wish.partner, Wish.rhythm)])
+  session.reverse(Choice { turn: 21, chosen: :discovery, passed: :craft })
+  session.reverse(Choice { turn: 22, chosen: :partner, passed: :rhythm })
+  expect session.choices == answers(city_game + [(Wish.partner, Wish.rhythm)])
+}
+
+test "a game still loads when a change has made a later turn needless" {
+  var session = session_after(city_game)
+  reverse_turn(edit session, 6)
+  expect not is_uncertain(session.choices[..19], :rhythm, :craft)
+  expect reads_back(session)
+}
+
+test "a game still loads when changing back has made a later turn needless" {
+  var session = session_after(city_game)
+  for turn in [5, 15] { reverse_turn(edit session, turn) }
+  session.choose(:slowness, :solitude)
+  for turn in [5, 15] { reverse_turn(edit session, turn) }
+  expect session.choices.size == 21 and not session.choices.any(choice => choice.is_changed())
+  expect not is_uncertain(session.choices[..20], :slowness, :solitude)
+  expect reads_back(session)
+}
+
+// The model keeps each turn as (chosen, passed, is_changed).
+test "any mix of choices, changes and taking back follows a plain model, and always loads" (
+  seed: u32,
+) {
+  var session = session_after(city_game), rng = random.new(seed)
+  var model = city_game.map(((chosen, passed)) => (chosen, passed, false))
+  for _ in 0..30 {
+    step = rng.below(5)
+    if step == 0 {
+      session.take_back()
+      _ = model.pop()
+    } else if step == 1 or model.size < 20 {
+      asked = rng.choice(close_calls(session.choices) + open_pairs(session.choices))
+      pair = session.pair(asked: asked) else continue
+      session.choose(pair.left, pair.right)
+      model.push((pair.left, pair.right, false))
+    } else {
+      at = rng.below(model.size)
+      reverse_turn(edit session, at + 1)
+      model[at] = (model[at].1, model[at].0, not model[at].2)
+    }
+
+    expect session.choices.map(it => (it.chosen, it.passed, it.is_changed())) == model
+    expect reads_back(session)
+  }
 }
