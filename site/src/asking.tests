@@ -1,45 +1,15 @@
 // Extra turns on the page.
-import test_tabs { BrowserTab, css, in_row, open_tab, wait }
+import test_tabs { css, open_tab, wait }
 import ./helpers {
-  answered_game, city_game, close_game, evidence_at, offered, open_after, pick, sample_game,
-  saved_labels, saved_text, store_game,
+  answer, answered_game, changes, choose, city_game, close_game, day_with, evidence_at, offered,
+  open_after, pick, press, question, sample_game, saved_labels, saved_text, settle, showing,
+  store_game,
 }
 import ./wishes { Wish }
-import ./words { capitalized }
 
 with test_tabs
 
-const settle = "Settle the close calls"
 const back = "Back to my fortune"
-
-// Waits long enough afterward that the next press isn't a slip.
-fn press(tab: BrowserTab, target: Str) {
-  tab.click(target)
-  wait(500ms)
-}
-
-fn day_with(tab: BrowserTab, wish: Wish) -> Text {
-  expect offered(tab).has(wish.label)
-  css(if offered(tab)[0] == wish.label { ".option.left" } else { ".option.right" })
-}
-
-fn choose(tab: BrowserTab, wish: Wish) { press(tab, day_with(tab, wish)) }
-
-// The button on the open question between two wishes.
-fn question(a: Wish, b: Wish) -> Text {
-  wishes = Wish.all.filter(wish => wish == a or wish == b)
-  in_row("{capitalized(wishes[0].label)}, or {wishes[1].label}?", "Answer it")
-}
-
-fn answer(tab: BrowserTab, chosen: Wish, passed: Wish) {
-  press(tab, question(chosen, passed))
-  choose(tab, chosen)
-}
-
-// The turn and its pair, or else the fortune's title.
-fn showing(tab: BrowserTab) -> List<Text> { tab.texts(css(".turn, .opening h2")) + offered(tab) }
-
-fn changes(tab: BrowserTab) -> List<Text> { tab.texts(css(".revision :is(p, .turns)")) }
 
 test "a close call can be looked at and left, and the game is as it was" {
   tab = open_after(city_game)

@@ -1,8 +1,9 @@
 import json
-import test_tabs { BrowserTab, css, open_blank_tab, wait }
+import test_tabs { BrowserTab, css, in_row, open_blank_tab, wait }
 import ./choices { Choice }
 import ./session { Session }
 import ./wishes { Wish }
+import ./words { capitalized }
 
 // Numbers some (chosen, passed) answers from turn 1.
 pub fn answers(pairs: [(Wish, Wish)]) -> List<Choice> {
@@ -80,6 +81,37 @@ pub fn pick(tab: BrowserTab, side: Str) {
   tab.click(css(".option.{side}"))
   wait(500ms)
 }
+
+pub const settle = "Settle the close calls"
+
+// Waits long enough afterward that the next press isn't a slip.
+pub fn press(tab: BrowserTab, target: Str) {
+  tab.click(target)
+  wait(500ms)
+}
+
+pub fn day_with(tab: BrowserTab, wish: Wish) -> Text {
+  expect offered(tab).has(wish.label)
+  css(if offered(tab)[0] == wish.label { ".option.left" } else { ".option.right" })
+}
+
+pub fn choose(tab: BrowserTab, wish: Wish) { press(tab, day_with(tab, wish)) }
+
+// The button on the open question between two wishes.
+pub fn question(a: Wish, b: Wish) -> Text {
+  wishes = Wish.all.filter(wish => wish == a or wish == b)
+  in_row("{capitalized(wishes[0].label)}, or {wishes[1].label}?", "Answer it")
+}
+
+pub fn answer(tab: BrowserTab, chosen: Wish, passed: Wish) {
+  press(tab, question(chosen, passed))
+  choose(tab, chosen)
+}
+
+// The turn and its pair, or else the fortune's title.
+pub fn showing(tab: BrowserTab) -> List<Text> { tab.texts(css(".turn, .opening h2")) + offered(tab) }
+
+pub fn changes(tab: BrowserTab) -> List<Text> { tab.texts(css(".revision :is(p, .turns)")) }
 
 // A whole game, for tests whose answers are worked out by hand.
 //
