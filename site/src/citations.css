@@ -36,6 +36,27 @@
 .taken :global(.glimpse) { border-color: var(--bead); }
 .passed :global(.picture) { filter: saturate(0.35) brightness(0.8); }
 
+.instead {
+  grid-column: 2;
+  justify-self: center;
+  min-height: 2.6rem;
+  margin: 0;
+  padding-inline: 1.1rem;
+  border-radius: 2rem;
+  background: none;
+  box-shadow: inset 0 0 0 1px var(--bead);
+  color: var(--bead);
+  white-space: normal;
+}
+.instead:hover { background: var(--panel); }
+
 @media (width < 40rem) {
   .recalled { column-gap: 0.5rem; }
+  .instead { padding-inline: 0.6rem; font-size: 0.85rem; }
+}
+
+/* On a laptop the pictures give up some sky, so that the button isn't hidden below the fold. */
+@media (height < 46rem) {
+  .recalled:has(.instead) { padding-block: 0.6rem; }
+  .recalled:has(.instead) :global(.picture) { max-height: 12rem; object-fit: cover; object-position: bottom; }
 }

@@ -1,4 +1,5 @@
-// Numbered beads that stand for choices. Pressing one brings back that turn's two days.
+// Numbered beads that stand for choices. Pressing one brings back that turn's two days, and
+// while the fortune shows, a way to take the other one.
 import widgets/dialog
 import ./choices { Choice }
 import ./findings { Finding }
@@ -35,7 +36,7 @@ pub view Turns(choices: [Choice], is_hollow: Bool = false) {
         style.--bead={choice.chosen.color}
         aria-label={label}
         data-tip={label}
-        on.click={@recalled = choice}
+        on.click={recall(choice)}
       >
         "{choice.turn}"
       </button>
@@ -43,7 +44,15 @@ pub view Turns(choices: [Choice], is_hollow: Bool = false) {
   </span>
 }
 
-// Another tab may take the choice back while it's being shown.
+// It runs for as long as a press on the turn's button would be a slip.
+action recall(choice: Choice) {
+  restart if running
+
+  @recalled = choice
+  await sleep(game.turn_time)
+}
+
+// Another tab may change the choice, or take it back, while it's being shown.
 task close_when_choices_change {
   restart on game.choices
 
@@ -67,6 +76,19 @@ pub view RecalledTurn() {
         <p>"The day you left"</p>
         <GlimpseCard day={days.1} offered={passed} withheld={chosen} turn={turn}/>
       </div>
+      if game.pair is none { <TakeInstead choice={choice}/> }
     </dialog.Dialog>
   }
+}
+
+pub view TakeInstead(choice: Choice) {
+  fn take_instead() {
+    if recall.running { return }
+    @recalled = none
+    game.reverse(choice)
+  }
+
+  <button class="instead" style.--bead={choice.passed.color} on.click={take_instead()}>
+    "Take this day instead"
+  </button>
 }

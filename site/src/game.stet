@@ -1,18 +1,22 @@
 // The page's state: one session, which the browser keeps.
 import storage
+import ./choices { Choice }
 import ./probe { Pair }
 import ./session { Change, Session }
 import ./wishes { Wish }
 
 // A second pick or take back within this time is a slip of the finger, since nobody has read the
-// new pair yet. So is a pick this soon after asking for a pair.
-const turn_time = 500ms
+// new pair yet. So is a pick this soon after asking for a pair, or a change this soon after bringing a turn back.
+pub const turn_time = 500ms
 
 var first_seed = new_seed()
 live saved = storage.slot("somedays", Session(@first_seed))
 
 // The extra pair to offer in this tab. It isn't saved, so a reload shows the fortune.
 var asked: Pair? = none
+
+// The fortune starts afresh, from its top, each time that this tab reverses an answer.
+pub var reversals = 0
 
 pub live current = @saved.value
 pub live choices = @current.choices
@@ -33,6 +37,11 @@ pub action take_back() {
 
   @asked = save(:take_back)
   await sleep(turn_time)
+}
+
+pub fn reverse(seen: Choice) {
+  @asked = save(:reverse(seen))
+  @reversals += 1
 }
 
 pub fn start_over() { @asked = save(:start_over(new_seed())) }

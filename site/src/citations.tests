@@ -1,0 +1,169 @@
+// Changing an old answer on the page.
+import test_tabs { BrowserTab, css, open_tab, role, wait }
+import ./helpers {
+  answer, changes, choose, city_game, evidence_at, offered, open_after, pick, press, question,
+  sample_game, saved_labels, saved_text, settle, showing, store_game,
+}
+
+with test_tabs
+
+const instead = "Take this day instead"
+
+// The legend has every turn once among the chosen.
+fn bead(turn: Int) -> Text { css(`.legend .won [aria-label^="Turn ` + "{turn}" + `:"]`) }
+
+fn change(tab: BrowserTab, turn: Int) {
+  press(tab, bead(turn))
+  press(tab, instead)
+}
+
+fn is_as_saved(tab: BrowserTab) -> Bool {
+  tab.stored(:local, "somedays") == saved_text(sample_game)
+}
+
+test "changing a dilemma's turn gives a new fortune, which a reload keeps, and changing back undoes" {
+  tab = open_after(sample_game)
+  first_fortune = tab.screen()
+  var expected = saved_labels(tab)
+  press(tab, css(".dilemma .citation", text: "14"))
+  days = tab.texts(css(".recalled .glimpse"))
+  press(tab, instead)
+  expect not tab.is_visible(role(:dialog)) and tab.bounding_box(css(".masthead")).y == 0.0
+  expect showing(tab) == ["The Workbench by the Sea"]
+  expect tab.texts(css(".opening :is(.note, .sources)"))[..2]
+    == ["You chose the sea on 5 of 5 offers.", "1 7 11 14 20"]
+  expect tab.count(css(".dilemma")) == 0 and changes(tab).is_empty()
+  expected[13] = ["the sea", "a full table"]
+  expect saved_labels(tab) == expected
+
+  fortune = tab.screen()
+  tab.reload()
+  expect tab.screen() == fortune
+  press(tab, bead(14))
+  expect tab.texts(css(".recalled .glimpse")) == days.reversed()
+  expect tab.texts(css(".taken strong")) == ["The sea"]
+  press(tab, instead)
+  expect tab.screen() == first_fortune
+}
+
+test "two changes can close a circle" {
+  tab = open_after(city_game)
+  change(tab, 9)
+  change(tab, 13)
+  expect showing(tab) == ["Two Cups above the City"]
+  expect tab.texts(css(".dilemma .citation")) == ["13", "6", "18"]
+}
+
+test "a change can open a close call, and what changed goes by the first twenty as they stand" {
+  tab = open_after(city_game)
+  change(tab, 10)
+  expect showing(tab) == ["A Room of Your Own by the Sea"]
+  expect evidence_at(tab, 1)[0]
+    == "You chose the sea on 2 of 3 offers. Nothing yet compares it with the city."
+  press(tab, settle)
+  expect showing(tab) == ["Turn 21", "the sea", "the city"]
+  choose(tab, :city)
+  expect showing(tab)[0] == "Turn 22"
+  choose(tab, :craft)
+  expect changes(tab) == ["Your favorite place was the sea, and is now the city.", "21 22"]
+}
+
+test "there's no button while a pair is on offer, extra or not" {
+  tab = open_after(sample_game)
+  answer(tab, :city, :partner)
+  answer(tab, :mountains, :care)
+  press(tab, bead(14))
+  expect tab.is_visible(instead)
+  tab.click("Close")
+  press(tab, question(:friends, :city))
+  press(tab, css(".aside .citation", text: "14"))
+  expect tab.is_visible(role(:dialog)) and not tab.is_visible(instead)
+
+  store_game(tab, sample_game[..14])
+  press(tab, css(".aside .citation", text: "14"))
+  expect tab.is_visible(role(:dialog)) and not tab.is_visible(instead)
+}
+
+test "a press is a slip for half a second each time that a turn is brought back" {
+  tab = open_after(sample_game)
+  tab.click(bead(8))
+  wait(300ms)
+  tab.press("escape")
+  tab.press_in(bead(14), "enter")
+  wait(450ms)
+  tab.press_in(instead, "enter")
+  expect is_as_saved(tab) and tab.is_visible(instead)
+  wait(50ms)
+  tab.press_in(instead, "enter")
+  expect showing(tab) == ["The Workbench by the Sea"]
+}
+
+test "a double click on a bead doesn't press the button, and one on the button counts once" {
+  tab = open_after(sample_game)
+  tab.resize(340, 700)
+  press(tab, bead(14))
+  button = tab.bounding_box(instead)
+  tab.click("Close")
+  wait(1s)
+
+  // This brings a bead to the very place where the button will be.
+  target = css(".opening .despite .citation")
+  tab.scroll_by(css("html"), 0.0, tab.bounding_box(target).y - button.y - 5.0)
+  expect tab.bounding_box(target).overlaps(button)
+  tab.double_click(target)
+  wait(1s)
+  expect is_as_saved(tab) and tab.is_visible(instead)
+
+  var expected = saved_labels(tab)
+  expected[7].reverse()
+  tab.double_click(instead)
+  wait(1s)
+  expect saved_labels(tab) == expected and not tab.is_visible(role(:dialog))
+}
+
+test "Close, Escape and holding Enter down on a bead change nothing" {
+  tab = open_after(sample_game)
+  press(tab, bead(14))
+  press(tab, "Close")
+  press(tab, bead(14))
+  tab.press("escape")
+  tab.focus(bead(14))
+  tab.key_down("enter")
+  for _ in 0..6 {
+    wait(600ms)
+    tab.key_repeat("enter")
+  }
+
+  tab.key_up("enter")
+  expect is_as_saved(tab)
+}
+
+test "the keyboard alone can change a turn, and goes on from the fortune's title" {
+  tab = open_after(sample_game)
+  for key in ["tab", "tab", "tab", "enter"] { tab.press(key) }
+  wait(500ms)
+  for key in ["tab", "enter"] { tab.press(key) }
+  expect showing(tab) == ["The Workbench by the Sea"] and tab.is_focused(css(".opening h2"))
+}
+
+test "on a small phone nothing overlaps, the button is under the day left, and the top follows" {
+  tab = open_after(sample_game)
+  tab.resize(340, 560)
+  press(tab, bead(14))
+  boxes = tab.bounding_boxes(css(".recalled :is(h2, button, .glimpse, div > p)"))
+  expect boxes.size == 7 and boxes.all(box => boxes.count(other => box.overlaps(other)) == 1)
+  expect boxes.all(box => box.x >= 0.0 and box.x + box.width <= 340.0)
+  (day, button) = (tab.bounding_box(css(".passed .glimpse")), tab.bounding_box(instead))
+  expect button.x >= day.x and button.y >= day.y + day.height
+  press(tab, instead)
+  expect showing(tab) == ["The Workbench by the Sea"]
+  expect tab.bounding_box(css(".masthead")).y == 0.0
+}
+
+test "the button can be seen on a laptop without scrolling" {
+  tab = open_after(sample_game)
+  tab.resize(1366, 660)
+  press(tab, bead(14))
+  (turn, button) = (tab.bounding_box(role(:dialog)), tab.bounding_box(instead))
+  expect button.y + button.height <= turn.y + turn.height <= 660.0
+}
