@@ -65,7 +65,13 @@ pub view RecalledTurn() {
     days = days_for(chosen, passed, Occasion { seed: game.current.seed, turn })
     <dialog.Dialog class="recalled" aria-label="Turn {turn}" on.close={@recalled = none}>
       <header>
-        <h2>"On turn {turn} you chose {said(choice)}"</h2>
+        <h2>
+          if choice.is_changed() {
+            "You changed turn {turn} to {said(choice)}"
+          } else {
+            "On turn {turn} you chose {said(choice)}"
+          }
+        </h2>
         <button on.click={@recalled = none}>"Close"</button>
       </header>
       <div class="taken" style.--bead={chosen.color}>

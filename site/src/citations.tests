@@ -17,6 +17,22 @@ fn change(tab: BrowserTab, turn: Int) {
   press(tab, instead)
 }
 
+fn copied_words(tab: BrowserTab) -> Text {
+  press(tab, "Copy the words")
+  tab.copied() else panic("nothing was copied")
+}
+
+fn marked(tab: BrowserTab) -> List<Text> {
+  copied_words(tab).lines().filter(line => line.contains("changed")).map(line => Text(line))
+}
+
+fn heading(tab: BrowserTab, turn: Int) -> List<Text> {
+  press(tab, bead(turn))
+  found = tab.texts(css("dialog h2"))
+  press(tab, "Close")
+  found
+}
+
 fn is_as_saved(tab: BrowserTab) -> Bool {
   tab.stored(:local, "somedays") == saved_text(sample_game)
 }
@@ -46,12 +62,34 @@ test "changing a dilemma's turn gives a new fortune, which a reload keeps, and c
   expect tab.screen() == first_fortune
 }
 
+test "a changed turn is marked in its heading and in the copied words, until it's changed back" {
+  tab = open_after(sample_game)
+  first_words = copied_words(tab)
+  change(tab, 14)
+  words = copied_words(tab)
+  expect words.starts_with("The Workbench by the Sea")
+  expect words.lines().count(line => line.cut_text(". ").0.to_int() is not none) == 20
+  expect marked(tab) == ["14. The sea over a full table (changed)"]
+  tab.reload()
+  expect copied_words(tab) == words
+  expect heading(tab, 14) == ["You changed turn 14 to the sea over a full table"]
+  expect heading(tab, 8) == ["On turn 8 you chose making things over a full table"]
+
+  change(tab, 14)
+  expect copied_words(tab) == first_words
+  expect heading(tab, 14) == ["On turn 14 you chose a full table over the sea"]
+  change(tab, 14)
+  expect copied_words(tab) == words
+}
+
 test "two changes can close a circle" {
   tab = open_after(city_game)
   change(tab, 9)
   change(tab, 13)
   expect showing(tab) == ["Two Cups above the City"]
   expect tab.texts(css(".dilemma .citation")) == ["13", "6", "18"]
+  expect marked(tab)
+    == ["9. One dear person over time alone (changed)", "13. The city over time alone (changed)"]
 }
 
 test "a change can open a close call, and what changed goes by the first twenty as they stand" {
@@ -66,6 +104,33 @@ test "a change can open a close call, and what changed goes by the first twenty 
   expect showing(tab)[0] == "Turn 22"
   choose(tab, :craft)
   expect changes(tab) == ["Your favorite place was the sea, and is now the city.", "21 22"]
+}
+
+test "an extra turn can be changed, and taking it back forgets its mark and no other" {
+  tab = open_after(city_game)
+  press(tab, settle)
+  choose(tab, :discovery)
+  change(tab, 8)
+  expect changes(tab) == ["Your favorite work was being needed, and is now a big question.", "21"]
+  for turn in [8, 9, 21] { change(tab, turn) }
+  expect showing(tab) == ["Two Cups above the City"]
+  expect changes(tab) == ["Your favorites and the lead still stand.", "21"]
+  expect heading(tab, 21) == ["You changed turn 21 to making things over a big question"]
+  press(tab, "Take back")
+  expect showing(tab) == ["Turn 21", "making things", "a big question"]
+  choose(tab, :craft)
+  expect marked(tab) == ["9. One dear person over time alone (changed)"]
+}
+
+test "Take back forgets the last turn, and not the change" {
+  tab = open_after(sample_game)
+  change(tab, 14)
+  press(tab, "Take back")
+  expect showing(tab)[0] == "Turn 20 of 20"
+  tab.reload()
+  expect showing(tab)[0] == "Turn 20 of 20"
+  pick(tab, each("left", "right"))
+  expect marked(tab) == ["14. The sea over a full table (changed)"]
 }
 
 test "there's no button while a pair is on offer, extra or not" {

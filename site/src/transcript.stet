@@ -22,8 +22,13 @@ pub fn transcript(choices: [Choice]) -> Text {
   if not loose_ends.is_empty() { parts.push("WHAT YOU COULDN'T SETTLE") }
   parts += loose_ends.map(sourced_note)
   parts.push("YOUR CHOICES")
-  parts.push(choices.map(choice => "{choice.turn}. {capitalized(said(choice))}").join("\n"))
+  parts.push(choices.map(entry).join("\n"))
   parts.join("\n\n")
+}
+
+fn entry(choice: Choice) -> Text {
+  mark = if choice.is_changed() { " (changed)" } else { "" }
+  "{choice.turn}. {capitalized(said(choice))}{mark}"
 }
 
 pub fn sourced_note(finding: Finding) -> Text {
