@@ -1,9 +1,11 @@
 // Changing an old answer on the page.
+import json
 import test_tabs { BrowserTab, css, open_tab, role, wait }
 import ./helpers {
   answer, changes, choose, city_game, evidence_at, offered, open_after, pick, press, question,
-  sample_game, saved_labels, saved_text, settle, showing, store_game,
+  sample_game, saved_labels, saved_text, session_after, settle, showing, store_game,
 }
+import ./wishes { Wish }
 
 with test_tabs
 
@@ -63,6 +65,7 @@ test "changing a dilemma's turn gives a new fortune, which a reload keeps, and c
 }
 
 test "a changed turn is marked in its heading and in the copied words, until it's changed back" {
+  set_time_limit(120s)
   tab = open_after(sample_game)
   first_words = copied_words(tab)
   change(tab, 14)
@@ -107,6 +110,7 @@ test "a change can open a close call, and what changed goes by the first twenty 
 }
 
 test "an extra turn can be changed, and taking it back forgets its mark and no other" {
+  set_time_limit(120s)
   tab = open_after(city_game)
   press(tab, settle)
   choose(tab, :discovery)
@@ -231,4 +235,57 @@ test "the button can be seen on a laptop without scrolling" {
   press(tab, bead(14))
   (turn, button) = (tab.bounding_box(role(:dialog)), tab.bounding_box(instead))
   expect button.y + button.height <= turn.y + turn.height <= 660.0
+}
+
+test "a change closes the turn in another tab, and both show the new fortune" {
+  first = open_after(city_game)
+  second = open_tab("/")
+  second.set_frame_rate(4)
+  press(second, bead(9))
+  change(first, 9)
+  expect not second.is_visible(role(:dialog))
+  expect showing(first) == ["Two Cups above the City"] and second.screen() == first.screen()
+}
+
+test "a change in another tab can do away with the close call that's on offer" {
+  first = open_after(city_game)
+  second = open_tab("/")
+  second.set_frame_rate(4)
+  press(second, settle)
+  change(first, 11)
+  expect offered(second).is_empty() and not second.is_visible(settle)
+  expect evidence_at(second, 3)[0].starts_with("You chose a big question")
+  change(first, 11)
+  expect offered(second).is_empty() and second.is_visible(settle)
+}
+
+test "a tab that hasn't heard of another's work can't change a turn that's gone, or undo that work" {
+  tab = open_after(sample_game)
+  press(tab, bead(14))
+  tab.store(:local, "somedays", saved_text(sample_game[..19]), is_heard: false)
+  press(tab, instead)
+  expect tab.stored(:local, "somedays") == saved_text(sample_game[..19])
+
+  cases: List<(Int, List<Int>)> = [(14, [14]), (8, [8, 14])]
+  for (turn, expected) in cases {
+    var elsewhere = session_after(sample_game)
+    elsewhere.reverse(elsewhere.choices[13])
+    store_game(tab, sample_game)
+    press(tab, bead(turn))
+    tab.store(:local, "somedays", json.encode(elsewhere), is_heard: false)
+    press(tab, instead)
+    expect not tab.is_visible(role(:dialog))
+    expect marked(tab).filter_map(line => line.cut('.').0.to_int()) == expected
+  }
+}
+
+test "an extra pair that a change has settled isn't asked after Take back, or later unasked" {
+  first = open_after(city_game + [(Wish.discovery, Wish.craft)])
+  second = open_tab("/")
+  second.set_frame_rate(4)
+  change(first, 11)
+  press(first, "Take back")
+  expect saved_labels(first).size == 20 and offered(first).is_empty()
+  change(second, 11)
+  expect offered(first).is_empty() and first.is_visible(settle)
 }

@@ -6,7 +6,8 @@ import ./session { Change, Session }
 import ./wishes { Wish }
 
 // A second pick or take back within this time is a slip of the finger, since nobody has read the
-// new pair yet. So is a pick this soon after asking for a pair, or a change this soon after bringing a turn back.
+// new pair yet. So is a pick this soon after asking for a pair, or a change this soon after
+// bringing a turn back.
 pub const turn_time = 500ms
 
 var first_seed = new_seed()
@@ -59,9 +60,10 @@ action pause_after_asking() {
 
 pub fn back_to_fortune() { @asked = none }
 
-// Once another tab has done away with a pair, a later change there mustn't bring it back.
+// Once another tab has done away with a pair, a later change there mustn't bring it back. The same
+// goes for a pair that's taken back after a changed answer has done away with it.
 task forget_lapsed_pair {
-  restart on @pair
+  restart on @pair, @asked
 
   if @pair != @asked { @asked = none }
 }
