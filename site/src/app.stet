@@ -11,7 +11,8 @@ import ./reading { Reading }
 
 const start_over_question = "Shake out the beads?"
 
-// The saved game changes only by a choice, by taking one back or reversing one, or by a start over that the person has agreed to. Session.apply says what each of those does to it.
+// The saved game changes only by a choice, by taking one back or reversing one, or by a start over
+// that the person has agreed to. Session.apply says what each of those does to it.
 claim never uses Storage.set except [game.save]
 claim never uses game.save except [game.choose, game.take_back, game.reverse, game.start_over]
 
@@ -19,7 +20,8 @@ claim before game.save(change) {
   if change is :start_over(_) { dialog.confirm(start_over_question) returned true }
 }
 
-// Nothing answers for the person, or takes back or reverses an answer, but the controls that are there for it.
+// Nothing answers for the person, or takes back or reverses an answer, but the controls that are
+// there for it.
 claim never uses game.choose except [press, choosing.Option]
 claim never uses game.take_back except [TakeBack]
 claim never uses game.reverse except [citations.TakeInstead]

@@ -109,7 +109,9 @@ pub fn answer(tab: BrowserTab, chosen: Wish, passed: Wish) {
 }
 
 // The turn and its pair, or else the fortune's title.
-pub fn showing(tab: BrowserTab) -> List<Text> { tab.texts(css(".turn, .opening h2")) + offered(tab) }
+pub fn showing(tab: BrowserTab) -> List<Text> {
+  tab.texts(css(".turn, .opening h2")) + offered(tab)
+}
 
 pub fn changes(tab: BrowserTab) -> List<Text> { tab.texts(css(".revision :is(p, .turns)")) }
 
