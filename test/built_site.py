@@ -39,6 +39,15 @@ CLOSE = """
     slowness>partner
 """
 
+# This game has 17 dilemmas.
+WAVERING = """
+    rhythm>solitude surprise>discovery partner>slowness sea>craft care>friends city>mountains
+    surprise>rhythm sea>city care>partner sea>surprise slowness>care friends>solitude
+    discovery>craft slowness>friends discovery>care partner>rhythm discovery>sea city>partner
+    surprise>slowness friends>partner surprise>city city>friends sea>care discovery>city
+    slowness>city discovery>slowness slowness>sea surprise>partner rhythm>friends discovery>rhythm
+"""
+
 
 def saved_game(answers):
     pairs = [answer.split(">") for answer in answers.split()]

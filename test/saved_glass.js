@@ -22,6 +22,9 @@ async function report(png) {
     shown: glassOf(shown),
     center: ring(saved, 45, 128),
     stitches: ring(saved, 430, 48),
+    savedThreads: threadsOf(saved),
+    shownThreads: threadsOf(shown),
+    circles: circles(),
   };
   fetch("/", { method: "POST", body: JSON.stringify(found) });
 }
@@ -37,6 +40,36 @@ function pattern(image, left, top, size) {
     const at = 4 * (Math.floor(500 + y) * 1000 + Math.floor(500 + x));
     return [...data.slice(at, at + 3)];
   };
+}
+
+// The colors of the beads on each of the fortune's dilemmas.
+function circles() {
+  return [...document.querySelectorAll(".dilemma")].map((card) =>
+    [...card.querySelectorAll(".citation")].map((bead) => bead.style.getPropertyValue("--bead")),
+  );
+}
+
+// The stitches where each dilemma's ring should be. Six fill the band from 436.5 pixels in to 358.5.
+function threadsOf(colorAt) {
+  const found = circles();
+  const width = 78 / Math.max(6, found.length);
+  return found.map(({ length }, i) =>
+    stitchesAt(colorAt, 436.5 - width * (i + 0.5), Math.floor(48 / length) * length),
+  );
+}
+
+// A thread starts at the right, less a sixteenth of a turn for each choice. Most pixels of a thin
+// stitch blend with the dark under it, so this takes the lightest along each.
+function stitchesAt(colorAt, radius, count) {
+  const spin = JSON.parse(localStorage.somedays).choices.length / 16;
+  const light = ([red, green, blue]) => red + green + blue;
+  return Array.from({ length: count }, (_, i) => {
+    const along = Array.from({ length: 24 }, (_, step) => {
+      const angle = 2 * Math.PI * ((i + step / 32) / count - spin);
+      return colorAt(radius * Math.cos(angle), radius * Math.sin(angle));
+    });
+    return along.reduce((a, b) => (light(a) < light(b) ? b : a));
+  });
 }
 
 // Every fifth pixel each way, short of where a thread would run.

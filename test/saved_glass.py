@@ -7,7 +7,7 @@ import colorsys
 import pathlib
 import sys
 
-from built_site import CITY, COLORS, SAMPLE, report_from
+from built_site import CITY, COLORS, SAMPLE, WAVERING, report_from
 
 READER = pathlib.Path(__file__).with_suffix(".js")
 WISHES = {tuple(bytes.fromhex(color)): wish for wish, color in COLORS.items()}
@@ -53,9 +53,26 @@ def problems_in(found, favorites, circle):
         yield f"its thread is {stitches} in place of {thread}"
 
 
+def problems_in_threads(found, count):
+    if len(found["circles"]) != count:
+        yield f"it has {len(found['circles'])} dilemmas in place of {count}"
+
+    # Scaling the pattern blurs it a little, so this finds the wish whose color is nearest.
+    for where in ["saved", "shown"]:
+        for place, (circle, seen) in enumerate(zip(found["circles"], found[f"{where}Threads"])):
+            nearest = [min(WISHES, key=lambda color: gap(color, stitch)) for stitch in seen]
+            stitches = [f"#{bytes(color).hex()}" for color in nearest]
+            if stitches != circle * (48 // len(circle)):
+                yield f"its {where} ring {place + 1} is {stitches} in place of {circle}"
+
+
 problems = [
     f"{name}: {problem}"
     for name, (answers, favorites, circle) in CASES.items()
     for problem in problems_in(report_from(READER, answers, FLAGS), favorites, circle)
+]
+problems += [
+    f"a waverer's game: {problem}"
+    for problem in problems_in_threads(report_from(READER, WAVERING, FLAGS), 17)
 ]
 sys.exit("\n".join(problems) if problems else 0)

@@ -14,6 +14,11 @@ const wedge_angle = tau / F64(wedge_count)
 const glass_radius = 89.0
 pub const socket_radius = 94.5
 
+// Dilemmas' rings lie side by side, inward from this edge. Past six, they share the room of six.
+const thread_edge = glass_radius - 1.7
+const thread_width = 2.6
+const full_width_threads = 6
+
 // `sway` rocks the beads in their wedge, and `spin` turns the whole pattern.
 pub data Sight {
   beads: List<Bead>,
@@ -38,7 +43,10 @@ pub fn paint_kaleidoscope(canvas: HTMLCanvasElement, scratch: HTMLCanvasElement,
   brush.at(100, 100, () => {
     for i in 0..wedge_count { paint_reflection(brush, scratch, i, sight.spin) }
     paint_lens(brush)
-    for i, dilemma in sight.dilemmas { paint_thread(brush, dilemma, i, sight.spin) }
+    for i, dilemma in sight.dilemmas {
+      paint_thread(brush, dilemma, lane(i, sight.dilemmas.size), sight.spin)
+    }
+
     paint_rim(brush, sight.choices)
   })
 }
@@ -115,19 +123,26 @@ fn paint_lens(brush: Brush) {
   brush.pen.fill()
 }
 
+// The ring that one thread runs in.
+data Lane { radius: F64, width: F64 }
+
+fn lane(place: Int, thread_count: Int) -> Lane {
+  width = thread_width * (F64(full_width_threads) / F64(max(full_width_threads, thread_count)))
+  Lane { radius: thread_edge - width * (F64(place) + 0.5), width }
+}
+
 // A dilemma is a thread whose colors chase each other round the edge, against the turn of the
 // glass.
-fn paint_thread(brush: Brush, dilemma: Dilemma, place: Int, spin: F64) {
-  radius = glass_radius - 3.0 - 2.6 * F64(place)
-  brush.ring(0, 0, radius, "#150d33bb", 2.6)
+fn paint_thread(brush: Brush, dilemma: Dilemma, ring: Lane, spin: F64) {
+  brush.ring(0, 0, ring.radius, "#150d33bb", ring.width)
   stitches = 48 / dilemma.circle.size * dilemma.circle.size
   step = tau / F64(stitches)
-  brush.pen.line_width = 1.1
+  brush.pen.line_width = 1.1 * ring.width / thread_width
   for i in 0..stitches {
     start = step * F64(i) - spin
     brush.pen.stroke_style = dilemma.circle[i % dilemma.circle.size].chosen.color
     brush.pen.begin_path()
-    brush.pen.arc(0, 0, radius, start, start + 0.75 * step)
+    brush.pen.arc(0, 0, ring.radius, start, start + 0.75 * step)
     brush.pen.stroke()
   }
 }
