@@ -7,7 +7,7 @@ of it, which presses the button and reports each line that it finds in the PNG.
 import pathlib
 import sys
 
-from built_site import CITY, CLOSE, COLORS, SAMPLE, report_from
+from built_site import CITY, CLOSE, COLORS, SAMPLE, WAVERING, report_from
 
 READER = pathlib.Path(__file__).with_suffix(".js")
 FOOTER = "A work of fiction, from A Kaleidoscope of Somedays"
@@ -139,6 +139,20 @@ CASES = {
         "9, 10, 11, 12, 13, 14, 15, 16, 17, 18, 19, 20.",
         FOOTER,
     ]),
+    "a line that's one word too long": (WAVERING, [
+        "The Unfinished Map by the Sea",
+        "You chose the sea on 4 of 6 offers. See turns 4, 8, 10, 23, but not turns 17, 27.",
+        "You will be wrong in ways that nobody has ever been wrong before.",
+        "You chose a big question on 6 of 7 offers. "
+        "See turns 13, 15, 17, 24, 26, 30, but not turn 2.",
+        "You will never quite decide between a steady rhythm, a full table, one dear person, slow "
+        "hours, the sea, room for surprise and a big question.",
+        "You chose a steady rhythm over a full table, a full table over one dear person, one dear "
+        "person over slow hours, slow hours over the sea, the sea over room for surprise, room for "
+        "surprise over a big question and a big question over a steady rhythm. That goes round in "
+        "a circle. See turns 29, 20, 3, 27, 10, 2, 30.",
+        FOOTER,
+    ]),
 }
 
 
@@ -154,11 +168,13 @@ def problems_in(picture, answers, paragraphs):
 
     title_font = picture["lines"][0]["font"]
     title_lines = [line["text"] for line in picture["lines"] if line["font"] == title_font]
-    if " ".join(title_lines) != paragraphs[0] or any(" " not in line for line in title_lines):
+    if " ".join(title_lines) != paragraphs[0]:
         yield f"its title is broken as {title_lines}"
 
     bottom_so_far = 0
     for line in picture["lines"]:
+        if " " not in line["text"]:
+            yield f"this is alone on a line: {line['text']}"
         if not line["shows"]:
             yield f"this can't be seen in the PNG: {line['text']}"
         fits_across = 0 <= line["left"] and line["right"] <= picture["width"]

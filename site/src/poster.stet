@@ -37,31 +37,31 @@ fn new_canvas(pixels_across: Int, pixels_down: Int) -> HTMLCanvasElement {
 // Returns the height at which the poster ends.
 fn paint_words(brush: Brush, sight: Sight) -> F64 {
   var y = 568.0
-  write(brush, edit y, title_pieces(title(sight.choices)), 36, "#f7efe2")
+  write(brush, edit y, title(sight.choices), 36, "#f7efe2")
   if title_backing(sight.choices) is some(finding) { write_note(brush, edit y, finding) }
   for finding in headlines(sight.choices) {
     y += 14.0
-    write(brush, edit y, words_of(prophecy(finding)), 20, "#e3bc72", slant: "italic")
+    write(brush, edit y, prophecy(finding), 20, "#e3bc72", slant: "italic")
     write_note(brush, edit y, finding)
   }
 
   y += 24.0
-  write(brush, edit y, words_of(footer), 12, "#8f86ab")
+  write(brush, edit y, footer, 12, "#8f86ab")
   y + 30.0
 }
 
 fn write_note(brush: Brush, edit y: F64, finding: Finding) {
-  write(brush, edit y, words_of(sourced_note(finding)), 12, "#b3a9cc")
+  write(brush, edit y, sourced_note(finding), 12, "#b3a9cc")
 }
 
 // Writes centered lines below `y`, and moves it down past them.
-fn write(brush: Brush, edit y: F64, pieces: [Text], size: F64, color: Str, slant: Str = "normal") {
+fn write(brush: Brush, edit y: F64, text: Str, size: F64, color: Str, slant: Str = "normal") {
   pen = brush.pen
   pen.font = "{slant} {size}px {serif}"
   pen.fill_style = color
   pen.text_align = :center
   pen.text_baseline = :top
-  for line in wrapped(pieces, words => pen.measure_text(words).width <= text_width) {
+  for line in wrapped(pieces_of(text), words => pen.measure_text(words).width <= text_width) {
     pen.fill_text(line, width / 2.0, y)
     y += 1.35 * size
   }
@@ -69,8 +69,8 @@ fn write(brush: Brush, edit y: F64, pieces: [Text], size: F64, color: Str, slant
 
 fn words_of(text: Str) -> List<Text> { text.split(' ').list().map(word => Text(word)) }
 
-// Only the last line of a title is ever short, so its last two words stay together.
-fn title_pieces(text: Str) -> List<Text> {
+// Only a text's last line is ever short, so its last two words stay together.
+fn pieces_of(text: Str) -> List<Text> {
   words = words_of(text)
   words[..words.size - 2].list() + [words[words.size - 2..].join(" ")]
 }

@@ -1,3 +1,6 @@
+import ./dilemmas { Dilemma }
+import ./helpers { answers }
+import ./tallies { tally }
 import ./passages { passages_for }
 import ./wishes { Wish }
 
@@ -21,9 +24,34 @@ test "no title leaves a word alone on a line" {
   room = each(24..40)
   for start in starts + [Text("A Life")] {
     for end in ends {
-      lines = wrapped(title_pieces(start + end), line => line.size <= room)
+      lines = wrapped(pieces_of(start + end), line => line.size <= room)
       expect lines.join(" ") == start + end
       expect lines.all(line => line.has(' ') and line.size <= room)
     }
+  }
+}
+
+fn every_prophecy() -> List<Text> {
+  var findings = List<Finding>()
+  for a in Wish.all {
+    findings.push(:favored(tally([], a), []))
+    for b in Wish.all.filter(it => it != a) {
+      findings.push(:left_open(tally([], a), tally([], b)))
+      for c in Wish.all.filter(it => it != a and it != b) {
+        findings.push(:torn(Dilemma { circle: answers([(a, b), (b, c), (c, a)]) }))
+      }
+    }
+  }
+
+  findings.map(prophecy)
+}
+
+// A line holds about 60 letters of these.
+test "none of the fortune's lines leaves a word alone on a line" {
+  room = each(45..75)
+  for text in every_prophecy() {
+    lines = wrapped(pieces_of(text), line => line.size <= room)
+    expect lines.join(" ") == text
+    expect lines.all(line => line.has(' ') and line.size <= room)
   }
 }
