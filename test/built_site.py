@@ -50,11 +50,12 @@ WAVERING = """
 
 
 def saved_game(answers):
-    pairs = [answer.split(">") for answer in answers.split()]
-    choices = [
-        {"turn": turn, "chosen": chosen, "passed": passed}
-        for turn, (chosen, passed) in enumerate(pairs, start=1)
-    ]
+    """An answer that ends in a star was changed. The rest are as an older build saved them."""
+    choices = []
+    for turn, answer in enumerate(answers.split(), start=1):
+        chosen, passed = answer.removesuffix("*").split(">")
+        mark = {"history": "changed"} if answer.endswith("*") else {}
+        choices.append({"turn": turn, "chosen": chosen, "passed": passed, **mark})
     return json.dumps({"seed": 1, "choices": choices})
 
 

@@ -19,6 +19,7 @@ FLAGS = ["--force-prefers-reduced-motion"]
 CASES = {
     "a game with a dilemma": (SAMPLE, ["friends", "sea", "craft"], ["sea", "craft", "friends"]),
     "a game without one": (CITY, ["solitude", "city", "craft", "rhythm"], []),
+    "a changed game": (SAMPLE.replace("friends>sea", "sea>friends*"), ["sea", "craft"], []),
 }
 
 

@@ -51,7 +51,7 @@ CASES = {
         "over the sea. That goes round in a circle. See turns 1, 8, 14.",
         FOOTER,
     ]),
-    "a game without one": (SAMPLE.replace("friends>sea", "sea>friends"), [
+    "a game that a change left without one": (SAMPLE.replace("friends>sea", "sea>friends*"), [
         "The Workbench by the Sea",
         "You chose making things on 3 of 4 offers. See turns 8, 10, 17, but not turn 1.",
         "You will tell the time by the tide.",

@@ -2,22 +2,13 @@
 import json
 import test_tabs { BrowserTab, css, open_tab, role, wait }
 import ./helpers {
-  answer, changes, choose, city_game, evidence_at, offered, open_after, pick, press, question,
-  sample_game, saved_labels, saved_text, session_after, settle, showing, store_game,
+  answer, bead, change, changes, choose, city_game, evidence_at, instead, offered, open_after, pick,
+  press, question, sample_game, saved_labels, saved_text, session_after, settle, showing,
+  store_game,
 }
 import ./wishes { Wish }
 
 with test_tabs
-
-const instead = "Take this day instead"
-
-// The legend has every turn once among the chosen.
-fn bead(turn: Int) -> Text { css(`.legend .won [aria-label^="Turn ` + "{turn}" + `:"]`) }
-
-fn change(tab: BrowserTab, turn: Int) {
-  press(tab, bead(turn))
-  press(tab, instead)
-}
 
 fn copied_words(tab: BrowserTab) -> Text {
   press(tab, "Copy the words")

@@ -115,6 +115,16 @@ pub fn showing(tab: BrowserTab) -> List<Text> {
 
 pub fn changes(tab: BrowserTab) -> List<Text> { tab.texts(css(".revision :is(p, .turns)")) }
 
+pub const instead = "Take this day instead"
+
+// The legend has every turn once among the chosen.
+pub fn bead(turn: Int) -> Text { css(`.legend .won [aria-label^="Turn ` + "{turn}" + `:"]`) }
+
+pub fn change(tab: BrowserTab, turn: Int) {
+  press(tab, bead(turn))
+  press(tab, instead)
+}
+
 // A whole game, for tests whose answers are worked out by hand.
 //
 // The sea wins 4 of 5, a full table 4 of 5 and making things 3 of 4. Nothing calm is ever chosen.

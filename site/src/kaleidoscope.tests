@@ -1,6 +1,8 @@
 import math { pi, tau }
 import test_tabs { BrowserTab, css, wait }
-import ./helpers { answered_game, open_after, pick, sample_game, solitude_game, store_game }
+import ./helpers {
+  answered_game, change, city_game, open_after, pick, sample_game, solitude_game, store_game,
+}
 import ./wishes { Wish }
 
 with test_tabs
@@ -71,6 +73,31 @@ test "a second dilemma has a ring of its own, inside the first" {
   expect Set.of(stitches(tab, distance: 0.834)) == Set.of(inner)
 }
 
+test "a changed answer recolors its socket, and can move the center and undo a ring" {
+  tab = open_after(sample_game)
+  tab.set_reduced_motion(true)
+  wait(1s)
+  expect wish_at_center(tab) == Wish.friends and has_ring(tab)
+  change(tab, 14)
+  wait(1s)
+  expect color_at(tab, 13.0 / 20.0, 0.945) == Wish.sea.color
+  expect wish_at_center(tab) == Wish.sea and not has_ring(tab)
+}
+
+test "changed answers that close a circle add its ring" {
+  tab = open_after(city_game)
+  tab.set_reduced_motion(true)
+  change(tab, 9)
+  change(tab, 13)
+  wait(1s)
+  circle: List<Text> = ["#5b8cff", "#ffb8c6", "#cfe0ff"]
+  expect Set.of(stitches(tab)) == Set.of(circle) and not has_ring(tab, distance: 0.834)
+}
+
+fn has_ring(tab: BrowserTab, distance: F64 = 0.86) -> Bool {
+  stitches(tab, distance: distance).all(color => Wish.all.any(wish => wish.color == color))
+}
+
 // There are 48 stitches in a ring, and this looks a third of the way along the first few.
 fn stitches(tab: BrowserTab, distance: F64 = 0.86) -> List<Text> {
   List.filled_by(6, i => color_at(tab, (F64(i) + 0.35) / 48.0, distance))
@@ -85,14 +112,20 @@ test "during play, the glass at the center has the color of the top of a chain" 
   expect wish_at_center(tab) == Wish.sea
 }
 
-// Glass is shaded, so this finds the wish whose color is nearest, along one pair of wedges.
+// Light pales the glass, so this finds the wish whose hue is nearest, along one pair of wedges.
 fn wish_at_center(tab: BrowserTab) -> Wish? {
   colors = List.filled_by(16, i => color_at(tab, F64(i) / 128.0, 0.09))
   Wish.all.min_by(wish => colors.sum(color => gap_between(color, wish.color)))
 }
 
 fn gap_between(a: Str, b: Str) -> Int {
-  [1, 3, 5].sum(at => (channel(a, at) - channel(b, at)).abs())
+  [1, 3, 5].sum(at => (vivid_channel(a, at) - vivid_channel(b, at)).abs())
+}
+
+// Stretches a color's channels to run from 0 to 255, which leaves just its hue.
+fn vivid_channel(color: Str, at: Int) -> Int {
+  levels = [1, 3, 5].map(it => channel(color, it)).sorted()
+  255 * (channel(color, at) - levels[0]) / max(1, levels[2] - levels[0])
 }
 
 fn channel(color: Str, at: Int) -> Int {
