@@ -72,6 +72,13 @@ pub fn is_uncertain(choices: [Choice], a: Wish, b: Wish) -> Bool {
   a != b and not is_answered and not is_implied(choices, a, b) and not is_implied(choices, b, a)
 }
 
+// Leaving some choices out can't settle anything.
+pub proof fn fewer_choices_settle_less(all: [Choice], fewer: [Choice], a: Wish, b: Wish) {
+  require every choice in fewer { all.has(choice) }
+  require is_uncertain(all, a, b)
+  claim is_uncertain(fewer, a, b)
+}
+
 // Whether the choices settle a trade-off for `upper`. These two say it again without any of the
 // code's helpers, so that a slip in one of those can't change the claim too.
 spec fn is_put_above(choices: [Choice], upper: Wish, lower: Wish) -> Bool {

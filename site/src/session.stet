@@ -1,7 +1,7 @@
 // One person's run of choices. Other files can't write its fields, and saved text that breaks its
 // claims isn't loaded, so they hold for every session that the page ever has.
 import json { Json }
-import ./choices { Choice, is_uncertain, last_open_turn, turn_count }
+import ./choices { Choice, fewer_choices_settle_less, is_uncertain, last_open_turn, turn_count }
 import ./extras { can_ask, close_calls, is_close_call, pair_of }
 import ./probe { Pair, next_pair }
 import ./wishes { Wish }
@@ -75,7 +75,9 @@ pub fn Session.choose(edit self, chosen: Wish, passed: Wish) {
   pair = @pair(asked: pair_of(chosen, passed)) else return
   if chosen == passed { return }
   choice = Choice { turn: @choices.size + 1, chosen, passed }
-  if choice.weighs(pair.left, pair.right) { @choices.push(choice) }
+  if not choice.weighs(pair.left, pair.right) { return }
+  proof fewer_choices_settle_less(@choices, never_changed(@choices), chosen, passed)
+  @choices.push(choice)
 }
 
 pub fn Session.take_back(edit self) {
@@ -106,9 +108,26 @@ pub fn Session.reverse(edit self, seen: Choice) {
     @choices == old @choices
   }
 
+  // Nobody loses a turn, or finds that another answer has moved.
+  claim @choices.size == old @choices.size
+  claim every i, choice in old @choices {
+    @choices[i].weighs(choice.chosen, choice.passed) and (choice == seen or @choices[i] == choice)
+  }
+
   if @choices.size < turn_count { return }
   at = @choices.find(seen) else return
+  spec before = @choices
   @choices[at] = seen.reversed()
+  prove every i, choice in @choices {
+    is_uncertain(never_changed(@choices[..i]), choice.chosen, choice.passed)
+  } by {
+    fewer_choices_settle_less(
+      never_changed(before[..i]),
+      never_changed(@choices[..i]),
+      choice.chosen,
+      choice.passed,
+    )
+  }
 }
 
 // All that the page can do to a session.
