@@ -53,25 +53,27 @@ It's written in Stet, whose pages are experimental. It has only been tried in Ch
 
 ## The rules, and how they're checked
 
+The proofs cover which pair is asked, what a choice does to your game, and the fortune's *findings*. A finding is one fact about your answers, such as a favorite or a dilemma, with the turns behind it. The words and pictures that are made from all these are only tested.
+
 | Rule | Proved | Only tested |
 |-|-|-|
 | Each new pair tests an uncertain trade-off. | The next pair is uncertain, in just the sense above, and there's always one to ask until the twentieth choice, however you answer. Every extra pair is uncertain too. Each of a pair's days has its own wish and goes without the other's, and they have the same wishes otherwise. A hint has a shortest chain of your choices each way between the two, and lacks one only if no chain runs that way. | That the cards and pictures show those days, also after another tab has changed the game. That the page shows both of a hint's chains, labeled and apart. That the pairs are useful ones: with 50 simulated people who each keep to a secret order, they find everyone's top wish, and at least 9 in 10 of the facets' favorites. |
 | No pair repeats. | No two wishes meet twice in a session, on either side. Up to twenty, a press counts only for the pair that's on offer. After that, it counts just for a close call or, until thirty choices, for one of the fortune's open questions. | Double clicks, held keys, reloads and a second tab. |
-| Your saved game changes only by a choice, by taking one back or changing one, or by a start over that you confirm. | Nothing else on the page writes to storage. A choice adds just itself, taking back removes just the last, and starting over leaves none. Only the key handler and the days' buttons can choose, only Take back can take back, and only Take this day instead can change an answer. A start over needs a yes to its own question. | That each control asks for the right change, with the right wishes, and just once for a double click. That the one line of `game.save` stores it, also with two tabs open. |
-| Changing an answer changes that one alone. | A change counts just when there are twenty choices or more, and the turn is still as it was shown. It swaps that turn's two wishes and turns its mark on or off. The turn's number, every other choice and the game's seed stay as they were. Choosing and taking back leave the other turns' marks alone. The changed game still keeps the rules that it's checked against on loading. | That the button shows only with the fortune, and asks for its own turn. Slips, the keyboard and a small phone. The marks' words. That the page, the pattern and both keepsakes follow the new answer, and that the page does after a reload and in another tab. That older saves load. |
+| Your saved game changes only by a choice, by taking one back or changing one, or by a start over that you confirm. | Nothing else on the page writes to storage. A choice adds just itself, taking back removes just the last, and starting over leaves none. Only the arrow keys, the days' buttons, Take back, Take this day instead and a start over can save anything. A start over needs a yes to its own question. | That each of those controls does its own job and no other's, with the right wishes, and just once for a double click. That the result is stored, also with two tabs open. |
+| Changing an answer changes that one alone. | A change counts exactly when there are twenty choices or more, and the turn is still as it was shown. It swaps that turn's two wishes and turns its mark on or off. The turn's number, every other choice and the game's seed stay as they were. Choosing and taking back leave the other turns' marks alone. The changed game still passes the checks that are made on loading. | That only Take this day instead changes an answer, that it shows only with the fortune, and that it asks for its own turn. Slips, the keyboard and a small phone. The marks' words. That the page, the pattern and both keepsakes follow the new answer, and that the page does after a reload and in another tab. That older saves load. |
 | Circular preferences are reported as a dilemma. | Every choice that's part of a circle, of any length, is in one of the fortune's dilemmas. Every dilemma is a circle of choices that you made, and none is listed twice. If there are any, the fortune's last line and the day's night are each about one. During play, one is found exactly when your latest choice closes a circle. Choices that fit one order never give one. | That the page lists and draws them, and mentions the one that was just found. That the shorter way round is preferred. |
 | The fortune is built from what you kept preferring. | After the first choice there's always a leading wish. It's a favorite, no wish outranks it, and the fortune's first line is about it. It has more wins than losses whenever some favorite that nothing outranks does. Each facet that you chose from has just one favorite, which no wish of that facet outranks. If the facet has a chosen wish that nothing outranks, nothing outranks its favorite. No other favorite, places aside, outranks the title's subject. When a place leads, the subject has more wins than losses whenever a favorite that qualifies does. The leading wish comes first in the order of the glass. | Which of the wishes that qualify is picked, by comparing with a plain model on every turn of random games. That the title's words, the day's picture, the legend, the copied words and the drawn center follow the picks. |
 | The day is a whole one, and each detail comes from your answers. | It has every hour that your choices give something to say, once each and in order. Each facet's hours hold that facet's favorite, or if you always traded it away, say so. No chosen wish outside the favorites outranks the afternoon's, which has the best record of those that qualify. Teatime has the never-chosen wish that you gave up most. With no dilemma, the night has an open question, if any two chosen wishes leave one. The day ends with the leading wish. | The passages and the clock times. That a tie for the afternoon goes by the legend. Which open questions are shown. |
-| Every claim about what you favored cites your choices. | Each finding behind the day's details and the fortune's lines cites at least one choice, and only choices that you made. A favorite or a runner-up was chosen at least once, and comes with every turn for it and against it. The test behind "never gave it up" passes exactly when none of your choices gave that wish up for another of its facet. The finding for the saved picture's title is about just the wish that the title names besides the leading one. A refused wish, or a facet that you let go, was never chosen, and comes with every turn on which you gave it up. An open question comes with every turn on which either wish was chosen. | The wording, which note a finding gets, and its counts, by comparing the copied words with a plain model on random answers. That the page and the saved picture give those words and turns. |
+| Every claim about what you favored cites your choices. | Each finding behind the day's details and the fortune's lines cites at least one choice, and only choices that you made. A favorite or a runner-up was chosen at least once, and comes with every turn for it and against it. A wish counts as never given up exactly when none of your choices gave it up for another of its facet. The finding for the saved picture's title is about just the wish that the title names besides the leading one. A refused wish, or a facet that you let go, was never chosen, and comes with every turn on which you gave it up. An open question comes with every turn on which either wish was chosen. | The wording, which note a finding gets, and its counts, by comparing the copied words with a plain model on random answers. That the page and the saved picture give those words and turns. |
 | A favorite's note owns up to each of its close calls, and to no other. | Each finding about a favorite carries just the wishes of its facet that no chain joins it to. | That the note names them, in the legend's order, on the page and in both keepsakes. |
-| Settling always ends. | From twenty choices on, any close call can be answered. Either answer leaves fewer of the twelve pairs within facets that haven't met. With no close call left, a chain leads from each favorite down to both its rivals. | The order of the close calls, against a plain model. That the button shows while there is one. |
-| Going on is up to you. | Past twenty, a session has no pair unless one is asked for. The game itself asks for one only as the next close call after a close call, or as the extra pair that was taken back, and never after a changed answer. | That the page offers that pair, and that Settle the close calls and Answer it offer theirs. Back to my fortune, reloads, slips, the keyboard, a small phone, and a pair that another tab or a changed answer has done away with. |
+| Settling always ends. | From twenty choices on, any close call can be answered. Each answer uses up one of the twelve pairs that lie within a facet, so there can't be more than twelve. With no close call left, a chain leads from each favorite down to both its rivals. | The order of the close calls, against a plain model. That the button shows while there is one. |
+| Going on is up to you. | Past twenty, there's no pair unless one is asked for. The rules ask for one in just two cases: the next close call after you answer one, and an extra pair that you take back. Changing an answer asks for none. | That the page offers those pairs, and those of Settle the close calls and Answer it, and never any other. Back to my fortune, reloads, slips, the keyboard, a small phone, and a pair that another tab or a changed answer has done away with. |
 | The fortune says what changed. | There's a comparison exactly when there are extra choices, and it cites just those. It has every new favorite, with the one that it replaced, any new lead, and nothing that stayed the same. | Its words and their order, against a plain model. |
-| You're told when a keepsake fails. | Copy the words gives no notice but an error unless the browser said that it had copied them. | That a refused copy, or a picture that can't be made, gets its notice, and that nothing is downloaded. |
+| You're told when a keepsake fails. | Copy the words reports success only if the browser said that it had copied them. | That a refused copy, or a picture that can't be made, gets its notice, and that nothing is downloaded. |
 
-**Where the proofs stop.** They end at the pair and the findings, and say nothing about what's written or drawn from those. Working out the next pair, the fortune's lines, the day and what's unsettled is proved to end without a panic. The other proofs are about calls that return. The claims about the whole page rest on Stet's experimental model of pages, and on its storage and dialog.
+**Where the proofs stop.** Working out the next pair, and the findings for the fortune's lines, the day and what's unsettled, is proved to finish without crashing. The other proofs say what's true if the code finishes. The claims about the whole page rest on Stet's experimental model of pages, and on its storage and dialog.
 
-**Checked as it runs.** A saved game is checked against the session's rules each time that it's loaded, and one that breaks them gives way to a fresh start. Those rules are that no pair repeats, that each choice is uncertain given the earlier ones that were never changed, and that any past thirty stay within one facet. The words and the drawing keep a few guards on indexes and sums.
+**Checked as it runs.** A saved game is checked against the session's rules each time that it's loaded, and one that breaks them gives way to a fresh start, with no notice. Those rules are that no pair repeats, that each choice is uncertain given the earlier ones that were never changed, and that any past thirty stay within one facet. The words and the drawing keep a few guards on indexes and sums.
 
 **The tests.** Page tests read back the words, the citations, and pixels of the pictures and the kaleidoscope, and compare them with games that were worked out by hand. test/saved_picture.py saves the picture for ten games, and checks its words, that none is alone on a line, its citations and its rim in the PNG itself. test/saved_glass.py checks its glass and its thread for three, and all 17 rings of a fourth, on the page too. test/refused_keepsakes.py has the browser refuse to copy and to make the picture. test/wiped_canvases.py checks that every canvas comes back after the browser wipes it.
 
