@@ -1,4 +1,5 @@
 """Opens the built site in Chromium, for the scripts beside this file."""
+import contextlib
 import http.server
 import json
 import os
@@ -49,6 +50,10 @@ WAVERING = """
 """
 
 
+def first(count, answers):
+    return " ".join(answers.split()[:count])
+
+
 def saved_game(answers):
     """An answer that ends in a star was changed. The rest are as an older build saved them."""
     choices = []
@@ -59,11 +64,11 @@ def saved_game(answers):
     return json.dumps({"seed": 1, "choices": choices})
 
 
-def serve(script, answers, reports):
-    """Starts a server for the site, which opens on these answers and posts to `reports`."""
+@contextlib.contextmanager
+def serve(reader, reports=None):
+    """Serves the site with the script `reader` in front, and gives its address."""
     page = (SITE / "index.html").read_text()
     page = page.replace("<title>", '<script src="/reader.js"></script><title>')
-    reader = f"localStorage.somedays = {json.dumps(saved_game(answers))};\n{script.read_text()}"
     added = {"/": ("text/html", page), "/reader.js": ("text/javascript", reader)}
 
     class Handler(http.server.SimpleHTTPRequestHandler):
@@ -91,30 +96,40 @@ def serve(script, answers, reports):
 
     server = http.server.ThreadingHTTPServer(("127.0.0.1", 0), Handler)
     threading.Thread(target=server.serve_forever, daemon=True).start()
-    return server
+    try:
+        yield f"http://127.0.0.1:{server.server_port}/"
+    finally:
+        server.shutdown()
+
+
+@contextlib.contextmanager
+def chromium(arguments, launcher=(), **options):
+    """Runs Chromium with a new profile. The options are subprocess.Popen's."""
+    with tempfile.TemporaryDirectory(ignore_cleanup_errors=True) as profile:
+        command = [os.environ.get("CHROME_PATH", "chromium"), "--headless", "--no-first-run"]
+        command += ["--disable-background-networking", f"--user-data-dir={profile}"]
+        if os.environ.get("STET_NO_BROWSER_SANDBOX"):
+            command.append("--no-sandbox")
+        browser = subprocess.Popen(
+            [*launcher, *command, *arguments],
+            env={**os.environ, "TMPDIR": profile},
+            stderr=subprocess.DEVNULL,
+            start_new_session=True,
+            **options,
+        )
+        try:
+            yield browser
+        finally:
+            os.killpg(browser.pid, signal.SIGKILL)
+            browser.wait()
 
 
 def report_from(script, answers, flags=()):
     """Runs `script` in front of a page that has these answers, and returns what it posts."""
     reports = queue.Queue()
-    server = serve(script, answers, reports)
-    with tempfile.TemporaryDirectory(ignore_cleanup_errors=True) as profile:
-        command = [os.environ.get("CHROME_PATH", "chromium"), "--headless", "--no-first-run"]
-        command += ["--disable-background-networking", f"--user-data-dir={profile}", *flags]
-        if os.environ.get("STET_NO_BROWSER_SANDBOX"):
-            command.append("--no-sandbox")
-        command.append(f"http://127.0.0.1:{server.server_port}/")
-        browser = subprocess.Popen(
-            command,
-            env={**os.environ, "TMPDIR": profile},
-            stderr=subprocess.DEVNULL,
-            start_new_session=True,
-        )
+    reader = f"localStorage.somedays = {json.dumps(saved_game(answers))};\n{script.read_text()}"
+    with serve(reader, reports) as address, chromium([*flags, address]):
         try:
             return reports.get(timeout=120)
         except queue.Empty:
             sys.exit(f"{script.name} didn't report within two minutes.")
-        finally:
-            os.killpg(browser.pid, signal.SIGKILL)
-            browser.wait()
-            server.shutdown()

@@ -1,0 +1,52 @@
+#!/usr/bin/env python3
+"""Taps twice on a phone whose CPU is slowed 20 times, without waiting for the page in between."""
+import itertools
+import sys
+import time
+
+from built_site import CITY, SAMPLE, first
+from devtools import open_tab
+
+FIFTEEN = first(15, SAMPLE)
+TAKE_BACK, DAY = ".masthead button", ".option.left"
+
+# Each has a game, the two controls, the seconds between the taps and the answers that are left.
+CASES = [
+    (FIFTEEN, TAKE_BACK, TAKE_BACK, 0.3, first(14, SAMPLE)),
+    (FIFTEEN, DAY, DAY, 0.3, f"{FIFTEEN} rhythm>surprise"),
+    (FIFTEEN, TAKE_BACK, TAKE_BACK, 2, first(13, SAMPLE)),
+    (CITY, ".opening .ask", DAY, 0.3, CITY),
+    (CITY, ".opening .citation", ".instead", 0.3, CITY),
+]
+
+# A slowed CPU only sometimes keeps the second tap waiting long enough, so one try makes sure of it.
+HOLDUPS = [0, 1]
+
+
+def answers_after(tab, answers, one, other, gap, holdup):
+    # A rehearsal finds where the second control will appear.
+    tab.open_game(answers)
+    tab.click(one)
+    second_point = tab.middle_of(other)
+    tab.open_game(answers)
+    tab.run("document.getAnimations().forEach((animation) => animation.cancel())")
+    first_point = tab.middle_of(one)
+
+    tab.call("Emulation.setCPUThrottlingRate", rate=20)
+    start = time.time()
+    tab.send_tap(first_point, start)
+    time.sleep(gap + holdup)
+    tab.reply_to(tab.send_tap(second_point, start + gap))
+    tab.call("Emulation.setCPUThrottlingRate", rate=1)
+    tab.catch_up()
+    return tab.saved_answers()
+
+
+problems = []
+with open_tab() as tab:
+    tab.resize(390, 844, scale=3, is_phone=True)
+    for (answers, one, other, gap, expected), holdup in itertools.product(CASES, HOLDUPS):
+        found = answers_after(tab, answers, one, other, gap, holdup)
+        if found != expected.split():
+            problems.append(f"{one}, and {other} {gap} s later, left {len(found)}: {found[-8:]}")
+sys.exit("\n".join(problems) if problems else 0)
