@@ -8,7 +8,7 @@ It's written in Stet, whose pages are experimental. It has only been tried in Ch
 
     stet run --watch       # serves it at http://127.0.0.1:8080
     stet prove             # proves the claims
-    stet test --scripts    # runs the tests, and the scripts that read the built site's canvases
+    stet test --scripts    # runs the tests, and the scripts that try the built site
     stet release           # writes the site to site/dist
 
 ## How it reads the brief
@@ -28,7 +28,8 @@ It's written in Stet, whose pages are experimental. It has only been tried in Ch
 - **The glass around the center** goes by record alone.
 - **The fortune lists enough dilemmas** to take in every choice that's part of a circle. Where circles overlap, that may not be every circle.
 - **Taking a choice back** forgets it, so its pair is asked again, extra or not, unless you've since changed an earlier answer (see below).
-- **A second pick, or a second Take back, within half a second** is ignored, as a slip. So is a pick that soon after Settle the close calls or Answer it.
+- **A second pick, or a second Take back, within half a second** is ignored, as a slip. So is a pick that soon after Settle the close calls or Answer it, and the second half of a double click or tap whose first half put another control in its place.
+- **Each half second** goes by when the presses were made, however late a slow device hears of them. On such a device Stet's own guard may also drop a tap that comes a little later, in the same place, but never one on a day or on Take back.
 - **Each dilemma has a ring** on the glass. Past six, the rings get thinner, and share the band that six take.
 - **The saved picture** never has one word alone on a line, in its title, the fortune's lines or their notes.
 
@@ -75,7 +76,7 @@ The proofs cover which pair is asked, what a choice does to your game, and the f
 
 **Checked as it runs.** A saved game is checked against the session's rules each time that it's loaded, and one that breaks them gives way to a fresh start, with no notice. Those rules are that no pair repeats, that each choice is uncertain given the earlier ones that were never changed, and that any past thirty stay within one facet. The words and the drawing keep a few guards on indexes and sums.
 
-**The tests.** Page tests read back the words, the citations, and pixels of the pictures and the kaleidoscope, and compare them with games that were worked out by hand. test/saved_picture.py saves the picture for ten games, and checks its words, that none is alone on a line, its citations and its rim in the PNG itself. test/saved_glass.py checks its glass and its thread for three, and all 17 rings of a fourth, on the page too. test/refused_keepsakes.py has the browser refuse to copy and to make the picture. test/wiped_canvases.py checks that every canvas comes back after the browser wipes it.
+**The tests.** Page tests read back the words, the citations, and pixels of the pictures and the kaleidoscope, and compare them with games that were worked out by hand. test/saved_picture.py saves the picture for ten games, and checks its words, that none is alone on a line, its citations and its rim in the PNG itself. test/saved_glass.py checks its glass and its thread for three, and all 17 rings of a fourth, on the page too. test/refused_keepsakes.py has the browser refuse to copy and to make the picture. test/wiped_canvases.py checks that every canvas comes back after the browser wipes it. test/slow_phone.py taps twice on a slowed phone, and test/late_presses.py tries each kind of slip with presses that are heard late.
 
 ## The code
 
@@ -83,10 +84,10 @@ It's all in site/src, apart from the scripts in test/.
 
 | Part | Files |
 |-|-|
-| The rules, which have no vars or views | wishes, choices, enough_questions, probe, session, glimpses, chains, ranks, dilemmas, tallies, findings, fortune, hours, extras, settling, revision |
+| The rules, which have no vars or views | wishes, choices, enough_questions, probe, session, glimpses, chains, ranks, dilemmas, tallies, findings, fortune, hours, extras, settling, revision, slips |
 | The words | passages, story, transcript, words |
 | The drawing | brush, scene/, pattern, mirrors, poster |
-| The state | game |
+| The state | game, presses |
 | The views | app, choosing, asking, glimpse_card, aside, kaleidoscope, reading, citations, loose_ends, legend, keepsakes |
 
 It uses Stet's look, icons, dialog, toasts, tooltips and shortcuts. It leaves out extra/data_table, since the legend is twelve fixed cards with nothing to sort or filter, and widgets/tabs, since the fortune is meant to be read from top to bottom.

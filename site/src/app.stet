@@ -1,3 +1,4 @@
+import browser
 import icons { Icon }
 import widgets/dialog
 import widgets/shortcuts
@@ -7,6 +8,7 @@ import ./asking
 import ./choosing { Choosing }
 import ./citations { RecalledTurn }
 import ./game
+import ./presses
 import ./reading { Reading }
 
 const start_over_question = "Shake out the beads?"
@@ -40,7 +42,7 @@ live commands = [
 var listener = shortcuts.Listener()
 
 view Page() {
-  <div class="page dark" on.keydown={press(event)}>
+  <div class="page dark" on.mount={presses.watch(element)} on.keydown={press(event)}>
     <header class="masthead">
       <h1>"A Kaleidoscope of " <em>"Somedays"</em></h1>
       <TakeBack/>
@@ -66,7 +68,12 @@ view Page() {
 }
 
 view TakeBack() {
-  <button class="ghost" disabled={game.choices.is_empty()} on.click={game.take_back()}>
+  <button
+    class="ghost"
+    disabled={game.choices.is_empty()}
+    data-allow-double-press=""
+    on.click={game.take_back(event.time_stamp)}
+  >
     <Icon name={icons.undo_2}/>
     <span>"Take back"</span>
   </button>
@@ -78,8 +85,8 @@ fn press(event: KeyEvent) {
   if event.repeat { return }
   move = @listener.press(event, @commands) else return
   match move {
-    :pick_left => game.choose(pair.left, pair.right)
-    :pick_right => game.choose(pair.right, pair.left)
+    :pick_left => game.choose(pair.left, pair.right, presses.pressed_at(event))
+    :pick_right => game.choose(pair.right, pair.left, presses.pressed_at(event))
   }
 }
 

@@ -37,6 +37,17 @@ test "a double click on Take back forgets just the last choice" {
   expect saved_labels(tab).size == 19 and tab.is_visible("Turn 20 of 20")
 }
 
+test "a double click on a dialog's button doesn't pick the day behind it" {
+  tab = open_after(sample_game[..10])
+  tab.resize(390, 844)
+  tab.click("Start over")
+  expect tab.bounding_box("Keep them").overlaps(tab.bounding_box(css(".option.left")))
+  tab.double_click("Keep them")
+  expect saved_labels(tab).size == 10
+  tab.click(css(".option.left"))
+  expect saved_labels(tab).size == 11
+}
+
 test "a press counts only once half a second has passed since the last that did" {
   tab = open_after([])
   tab.press("left")

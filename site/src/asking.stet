@@ -3,7 +3,7 @@ import ./game
 import ./probe { Pair }
 
 pub view Ask(pair: Pair, children: view(), ...button) {
-  <button class="ask" on.click={game.ask(pair)} ...>children()</button>
+  <button class="ask" on.click={game.ask(pair, event.time_stamp)} ...>children()</button>
 }
 
 pub view BackToFortune() {

@@ -40,7 +40,8 @@ pub view Choosing(pair: Pair) {
 view Option(side: Literal, day: Day, offered: Wish, withheld: Wish, turn: Int) {
   <button
     class="plain option {side}"
-    on.click={game.choose(offered, withheld)}
+    data-allow-double-press=""
+    on.click={game.choose(offered, withheld, event.time_stamp)}
     on.keydown.enter={if event.repeat { event.prevent_default() }}
   >
     <GlimpseCard key={(turn, offered)} day={day} offered={offered} withheld={withheld} turn={turn}/>

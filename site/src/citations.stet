@@ -6,9 +6,11 @@ import ./findings { Finding }
 import ./game
 import ./glimpse_card { GlimpseCard }
 import ./glimpses { Occasion, days_for }
+import ./slips { is_slip }
 import ./story { note, said }
 
 var recalled: Choice? = none
+var recalled_at: F64? = none
 
 // Says what a finding is, and cites the turns for and against it.
 pub view Evidence(finding: Finding) {
@@ -36,7 +38,7 @@ pub view Turns(choices: [Choice], is_hollow: Bool = false) {
         style.--bead={choice.chosen.color}
         aria-label={label}
         data-tip={label}
-        on.click={recall(choice)}
+        on.click={recall(choice, event.time_stamp)}
       >
         "{choice.turn}"
       </button>
@@ -44,12 +46,9 @@ pub view Turns(choices: [Choice], is_hollow: Bool = false) {
   </span>
 }
 
-// It runs for as long as a press on the turn's button would be a slip.
-action recall(choice: Choice) {
-  restart if running
-
+fn recall(choice: Choice, pressed_at: F64) {
   @recalled = choice
-  await sleep(game.turn_time)
+  @recalled_at = pressed_at
 }
 
 // Another tab may change the choice, or take it back, while it's being shown.
@@ -88,13 +87,17 @@ pub view RecalledTurn() {
 }
 
 pub view TakeInstead(choice: Choice) {
-  fn take_instead() {
-    if recall.running { return }
+  fn take_instead(pressed_at: F64) {
+    if is_slip(pressed_at, @recalled_at) { return }
     @recalled = none
     game.reverse(choice)
   }
 
-  <button class="instead" style.--bead={choice.passed.color} on.click={take_instead()}>
+  <button
+    class="instead"
+    style.--bead={choice.passed.color}
+    on.click={take_instead(event.time_stamp)}
+  >
     "Take this day instead"
   </button>
 }

@@ -3,12 +3,8 @@ import storage
 import ./choices { Choice }
 import ./probe { Pair }
 import ./session { Change, Session }
+import ./slips { is_slip }
 import ./wishes { Wish }
-
-// A second pick or take back within this time is a slip of the finger, since nobody has read the
-// new pair yet. So is a pick this soon after asking for a pair, or a change this soon after
-// bringing a turn back.
-pub const turn_time = 500ms
 
 var first_seed = new_seed()
 live saved = storage.slot("somedays", Session(@first_seed))
@@ -19,25 +15,27 @@ var asked: Pair? = none
 // The fortune starts afresh, from its top, each time that this tab reverses an answer.
 pub var reversals = 0
 
+// A pick is a slip just after another pick, or after asking for a pair. Take back is one only just
+// after another Take back.
+var picked_or_asked_at: F64? = none
+var taken_back_at: F64? = none
+
 pub live current = @saved.value
 pub live choices = @current.choices
 pub live pair = @current.pair(asked: @asked)
 
 fn new_seed() -> u32 { u32(Random.below(1 << 32)) }
 
-pub action choose(chosen: Wish, passed: Wish) {
-  skip if running
-
-  if pause_after_asking.running { return }
+pub fn choose(chosen: Wish, passed: Wish, pressed_at: F64) {
+  if is_slip(pressed_at, @picked_or_asked_at) { return }
+  @picked_or_asked_at = pressed_at
   @asked = save(:choose(chosen, passed))
-  await sleep(turn_time)
 }
 
-pub action take_back() {
-  skip if running
-
+pub fn take_back(pressed_at: F64) {
+  if is_slip(pressed_at, @taken_back_at) { return }
+  @taken_back_at = pressed_at
   @asked = save(:take_back)
-  await sleep(turn_time)
 }
 
 pub fn reverse(seen: Choice) {
@@ -47,15 +45,9 @@ pub fn reverse(seen: Choice) {
 
 pub fn start_over() { @asked = save(:start_over(new_seed())) }
 
-pub fn ask(extra: Pair) {
+pub fn ask(extra: Pair, pressed_at: F64) {
+  @picked_or_asked_at = pressed_at
   @asked = extra
-  pause_after_asking()
-}
-
-action pause_after_asking() {
-  restart if running
-
-  await sleep(turn_time)
 }
 
 pub fn back_to_fortune() { @asked = none }
