@@ -1,0 +1,64 @@
+// What the page says when an answer, or a whole game, has gone.
+import test_tabs { BrowserTab, css, open_tab, wait }
+import ./helpers {
+  change, choose, city_game, open_after, pick, press, sample_game, saved_labels, settle, showing,
+}
+
+with test_tabs
+
+fn toasts(tab: BrowserTab) -> List<Text> { tab.texts(css(".toast > span")) }
+
+// Turn 21 is one dear person over the city, and after the change it's no longer an open question.
+fn open_with_a_needless_turn() -> BrowserTab {
+  tab = open_after(sample_game)
+  press(tab, css(".question:nth-last-child(2) .ask"))
+  choose(tab, :partner)
+  change(tab, 10)
+  tab
+}
+
+test "Take back names the choice that it forgot when the fortune stays, in just that tab" {
+  tab = open_with_a_needless_turn()
+  other = open_tab("/")
+  other.set_frame_rate(4)
+  tab.click("Take back")
+  expect showing(tab) == ["The Long Table by the Sea"] and saved_labels(tab).size == 20
+  expect toasts(tab) == ["You took back turn 21, one dear person over the city."]
+  expect other.count(css(".legend .won .citation")) == 20 and toasts(other).is_empty()
+}
+
+test "the notice gives the answer as it last stood" {
+  tab = open_with_a_needless_turn()
+  change(tab, 21)
+  tab.click("Take back")
+  expect toasts(tab) == ["You took back turn 21, the city over one dear person."]
+}
+
+test "a double click on Take back gives one notice" {
+  tab = open_with_a_needless_turn()
+  tab.double_click("Take back")
+  wait(1s)
+  expect toasts(tab) == ["You took back turn 21, one dear person over the city."]
+  expect saved_labels(tab).size == 20
+}
+
+test "Take back names the choice that it forgot when it offers another pair" {
+  set_time_limit(120s)
+  tab = open_after([])
+  for _ in 0..20 { pick(tab, "left") }
+  change(tab, 1)
+  tab.click("Take back")
+  expect showing(tab) == ["Turn 20 of 20", "a steady rhythm", "the city"]
+  expect toasts(tab) == ["You took back turn 20, being needed over the city."]
+}
+
+test "Take back has no notice when the same pair returns" {
+  tab = open_after(city_game)
+  press(tab, "Take back")
+  expect showing(tab) == ["Turn 20 of 20", "a steady rhythm", "making things"]
+  choose(tab, :rhythm)
+  press(tab, settle)
+  choose(tab, :discovery)
+  tab.click("Take back")
+  expect showing(tab) == ["Turn 21", "making things", "a big question"] and toasts(tab).is_empty()
+}
