@@ -1,8 +1,14 @@
 // What the page says when an answer, or a whole game, has gone.
+import json
+import random
 import test_tabs { BrowserTab, css, open_tab, wait }
+import ./extras { close_calls }
+import ./fortune { open_pairs }
 import ./helpers {
-  change, choose, city_game, open_after, pick, press, sample_game, saved_labels, settle, showing,
+  change, choose, city_game, offered, open_after, pick, press, sample_game, saved_labels, settle,
+  showing,
 }
+import ./session { Session }
 
 with test_tabs
 
@@ -61,4 +67,58 @@ test "Take back has no notice when the same pair returns" {
   choose(tab, :discovery)
   tab.click("Take back")
   expect showing(tab) == ["Turn 21", "making things", "a big question"] and toasts(tab).is_empty()
+}
+
+// It has from 20 to 25 turns, and a few of its answers may have been changed.
+fn drawn_game(seed: u32) -> Session {
+  var session = Session(seed), rng = random.new(seed)
+  for _ in 0..20 + rng.below(6) {
+    extra = if session.choices.size < 20 {
+      none
+    } else {
+      rng.choice(close_calls(session.choices) + open_pairs(session.choices))
+    }
+
+    pair = session.pair(asked: extra) else break
+    if rng.chance(0.5) {
+      session.choose(pair.left, pair.right)
+    } else {
+      session.choose(pair.right, pair.left)
+    }
+  }
+
+  for _ in 0..rng.below(4) {
+    session.reverse(session.choices[rng.below(session.choices.size)])
+  }
+
+  session
+}
+
+// Every other game is one that the tab hasn't yet heard of.
+test "in any game, Take back either asks the pair again or says just which choice it forgot" {
+  set_time_limit(180s)
+  tab = open_after(sample_game)
+  tab.set_reduced_motion(true)
+  var outcomes = Set<(Bool, Bool)>()
+  for seed in 0..20 {
+    session = drawn_game(u32(seed))
+    tab.store(:local, "somedays", json.encode(session), is_heard: seed % 2 == 0)
+    for gone in session.choices.reversed()[..3] {
+      press(tab, "Take back")
+      (chosen, passed) = (gone.chosen.label, gone.passed.label)
+      is_asked_again = offered(tab).has(chosen) and offered(tab).has(passed)
+      expect saved_labels(tab).size == gone.turn - 1
+      if is_asked_again {
+        expect toasts(tab).is_empty()
+      } else {
+        expect toasts(tab) == ["You took back turn {gone.turn}, {chosen} over {passed}."]
+        tab.click("Dismiss")
+      }
+
+      outcomes.add((gone.turn > 20, is_asked_again))
+    }
+  }
+
+  // Both things happened, to extra turns and to the others.
+  expect outcomes.size == 4
 }
