@@ -50,6 +50,7 @@ It's written in Stet, whose pages are experimental. It has only been tried in Ch
 - **A changed turn** keeps its number and its two days, and its new answer counts everywhere. It's headed "You changed turn 14 to the sea over a full table", and its line in the copied choices ends "(changed)". Changing it back removes both marks.
 - **Later turns stay,** even if the new answer would have made them needless to ask.
 - **Take back doesn't undo a change.** It forgets the last turn, with any mark on it. What's asked next goes by your answers as they now stand, so up to twenty it may be another pair. An extra pair is asked again only if it's still a close call, or an open question with a button. Otherwise the fortune stays.
+- **When Take back doesn't ask the same pair again,** on either side, a notice in that tab gives the answer as it last stood: "You took back turn 21, one dear person over the city."
 - **When another tab changes the game,** a turn that was brought back closes. A press in a tab that hasn't yet heard counts only if that turn is still as it was shown, and there's still a fortune.
 
 ## The rules, and how they're checked
@@ -62,6 +63,7 @@ The proofs cover which pair is asked, what a choice does to your game, and the f
 | No pair repeats. | No two wishes meet twice in a session, on either side. Up to twenty, a press counts only for the pair that's on offer. After that, it counts just for a close call or, until thirty choices, for one of the fortune's open questions. | Double clicks, held keys, reloads and a second tab. |
 | Your saved game changes only by a choice, by taking one back or changing one, or by a start over that you confirm. | Nothing else on the page writes to storage. A choice adds just itself, taking back removes just the last, and starting over leaves none. Only the arrow keys, the days' buttons, Take back, Take this day instead and a start over can save anything. A start over needs a yes to its own question. | That each of those controls does its own job and no other's, with the right wishes, and just once for a double click. That the result is stored, also with two tabs open. |
 | Changing an answer changes that one alone. | A change counts exactly when there are twenty choices or more, and the turn is still as it was shown. It swaps that turn's two wishes and turns its mark on or off. The turn's number, every other choice and the game's seed stay as they were. Choosing and taking back leave the other turns' marks alone. The changed game still passes the checks that are made on loading. | That only Take this day instead changes an answer, that it shows only with the fortune, and that it asks for its own turn. Slips, the keyboard and a small phone. The marks' words. That the page, the pattern and both keepsakes follow the new answer, and that the page does after a reload and in another tab. That older saves load. |
+| Take back either asks the pair again or tells you which choice it forgot. | The rules report the last choice, as it stood, exactly when it's taken back and the pair then on offer isn't its own. They report no other. | That the page shows that report as a notice, in the right words and in just that tab, and none for a slip. |
 | Circular preferences are reported as a dilemma. | Every choice that's part of a circle, of any length, is in one of the fortune's dilemmas. Every dilemma is a circle of choices that you made, and none is listed twice. If there are any, the fortune's last line and the day's night are each about one. During play, one is found exactly when your latest choice closes a circle. Choices that fit one order never give one. | That the page lists and draws them, and mentions the one that was just found. That the shorter way round is preferred. |
 | The fortune is built from what you kept preferring. | After the first choice there's always a leading wish. It's a favorite, no wish outranks it, and the fortune's first line is about it. It has more wins than losses whenever some favorite that nothing outranks does. Each facet that you chose from has just one favorite, which no wish of that facet outranks. If the facet has a chosen wish that nothing outranks, nothing outranks its favorite. No other favorite, places aside, outranks the title's subject. When a place leads, the subject has more wins than losses whenever a favorite that qualifies does. The leading wish comes first in the order of the glass. | Which of the wishes that qualify is picked, by comparing with a plain model on every turn of random games. That the title's words, the day's picture, the legend, the copied words and the drawn center follow the picks. |
 | The day is a whole one, and each detail comes from your answers. | It has every hour that your choices give something to say, once each and in order. Each facet's hours hold that facet's favorite, or if you always traded it away, say so. No chosen wish outside the favorites outranks the afternoon's, which has the best record of those that qualify. Teatime has the never-chosen wish that you gave up most. With no dilemma, the night has an open question, if any two chosen wishes leave one. The day ends with the leading wish. | The passages and the clock times. That a tie for the afternoon goes by the legend. Which open questions are shown. |

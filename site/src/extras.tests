@@ -16,14 +16,14 @@ test "close calls go by facet and then by rival, and a facet without a favorite 
 test "an uncertain pair that the fortune doesn't offer can't be answered" {
   var session = session_after(city_game)
   expect is_uncertain(session.choices, :discovery, :sea)
-  expect session.apply(:choose(:discovery, :sea)) is none
+  expect session.apply(:choose(:discovery, :sea)).extra is none
   expect session.choices == answers(city_game)
 }
 
 test "an open question can be the thirtieth choice, and a close call the thirty-first" {
   var session = session_after(city_game)
   for (chosen, passed) in answered_game[20..] {
-    expect session.apply(:choose(chosen, passed)) is none
+    expect session.apply(:choose(chosen, passed)).extra is none
   }
 
   expect session.choices == answers(answered_game)
@@ -44,11 +44,11 @@ fn plain_close_calls(choices: [Choice]) -> List<Pair> {
 fn answer(edit session: Session, pair: Pair, edit rng: random.Rng) -> Pair? {
   before = copy session
   (chosen, passed) = if rng.chance(0.5) { (pair.left, pair.right) } else { (pair.right, pair.left) }
-  next = session.apply(:choose(chosen, passed))
+  next = session.apply(:choose(chosen, passed)).extra
   expect session.choices.size == before.choices.size + 1
 
   var undone = copy session
-  again = undone.apply(:take_back)
+  again = undone.apply(:take_back).extra
   expect undone == before and undone.pair(asked: again) == pair
   next
 }

@@ -1,9 +1,11 @@
 // The page's state: one session, which the browser keeps.
 import storage
+import widgets/toasts
 import ./choices { Choice }
 import ./probe { Pair }
-import ./session { Change, Session }
+import ./session { Change, Outcome, Session }
 import ./slips { is_slip }
+import ./story { said }
 import ./wishes { Wish }
 
 var first_seed = new_seed()
@@ -29,21 +31,25 @@ fn new_seed() -> u32 { u32(Random.below(1 << 32)) }
 pub fn choose(chosen: Wish, passed: Wish, pressed_at: F64) {
   if is_slip(pressed_at, @picked_or_asked_at) { return }
   @picked_or_asked_at = pressed_at
-  @asked = save(:choose(chosen, passed))
+  @asked = save(:choose(chosen, passed)).extra
 }
 
 pub fn take_back(pressed_at: F64) {
   if is_slip(pressed_at, @taken_back_at) { return }
   @taken_back_at = pressed_at
-  @asked = save(:take_back)
+  outcome = save(:take_back)
+  @asked = outcome.extra
+  if outcome.unasked is some(choice) {
+    toasts.show("You took back turn {choice.turn}, {said(choice)}.")
+  }
 }
 
 pub fn reverse(seen: Choice) {
-  @asked = save(:reverse(seen))
+  @asked = save(:reverse(seen)).extra
   @reversals += 1
 }
 
-pub fn start_over() { @asked = save(:start_over(new_seed())) }
+pub fn start_over() { @asked = save(:start_over(new_seed())).extra }
 
 pub fn ask(extra: Pair, pressed_at: F64) {
   @picked_or_asked_at = pressed_at
@@ -62,4 +68,4 @@ task forget_lapsed_pair {
 
 // The claims in app.stet say when this may be called, and that nothing else writes to storage. They
 // let off whatever it does, so keep it to this one line.
-fn save(change: Change) -> Pair? { @saved.change(it => it.apply(change)) }
+fn save(change: Change) -> Outcome { @saved.change(it => it.apply(change)) }

@@ -137,8 +137,18 @@ pub type Change =
   | reverse(seen: Choice)
   | start_over(seed: u32)
 
-// Returns the extra pair to ask next, if there is one.
-pub fn Session.apply(edit self, change: Change) -> Pair? {
+pub data Outcome {
+  // The extra pair to ask next.
+  extra: Pair? = none,
+  // A choice that was taken back, and whose pair isn't the one that's now on offer.
+  unasked: Choice? = none,
+}
+
+spec fn is_asked_again(session: Session, extra: Pair?, choice: Choice) -> Bool {
+  session.pair(asked: extra) is some(pair) and choice.weighs(pair.left, pair.right)
+}
+
+pub fn Session.apply(edit self, change: Change) -> Outcome {
   spec earlier = old @choices
   claim @seed == if change is :start_over(seed) { seed } else { old @seed }
   claim match change {
@@ -156,7 +166,7 @@ pub fn Session.apply(edit self, change: Change) -> Pair? {
     :start_over(_) => @choices.is_empty()
   }
 
-  claim result == match change {
+  claim result.extra == match change {
     :choose(chosen, passed)
       if earlier.size >= turn_count and is_close_call(earlier, chosen, passed) =>
         close_calls(@choices).first()
@@ -165,25 +175,38 @@ pub fn Session.apply(edit self, change: Change) -> Pair? {
     else => none
   }
 
+  claim result.unasked == match change {
+    :take_back if earlier.last() is some(last) and not is_asked_again(self, result.extra, last) =>
+      earlier.last()
+    else => none
+  }
+
+  // Short of starting over, no turn goes without being asked again or reported.
+  claim change is :start_over(_) or every i, choice in earlier {
+    i < @choices.size or is_asked_again(self, result.extra, choice) or result.unasked == choice
+  }
+
   match change {
     :choose(chosen, passed) => {
       is_settling =
         @choices.size >= turn_count and close_calls(@choices).has(pair_of(chosen, passed))
       @choose(chosen, passed)
-      if is_settling { close_calls(@choices).first() } else { none }
+      Outcome { extra: if is_settling { close_calls(@choices).first() } else { none } }
     }
     :take_back => {
-      last = try @choices.last()
+      last = @choices.last() else return Outcome {}
       @take_back()
-      if last.turn > turn_count { pair_of(last.chosen, last.passed) } else { none }
+      extra = if last.turn > turn_count { some(pair_of(last.chosen, last.passed)) } else { none }
+      is_back = @pair(asked: extra) is some(pair) and last.weighs(pair.left, pair.right)
+      Outcome { extra, unasked: if is_back { none } else { last } }
     }
     :reverse(seen) => {
       @reverse(seen)
-      none
+      Outcome {}
     }
     :start_over(seed) => {
       self = Session(seed)
-      none
+      Outcome {}
     }
   }
 }
