@@ -54,14 +54,14 @@ def first(count, answers):
     return " ".join(answers.split()[:count])
 
 
-def saved_game(answers):
+def saved_game(answers, seed=1):
     """An answer that ends in a star was changed. The rest are as an older build saved them."""
     choices = []
     for turn, answer in enumerate(answers.split(), start=1):
         chosen, passed = answer.removesuffix("*").split(">")
         mark = {"history": "changed"} if answer.endswith("*") else {}
         choices.append({"turn": turn, "chosen": chosen, "passed": passed, **mark})
-    return json.dumps({"seed": 1, "choices": choices})
+    return json.dumps({"seed": seed, "choices": choices})
 
 
 @contextlib.contextmanager

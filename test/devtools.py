@@ -76,7 +76,10 @@ class Tab:
         self.call("Emulation.setTouchEmulationEnabled", enabled=is_phone)
 
     def open_game(self, answers):
-        self.run(f"localStorage.somedays = {json.dumps(saved_game(answers))}; isLeaving = true")
+        self.open_save(saved_game(answers))
+
+    def open_save(self, text):
+        self.run(f"localStorage.somedays = {json.dumps(text)}; isLeaving = true")
         self.call("Page.reload")
         self.wait_for_page()
         self.catch_up()

@@ -3,25 +3,48 @@
 
 A page test can't set the browser's font. So this serves the site with large_text.js in front of it.
 """
+import itertools
 import pathlib
 import sys
 
-from built_site import CITY, first
+from built_site import CITY, CLOSE, SAMPLE, WAVERING, first, saved_game
 from devtools import open_tab
 
 READER = pathlib.Path(__file__).with_suffix(".js")
 
-# Each has a game, and what to click.
+# Its title, "The Workbench by the Sea", has the widest word on any screen.
+WORKBENCH = SAMPLE.replace("friends>sea", "sea>friends*")
+
+# This is both_ways_game in site/src/aside.tests.
+BOTH_WAYS = """
+    city>slowness sea>craft partner>care solitude>discovery mountains>surprise rhythm>friends
+    city>sea solitude>partner city>mountains rhythm>solitude surprise>city craft>discovery
+    surprise>rhythm craft>city care>friends solitude>slowness
+"""
+
+# Each has a save, what to click, and something that then shows.
 SCREENS = {
-    "turn 20": (first(19, CITY), None),
-    "the fortune": (CITY, None),
-    "turn 1 brought back": (CITY, '[aria-label^="Turn 1:"]'),
-    "turn 21": (CITY, ".opening .ask"),
-    "the start over question": (CITY, ".masthead button:last-of-type"),
+    "turn 20": (saved_game(first(19, CITY)), None, ".option"),
+    "the fortune": (saved_game(CITY), None, ".question"),
+    "turn 1 brought back": (saved_game(CITY), '[aria-label^="Turn 1:"]', ".instead"),
+    "turn 21": (saved_game(CITY), ".opening .ask", ".back"),
+    "the start over question": (saved_game(CITY), ".masthead button:last-of-type", "dialog"),
+    "the first turn": (saved_game(""), None, "kbd"),
+    "a dilemma that was just found": (saved_game(first(14, SAMPLE)), None, ".aside .evidence"),
+    "a hint that points both ways": (saved_game(BOTH_WAYS, seed=7), None, ".ways"),
+    "a changed turn brought back": (saved_game(WORKBENCH), '[aria-label^="Turn 14:"]', ".instead"),
+    "a choice that was taken back": (saved_game(f"{CITY} solitude>sea"), ".ghost", ".toast"),
+    "the widest title": (saved_game(WORKBENCH), None, ".opening"),
+    "a fortune that changed": (saved_game(f"{CLOSE} sea>city"), None, ".revision"),
+    "a fortune with many dilemmas": (saved_game(WAVERING), None, ".dilemma"),
 }
 
 # Each is a width and a font size.
 PHONES = [(340, 32), (390, 32), (340, 24), (390, 24)]
+
+# A layout is at its tightest just before the style sheets switch to a narrower one.
+TIGHTEST = [(int(rems * 32), 32) for rems in [17.5, 32, 40, 52, 60, 64]]
+WINDOWS = [*PHONES, *TIGHTEST, *itertools.product([340, 480], [16, 19, 28])]
 
 
 def show_in(tab, width, font):
@@ -33,12 +56,13 @@ def show_in(tab, width, font):
 def problems_on_screen(tab):
     show_in(tab, 340, 16)
     usual_sizes = tab.run("fontSizes()")
-    for width, font in PHONES:
+    for width, font in WINDOWS:
         show_in(tab, width, font)
         problems = tab.run("layoutProblems()")
-        sizes = zip(tab.run("fontSizes()"), usual_sizes, strict=True)
-        if any(size < usual * font / 16 - 0.01 for size, usual in sizes):
-            problems.append("some words are smaller than was asked for")
+        if (width, font) in PHONES:
+            sizes = zip(tab.run("fontSizes()"), usual_sizes, strict=True)
+            if any(size < usual * font / 16 - 0.01 for size, usual in sizes):
+                problems.append("some words are smaller than was asked for")
         if problems:
             yield f"{width} wide at {font}: {', '.join(problems[:5])}"
 
@@ -60,9 +84,11 @@ def problems_with_days(tab):
 
 with open_tab(READER.read_text(), flags=["--force-prefers-reduced-motion"]) as tab:
     problems = list(problems_with_days(tab))
-    for name, (answers, target) in SCREENS.items():
-        tab.open_game(answers)
+    for name, (save, target, shown) in SCREENS.items():
+        tab.open_save(save)
         if target:
             tab.click(target)
+        if not tab.run(f"!!document.querySelector('{shown}')"):
+            problems.append(f"{name} has no {shown}")
         problems += [f"{name}, {problem}" for problem in problems_on_screen(tab)]
 sys.exit("\n".join(problems) if problems else 0)
