@@ -53,6 +53,10 @@ It's written in Stet, whose pages are experimental. It has only been tried in Ch
 - **When Take back doesn't ask the same pair again,** on either side, a notice in that tab gives the answer as it last stood: "You took back turn 21, one dear person over the city."
 - **When another tab changes the game,** a turn that was brought back closes. A press in a tab that hasn't yet heard counts only if that turn is still as it was shown, and there's still a fortune.
 
+## Large text and high contrast
+
+- **From 340 pixels wide, with a font of up to 32 pixels,** no screen cuts off a word or scrolls sideways, and the words keep their size. In a window that's under 17.5 times the font's size, the left day goes above the right, and a recalled turn has the day you took above the day you left. If a device's typeface makes a word wider than the screen, it goes on in the next line.
+
 ## The rules, and how they're checked
 
 The proofs cover which pair is asked, what a choice does to your game, and the fortune's *findings*. A finding is one fact about your answers, such as a favorite or a dilemma, with the turns behind it. The words and pictures that are made from all these are only tested.
@@ -78,7 +82,7 @@ The proofs cover which pair is asked, what a choice does to your game, and the f
 
 **Checked as it runs.** A saved game is checked against the session's rules each time that it's loaded, and one that breaks them gives way to a fresh start, with no notice. Those rules are that no pair repeats, that each choice is uncertain given the earlier ones that were never changed, and that any past thirty stay within one facet. The words and the drawing keep a few guards on indexes and sums.
 
-**The tests.** Page tests read back the words, the citations, and pixels of the pictures and the kaleidoscope, and compare them with games that were worked out by hand. test/saved_picture.py saves the picture for ten games, and checks its words, that none is alone on a line, its citations and its rim in the PNG itself. test/saved_glass.py checks its glass and its thread for three, and all 17 rings of a fourth, on the page too. test/refused_keepsakes.py has the browser refuse to copy and to make the picture. test/wiped_canvases.py checks that every canvas comes back after the browser wipes it. test/slow_phone.py taps twice on a slowed phone, and test/late_presses.py tries each kind of slip with presses that are heard late.
+**The tests.** Page tests read back the words, the citations, and pixels of the pictures and the kaleidoscope, and compare them with games that were worked out by hand. test/saved_picture.py saves the picture for ten games, and checks its words, that none is alone on a line, its citations and its rim in the PNG itself. test/saved_glass.py checks its glass and its thread for three, and all 17 rings of a fourth, on the page too. test/refused_keepsakes.py has the browser refuse to copy and to make the picture. test/wiped_canvases.py checks that every canvas comes back after the browser wipes it. test/slow_phone.py taps twice on a slowed phone, and test/late_presses.py tries each kind of slip with presses that are heard late. test/large_text.py measures every word of each kind of screen, in windows and fonts of many sizes.
 
 ## The code
 

@@ -60,6 +60,16 @@ p.eyebrow {
   .masthead button span { position: absolute; width: 1px; height: 1px; overflow: hidden; clip-path: inset(50%); }
 }
 
+/* A phone is this narrow only when its text is large. The words keep their size, so each sheet
+   stacks its columns and gives up its margins. A word that's still too wide goes on below. */
+@media (width < 17.5rem) {
+  .page { overflow-wrap: anywhere; }
+  .masthead { flex-wrap: wrap; padding-inline: 0.4rem; }
+  .masthead h1 { flex: 1 1 7rem; }
+  .confirm { width: calc(100% - 0.8rem); max-width: none; padding-inline: 0.7rem; }
+  .confirm button { max-width: 100%; white-space: normal; }
+}
+
 @media (prefers-reduced-motion: reduce) {
   *, ::before, ::after { animation: none !important; transition: none !important; }
 }

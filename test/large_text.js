@@ -28,26 +28,27 @@ function overlap(a, b) {
   return across > 1 && down > Math.min(a.height, b.height) / 3;
 }
 
+function isCutOff(box, element) {
+  const frame = element.closest(".glimpse, .way, .toast, .alert, button, article, li, dialog");
+  if (!frame) return !isWithin(box, { left: 0, right: document.documentElement.clientWidth });
+  return !isWithin(box, frame.getBoundingClientRect()) || isCutOff(box, frame.parentElement);
+}
+
 function* problemsIn(root) {
-  const screen = { left: 0, right: document.documentElement.clientWidth };
-  const parts = [...root.querySelectorAll("button, canvas, article > svg")].filter(
-    (part) => part.checkVisibility(),
-  );
-  for (const part of parts) {
-    if (!isWithin(part.getBoundingClientRect(), screen)) yield `.${part.classList} is off the screen`;
+  const taken = [];
+  for (const part of root.querySelectorAll("button, canvas, article > svg")) {
+    const [name, box] = [`${part.localName}.${part.classList}`, part.getBoundingClientRect()];
+    if (isCutOff(box, part.parentElement)) yield `${name} is cut off`;
+    taken.push({ name, box, part });
   }
 
-  const words = wordsIn(root);
-  const taken = parts.map((part) => ({ name: `.${part.classList}`, part, box: part.getBoundingClientRect() }));
-  for (const { text, element, boxes } of words) {
-    const box = boxes[0];
-    const frame = element.closest(".glimpse, .way, .toast, .alert, button, article, li, dialog");
-    if (boxes.length > 1) yield `"${text}" is split`;
-    if (!isWithin(box, screen)) yield `"${text}" is off the screen`;
-    if (frame && !isWithin(box, frame.getBoundingClientRect())) yield `"${text}" is out of its box`;
+  for (const { text, element, boxes } of wordsIn(root)) {
+    const [name, box] = [`"${text}"`, boxes[0]];
     const under = taken.find((other) => overlap(box, other.box) && !other.part?.contains(element));
-    if (under) yield `"${text}" overlaps ${under.name}`;
-    taken.push({ name: `"${text}"`, box });
+    if (boxes.length > 1) yield `${name} is split`;
+    if (isCutOff(box, element)) yield `${name} is cut off`;
+    if (under) yield `${name} overlaps ${under.name}`;
+    taken.push({ name, box });
   }
 }
 
@@ -55,7 +56,8 @@ function* problemsIn(root) {
 function layoutProblems() {
   const over = [...document.querySelectorAll("dialog[open], .toast")];
   const roots = over.length ? over : [document.querySelector(".page")];
-  const scrolling = [document.documentElement, ...over].filter((it) => it.scrollWidth > it.clientWidth);
+  const scrollers = [document.documentElement, ...over];
+  const scrolling = scrollers.filter((it) => it.scrollWidth > it.clientWidth);
   const problems = roots.flatMap((root) => [...problemsIn(root)]);
   return [...new Set([...scrolling.map((it) => `${it.localName} scrolls sideways`), ...problems])];
 }

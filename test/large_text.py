@@ -44,11 +44,14 @@ PHONES = [(340, 32), (390, 32), (340, 24), (390, 24)]
 
 # A layout is at its tightest just before the style sheets switch to a narrower one.
 TIGHTEST = [(int(rems * 32), 32) for rems in [17.5, 32, 40, 52, 60, 64]]
-WINDOWS = [*PHONES, *TIGHTEST, *itertools.product([340, 480], [16, 19, 28])]
+SIZES = [*PHONES, *TIGHTEST, *itertools.product([340, 480], [16, 19, 28])]
+
+# A touch screen has larger buttons, and a window with a mouse loses some width to its scroll bar.
+WINDOWS = [(*size, False) for size in SIZES] + [(340, 32, True), (340, 19, True)]
 
 
-def show_in(tab, width, font):
-    tab.resize(width, 700)
+def show_in(tab, width, font, is_phone=False):
+    tab.resize(width, 700, is_phone=is_phone)
     tab.call("Page.setFontSizes", fontSizes={"standard": font})
     tab.catch_up()
 
@@ -56,8 +59,8 @@ def show_in(tab, width, font):
 def problems_on_screen(tab):
     show_in(tab, 340, 16)
     usual_sizes = tab.run("fontSizes()")
-    for width, font in WINDOWS:
-        show_in(tab, width, font)
+    for width, font, is_phone in WINDOWS:
+        show_in(tab, width, font, is_phone)
         problems = tab.run("layoutProblems()")
         if (width, font) in PHONES:
             sizes = zip(tab.run("fontSizes()"), usual_sizes, strict=True)

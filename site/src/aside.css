@@ -6,3 +6,7 @@ strong { display: block; margin-bottom: 0.15rem; font: italic 1.1rem var(--serif
 .way { padding: 0.45rem 0.4rem; border: 1px solid var(--edge); border-radius: var(--radius); background: var(--panel); }
 .way p { margin-bottom: 0.35rem; color: var(--cream); font-size: 0.8rem; line-height: 1.25; }
 .way :global(.turns) { justify-content: center; }
+
+@media (width < 17.5rem) {
+  .ways { grid-template-columns: 1fr; }
+}

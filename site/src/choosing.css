@@ -57,3 +57,9 @@ hgroup p { margin: 0.5rem 0 0; color: var(--dim); font-size: 1rem; }
   .turn { grid-area: turn; margin: 0.2rem 0.3rem; font-size: 1.05rem; text-align: start; }
   .option { margin: 0.7rem 0; }
 }
+
+@media (width < 17.5rem) {
+  .choosing { grid-template: "scope" "ask" "turn" "left" "right" "aside" / 100%; padding-inline: 0.4rem; }
+  .middle :global(.kaleidoscope) { justify-self: center; width: 40%; margin-bottom: 1rem; }
+  .option.left { margin-bottom: 0; }
+}

@@ -60,3 +60,9 @@
   .recalled:has(.instead) { padding-block: 0.6rem; }
   .recalled:has(.instead) :global(.picture) { max-height: 12rem; object-fit: cover; object-position: bottom; }
 }
+
+@media (width < 17.5rem) {
+  .recalled { grid-template-columns: 100%; width: calc(100% - 0.4rem); padding-inline: 0.3rem; }
+  .recalled header { flex-wrap: wrap; gap: 0.4rem; }
+  .instead { grid-column: 1; }
+}

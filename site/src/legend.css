@@ -15,3 +15,8 @@ small { color: var(--dim); font-size: 0.75rem; }
   .facets { grid-template-columns: 1fr; }
   ul { grid-auto-rows: auto; }
 }
+
+@media (width < 17.5rem) {
+  li { padding-inline: 0.5rem; }
+  li .won, li .lost { grid-template-columns: 1fr; }
+}

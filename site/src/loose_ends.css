@@ -24,3 +24,8 @@ path { fill: none; stroke: currentColor; stroke-width: 1.8; stroke-linecap: roun
 text { fill: var(--dim); font: italic 34px var(--serif); }
 
 @keyframes go-round { to { rotate: 1turn; } }
+
+@media (width < 17.5rem) {
+  article { grid-template-columns: 1fr; padding-inline: 0.5rem; }
+  svg { width: 4.5rem; }
+}

@@ -38,3 +38,9 @@ ol { max-width: 64rem; margin: 0 auto; padding: 0; list-style: none; }
   .clock { text-align: start; }
   .fiction { font-size: 1.15rem; }
 }
+
+@media (width < 17.5rem) {
+  .reading { padding-inline: 0.4rem; }
+  /* This makes room for "Workbench," at its full size. */
+  .opening h2 { margin-right: -0.4rem; letter-spacing: -0.045em; }
+}
