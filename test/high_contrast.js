@@ -16,3 +16,13 @@ async function entriesIn(base64) {
     return { bead: row(bead, bead.width + 4), edge: row(entry.getBoundingClientRect(), 10) };
   });
 }
+
+// Whatever takes up room without words or a picture has only its colors to show.
+function marksThatLoseTheirColors() {
+  const isMark = (element) =>
+    element instanceof HTMLElement && !element.matches("canvas, :has(*)") && !element.textContent
+      && element.offsetWidth > 1 && element.offsetHeight > 1;
+  const lost = [...document.querySelectorAll(".page *")]
+    .filter((element) => isMark(element) && getComputedStyle(element).forcedColorAdjust !== "none");
+  return [...new Set(lost.map((element) => `${element.localName}.${element.classList}`))];
+}

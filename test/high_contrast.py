@@ -6,7 +6,7 @@ A page test can't force colors. So this takes pictures of the legend, which high
 import pathlib
 import sys
 
-from built_site import CITY, COLORS, SAMPLE
+from built_site import CITY, COLORS, SAMPLE, first
 from devtools import open_tab
 
 READER = pathlib.Path(__file__).with_suffix(".js")
@@ -15,6 +15,13 @@ READER = pathlib.Path(__file__).with_suffix(".js")
 CASES = {
     "a game with three favorites": (SAMPLE, ["friends", "sea", "craft"]),
     "a game with four": (CITY, ["solitude", "city", "craft", "rhythm"]),
+}
+
+# Each has a game, and what to click.
+SCREENS = {
+    "a turn": (first(14, SAMPLE), None),
+    "the fortune": (SAMPLE, None),
+    "a turn brought back": (SAMPLE, ".citation"),
 }
 
 
@@ -68,4 +75,10 @@ with open_tab(READER.read_text(), flags=["--force-prefers-reduced-motion"]) as t
         for scheme in ["light", "dark"]
         for problem in problems_in(read_legend(tab, answers, scheme), favorites)
     ]
+    for name, (answers, target) in SCREENS.items():
+        tab.open_game(answers)
+        if target:
+            tab.click(target)
+        if marks := tab.run("marksThatLoseTheirColors()"):
+            problems.append(f"{name}: nothing is left of {marks}")
 sys.exit("\n".join(problems) if problems else 0)
