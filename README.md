@@ -56,6 +56,7 @@ It's written in Stet, whose pages are experimental. It has only been tried in Ch
 ## Large text and high contrast
 
 - **From 340 pixels wide, with a font of up to 32 pixels,** no screen cuts off a word or scrolls sideways, and the words keep their size. In a window that's under 17.5 times the font's size, the left day goes above the right, and a recalled turn has the day you took above the day you left. If a device's typeface makes a word wider than the screen, it goes on in the next line.
+- **In a high-contrast theme,** each wish's bead in the legend keeps the color of its glass, inside a ring. The favorites have a thick frame and a bold name.
 
 ## The rules, and how they're checked
 
@@ -82,7 +83,7 @@ The proofs cover which pair is asked, what a choice does to your game, and the f
 
 **Checked as it runs.** A saved game is checked against the session's rules each time that it's loaded, and one that breaks them gives way to a fresh start, with no notice. Those rules are that no pair repeats, that each choice is uncertain given the earlier ones that were never changed, and that any past thirty stay within one facet. The words and the drawing keep a few guards on indexes and sums.
 
-**The tests.** Page tests read back the words, the citations, and pixels of the pictures and the kaleidoscope, and compare them with games that were worked out by hand. test/saved_picture.py saves the picture for ten games, and checks its words, that none is alone on a line, its citations and its rim in the PNG itself. test/saved_glass.py checks its glass and its thread for three, and all 17 rings of a fourth, on the page too. test/refused_keepsakes.py has the browser refuse to copy and to make the picture. test/wiped_canvases.py checks that every canvas comes back after the browser wipes it. test/slow_phone.py taps twice on a slowed phone, and test/late_presses.py tries each kind of slip with presses that are heard late. test/large_text.py measures every word of each kind of screen, in windows and fonts of many sizes.
+**The tests.** Page tests read back the words, the citations, and pixels of the pictures and the kaleidoscope, and compare them with games that were worked out by hand. test/saved_picture.py saves the picture for ten games, and checks its words, that none is alone on a line, its citations and its rim in the PNG itself. test/saved_glass.py checks its glass and its thread for three, and all 17 rings of a fourth, on the page too. test/refused_keepsakes.py has the browser refuse to copy and to make the picture. test/wiped_canvases.py checks that every canvas comes back after the browser wipes it. test/slow_phone.py taps twice on a slowed phone, and test/late_presses.py tries each kind of slip with presses that are heard late. test/large_text.py measures every word of each kind of screen, in windows and fonts of many sizes. test/high_contrast.py reads the legend's pixels with forced colors, light and dark.
 
 ## The code
 

@@ -20,3 +20,10 @@ small { color: var(--dim); font-size: 0.75rem; }
   li { padding-inline: 0.5rem; }
   li .won, li .lost { grid-template-columns: 1fr; }
 }
+
+/* A high-contrast theme removes backgrounds and gives all borders one color. */
+@media (forced-colors: active) {
+  .bead { forced-color-adjust: none; width: 1em; height: 1em; border: 2px solid CanvasText; background: var(--bead); box-shadow: none; }
+  .favorite { border-width: 4px; }
+  .favorite .wish { font-weight: 700; }
+}
