@@ -1,14 +1,15 @@
 // What the page says when an answer, or a whole game, has gone.
 import json
 import random
-import test_tabs { BrowserTab, css, open_tab, wait }
+import test_tabs { BrowserTab, css, open_blank_tab, open_tab, wait }
 import ./extras { close_calls }
 import ./fortune { open_pairs }
 import ./helpers {
-  change, choose, city_game, offered, open_after, pick, press, sample_game, saved_labels, settle,
-  showing,
+  change, choose, city_game, offered, open_after, pick, press, sample_game, saved_labels,
+  saved_text, settle, showing,
 }
 import ./session { Session }
+import ./wishes { Wish }
 
 with test_tabs
 
@@ -121,4 +122,44 @@ test "in any game, Take back either asks the pair again or says just which choic
 
   // Both things happened, to extra turns and to the others.
   expect outcomes.size == 4
+}
+
+const unreadable = "Your saved game couldn't be read, so this is a new one."
+
+fn open_on(save: Str) -> BrowserTab {
+  tab = open_blank_tab()
+  tab.set_frame_rate(4)
+  tab.store(:local, "somedays", save)
+  tab.visit("/")
+  tab
+}
+
+test "a save that was cut short gets a notice on each visit, until a pick replaces it" {
+  tab = open_on(saved_text(sample_game)[..300])
+  expect tab.is_visible("Turn 1 of 20") and tab.is_visible(unreadable)
+  tab.reload()
+  wait(10s)
+  expect tab.is_visible("Turn 1 of 20") and tab.is_visible(unreadable)
+  pick(tab, "left")
+  expect not tab.is_visible(unreadable)
+  tab.reload()
+  expect tab.is_visible("Turn 2 of 20") and not tab.is_visible(unreadable)
+}
+
+test "a save that repeats a pair gets the notice too" {
+  tab = open_on(saved_text(sample_game[..19] + [(Wish.craft, Wish.sea)]))
+  expect tab.is_visible("Turn 1 of 20") and tab.is_visible(unreadable)
+}
+
+test "a first visit, a sound save and a start over get no notice" {
+  tab = open_tab("/")
+  expect tab.is_visible("Turn 1 of 20") and not tab.is_visible(unreadable)
+  tab.store(:local, "somedays", saved_text(sample_game))
+  tab.reload()
+  expect showing(tab) == ["The Long Table by the Sea"] and not tab.is_visible(unreadable)
+  tab.click("Start over")
+  tab.click("Shake them out")
+  expect tab.is_visible("Turn 1 of 20") and not tab.is_visible(unreadable)
+  tab.reload()
+  expect tab.is_visible("Turn 1 of 20") and not tab.is_visible(unreadable)
 }
