@@ -163,3 +163,43 @@ test "a first visit, a sound save and a start over get no notice" {
   tab.reload()
   expect tab.is_visible("Turn 1 of 20") and not tab.is_visible(unreadable)
 }
+
+// A save may be cut anywhere, lose or gain a character, or be something else altogether.
+fn damaged_saves() -> List<Text> {
+  save = saved_text(sample_game)
+  var saves: List<Text> = ["", "null", "[]", "\{}", `{"seed":-1,"choices":[]}`]
+  var rng = random.new(1)
+  for _ in 0..10 {
+    at = rng.below(save.size)
+    saves.push(save[..at])
+    saves.push(save[..at] + save[at + 1..])
+    saves.push(save[..at] + " " + save[at..])
+  }
+
+  saves
+}
+
+test "any save either brings its game back or gets the notice" {
+  set_time_limit(180s)
+  tab = open_after(sample_game)
+  tab.set_reduced_motion(true)
+  for save in damaged_saves() {
+    expected = if json.try_decode<Session>(save) is none {
+      ("Turn 1 of 20", true)
+    } else {
+      ("The Long Table by the Sea", false)
+    }
+
+    tab.store(:local, "somedays", save)
+    tab.reload()
+    expect (showing(tab)[0][..], tab.is_visible(unreadable)) == expected
+  }
+}
+
+test "a tab that's open when its save goes bad keeps its game, and doesn't call it a new one" {
+  tab = open_after(sample_game)
+  tab.store(:local, "somedays", saved_text(sample_game)[..300], is_heard: each(true, false))
+  expect showing(tab) == ["The Long Table by the Sea"] and not tab.is_visible(unreadable)
+  press(tab, "Take back")
+  expect saved_labels(tab).size == 19 and not tab.is_visible(unreadable)
+}
