@@ -30,6 +30,7 @@ It's written in Stet, whose pages are experimental. It has only been tried in Ch
 - **Taking a choice back** forgets it, so its pair is asked again, extra or not, unless you've since changed an earlier answer (see below).
 - **A second pick, or a second Take back, within half a second** is ignored, as a slip. So is a pick that soon after Settle the close calls or Answer it, and the second half of a double click or tap whose first half put another control in its place.
 - **Each half second** goes by when the presses were made, however late a slow device hears of them. On such a device Stet's own guard may also drop a tap that comes a little later, in the same place, but never one on a day or on Take back.
+- **A save that can't be read,** or that breaks the game's rules, gives way to a new game. Each visit says "Your saved game couldn't be read, so this is a new one", until a pick replaces that save. A tab that was already open keeps its game, and has no notice.
 - **Each dilemma has a ring** on the glass. Past six, the rings get thinner, and share the band that six take.
 - **The saved picture** never has one word alone on a line, in its title, the fortune's lines or their notes.
 
@@ -66,7 +67,7 @@ The proofs cover which pair is asked, what a choice does to your game, and the f
 |-|-|-|
 | Each new pair tests an uncertain trade-off. | The next pair is uncertain, in just the sense above, and there's always one to ask until the twentieth choice, however you answer. Every extra pair is uncertain too. Each of a pair's days has its own wish and goes without the other's, and they have the same wishes otherwise. A hint has a shortest chain of your choices each way between the two, and lacks one only if no chain runs that way. | That the cards and pictures show those days, also after another tab has changed the game. That the page shows both of a hint's chains, labeled and apart. That the pairs are useful ones: with 50 simulated people who each keep to a secret order, they find everyone's top wish, and at least 9 in 10 of the facets' favorites. |
 | No pair repeats. | No two wishes meet twice in a session, on either side. Up to twenty, a press counts only for the pair that's on offer. After that, it counts just for a close call or, until thirty choices, for one of the fortune's open questions. | Double clicks, held keys, reloads and a second tab. |
-| Your saved game changes only by a choice, by taking one back or changing one, or by a start over that you confirm. | Nothing else on the page writes to storage. A choice adds just itself, taking back removes just the last, and starting over leaves none. Only the arrow keys, the days' buttons, Take back, Take this day instead and a start over can save anything. A start over needs a yes to its own question. | That each of those controls does its own job and no other's, with the right wishes, and just once for a double click. That the result is stored, also with two tabs open. |
+| Your saved game changes only by a choice, by taking one back or changing one, or by a start over that you confirm. | Nothing else on the page writes to storage. A choice adds just itself, taking back removes just the last, and starting over leaves none. Only the arrow keys, the days' buttons, Take back, Take this day instead and a start over can save anything. A start over needs a yes to its own question. | That each of those controls does its own job and no other's, with the right wishes, and just once for a double click, on a slow phone too. That the result is stored, also with two tabs open. That a save that can't be read gets its notice. |
 | Changing an answer changes that one alone. | A change counts exactly when there are twenty choices or more, and the turn is still as it was shown. It swaps that turn's two wishes and turns its mark on or off. The turn's number, every other choice and the game's seed stay as they were. Choosing and taking back leave the other turns' marks alone. The changed game still passes the checks that are made on loading. | That only Take this day instead changes an answer, that it shows only with the fortune, and that it asks for its own turn. Slips, the keyboard and a small phone. The marks' words. That the page, the pattern and both keepsakes follow the new answer, and that the page does after a reload and in another tab. That older saves load. |
 | Take back either asks the pair again or tells you which choice it forgot. | The rules report the last choice, as it stood, exactly when it's taken back and the pair then on offer isn't its own. They report no other. | That the page shows that report as a notice, in the right words and in just that tab, and none for a slip. |
 | Circular preferences are reported as a dilemma. | Every choice that's part of a circle, of any length, is in one of the fortune's dilemmas. Every dilemma is a circle of choices that you made, and none is listed twice. If there are any, the fortune's last line and the day's night are each about one. During play, one is found exactly when your latest choice closes a circle. Choices that fit one order never give one. | That the page lists and draws them, and mentions the one that was just found. That the shorter way round is preferred. |
@@ -81,9 +82,9 @@ The proofs cover which pair is asked, what a choice does to your game, and the f
 
 **Where the proofs stop.** Working out the next pair, and the findings for the fortune's lines, the day and what's unsettled, is proved to finish without crashing. The other proofs say what's true if the code finishes. The claims about the whole page rest on Stet's experimental model of pages, and on its storage and dialog.
 
-**Checked as it runs.** A saved game is checked against the session's rules each time that it's loaded, and one that breaks them gives way to a fresh start, with no notice. Those rules are that no pair repeats, that each choice is uncertain given the earlier ones that were never changed, and that any past thirty stay within one facet. The words and the drawing keep a few guards on indexes and sums.
+**Checked as it runs.** A saved game is checked against the session's rules each time that it's loaded, and one that breaks them gives way to a new game, with the notice above. Those rules are that no pair repeats, that each choice is uncertain given the earlier ones that were never changed, and that any past thirty stay within one facet. The words and the drawing keep a few guards on indexes and sums.
 
-**The tests.** Page tests read back the words, the citations, and pixels of the pictures and the kaleidoscope, and compare them with games that were worked out by hand. test/saved_picture.py saves the picture for ten games, and checks its words, that none is alone on a line, its citations and its rim in the PNG itself. test/saved_glass.py checks its glass and its thread for three, and all 17 rings of a fourth, on the page too. test/refused_keepsakes.py has the browser refuse to copy and to make the picture. test/wiped_canvases.py checks that every canvas comes back after the browser wipes it. test/slow_phone.py taps twice on a slowed phone, and test/late_presses.py tries each kind of slip with presses that are heard late. test/large_text.py measures every word of each kind of screen, in windows and fonts of many sizes. test/high_contrast.py reads the legend's pixels with forced colors, light and dark.
+**The tests.** Page tests read back the words, the citations, and pixels of the pictures and the kaleidoscope, and compare them with games that were worked out by hand. test/saved_picture.py saves the picture for ten games, and checks its words, that none is alone on a line, its citations and its rim in the PNG itself. test/saved_glass.py checks its glass and its thread for three, and all 17 rings of a fourth, on the page too. test/refused_keepsakes.py has the browser refuse to copy and to make the picture. test/wiped_canvases.py checks that every canvas comes back after the browser wipes it. test/slow_phone.py taps twice on a slowed phone, and test/late_presses.py tries each kind of slip with presses that are heard late. test/large_text.py measures every word of each kind of screen, in windows and fonts of many sizes. test/high_contrast.py reads the legend's pixels with forced colors, light and dark. test/blocked_storage.py opens the page in a browser that blocks storage.
 
 ## The code
 
@@ -97,4 +98,4 @@ It's all in site/src, apart from the scripts in test/.
 | The state | game, presses |
 | The views | app, choosing, asking, glimpse_card, aside, kaleidoscope, reading, citations, loose_ends, legend, keepsakes |
 
-It uses Stet's look, icons, dialog, toasts, tooltips and shortcuts. It leaves out extra/data_table, since the legend is twelve fixed cards with nothing to sort or filter, and widgets/tabs, since the fortune is meant to be read from top to bottom.
+It uses Stet's look, icons, dialog, toasts, tooltips and shortcuts. It leaves out extra/data_table, since the legend is twelve fixed cards with nothing to sort or filter, and widgets/tabs, since the fortune is meant to be read from top to bottom. The notice about an unreadable save is the look's alert and not a toast, since it stays just as long as that save does.

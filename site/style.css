@@ -28,6 +28,8 @@ h1, h2, h3 { font-family: var(--serif); font-weight: 400; letter-spacing: 0; }
 .masthead h1 { margin: 0 auto 0 0; font-size: 1.3rem; }
 .masthead em { color: var(--brass); }
 
+.page > .alert { align-self: center; margin: 0.25rem 0.6rem 0.75rem; }
+
 /* The parts of the reading that come after its opening. */
 section + section { margin-top: clamp(3.5rem, 8vw, 6rem); }
 section > header { display: block; max-width: 38rem; margin: 0 auto 2rem; text-align: center; }

@@ -34,6 +34,7 @@ SCREENS = {
     "a hint that points both ways": (saved_game(BOTH_WAYS, seed=7), None, ".ways"),
     "a changed turn brought back": (saved_game(WORKBENCH), '[aria-label^="Turn 14:"]', ".instead"),
     "a choice that was taken back": (saved_game(f"{CITY} solitude>sea"), ".ghost", ".toast"),
+    "a save that can't be read": (saved_game(SAMPLE)[:300], None, ".alert"),
     "the widest title": (saved_game(WORKBENCH), None, ".opening"),
     "a fortune that changed": (saved_game(f"{CLOSE} sea>city"), None, ".revision"),
     "a fortune with many dilemmas": (saved_game(WAVERING), None, ".dilemma"),

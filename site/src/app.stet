@@ -55,6 +55,9 @@ view Page() {
         <span>"Start over"</span>
       </button>
     </header>
+    if game.is_save_lost {
+      <p class="alert warning" role="alert">"Your saved game couldn't be read, so this is a new one."</p>
+    }
     if game.pair is some(pair) {
       <Choosing pair={pair}/>
     } else {

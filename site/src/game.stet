@@ -26,6 +26,9 @@ pub live current = @saved.value
 pub live choices = @current.choices
 pub live pair = @current.pair(asked: @asked)
 
+// A tab that was open when the save went bad still has its game.
+pub live is_save_lost = @saved.is_unreadable and @saved.found is none
+
 fn new_seed() -> u32 { u32(Random.below(1 << 32)) }
 
 pub fn choose(chosen: Wish, passed: Wish, pressed_at: F64) {
