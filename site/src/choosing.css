@@ -60,6 +60,7 @@ hgroup p { margin: 0.5rem 0 0; color: var(--dim); font-size: 1rem; }
 
 @media (width < 17.5rem) {
   .choosing { grid-template: "scope" "ask" "turn" "left" "right" "aside" / 100%; padding-inline: 0.4rem; }
-  .middle :global(.kaleidoscope) { justify-self: center; width: 40%; margin-bottom: 1rem; }
+  .middle :global(.kaleidoscope) { justify-self: center; width: 40%; margin-bottom: 0.5rem; }
+  hgroup { position: relative; }
   .option.left { margin-bottom: 0; }
 }
