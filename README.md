@@ -51,7 +51,7 @@ It's written in Stet, whose pages are experimental. It has only been tried in Ch
 - **A changed turn** keeps its number and its two days, and its new answer counts everywhere. It's headed "You changed turn 14 to the sea over a full table", and its line in the copied choices ends "(changed)". Changing it back removes both marks.
 - **Later turns stay,** even if the new answer would have made them needless to ask.
 - **Take back doesn't undo a change.** It forgets the last turn, with any mark on it. What's asked next goes by your answers as they now stand, so up to twenty it may be another pair. An extra pair is asked again only if it's still a close call, or an open question with a button. Otherwise the fortune stays.
-- **When Take back doesn't ask the same pair again,** on either side, a notice in that tab gives the answer as it last stood: "You took back turn 21, one dear person over the city."
+- **When Take back doesn't ask the same pair again,** a notice in that tab gives the answer as it last stood: "You took back turn 21, one dear person over the city." The same two wishes with their sides swapped are the same pair.
 - **When another tab changes the game,** a turn that was brought back closes. A press in a tab that hasn't yet heard counts only if that turn is still as it was shown, and there's still a fortune.
 
 ## Large text and high contrast

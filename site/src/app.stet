@@ -56,7 +56,9 @@ view Page() {
       </button>
     </header>
     if game.is_save_lost {
-      <p class="alert warning" role="alert">"Your saved game couldn't be read, so this is a new one."</p>
+      <p class="alert warning" role="alert">
+        "Your saved game couldn't be read, so this is a new one."
+      </p>
     }
     if game.pair is some(pair) {
       <Choosing pair={pair}/>
