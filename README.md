@@ -57,6 +57,7 @@ It's written in Stet, whose pages are experimental. It has only been tried in Ch
 ## Large text and high contrast
 
 - **From 340 pixels wide, with a font of up to 32 pixels,** no screen cuts off a word or scrolls sideways, and the words keep their size. In a window that's under 17.5 times the font's size, the left day goes above the right, and a recalled turn has the day you took above the day you left. If a device's typeface makes a word wider than the screen, it goes on in the next line.
+- **When the days are stacked,** a pick doesn't scroll back up to the upper day.
 - **In a high-contrast theme,** each wish's bead in the legend keeps the color of its glass, inside a ring. The favorites have a thick frame and a bold name.
 
 ## The rules, and how they're checked
