@@ -11,57 +11,9 @@ import sys
 import tempfile
 import threading
 
+from games import saved_game
+
 SITE = pathlib.Path(os.environ["SITE"])
-
-COLORS = {
-    "friends": "ff7849", "partner": "ff4f8b", "solitude": "ffb8c6",
-    "sea": "2cd3f0", "city": "5b8cff", "mountains": "35dd96",
-    "craft": "ffab24", "care": "b9e648", "discovery": "ffe97a",
-    "slowness": "a98bff", "rhythm": "cfe0ff", "surprise": "ec6bff",
-}
-
-# These are sample_game, city_game and close_game in site/src/helpers.tests.
-SAMPLE = """
-    sea>craft friends>slowness care>rhythm partner>surprise city>solitude mountains>discovery
-    sea>city craft>friends friends>partner craft>care sea>mountains partner>slowness city>slowness
-    friends>sea partner>care discovery>rhythm craft>discovery partner>mountains friends>solitude
-    sea>surprise
-"""
-CITY = """
-    craft>sea care>surprise partner>discovery friends>mountains city>slowness solitude>rhythm
-    partner>friends craft>care solitude>partner city>craft solitude>discovery rhythm>surprise
-    solitude>city partner>mountains rhythm>slowness sea>mountains solitude>craft rhythm>city
-    sea>care rhythm>craft
-"""
-CLOSE = """
-    rhythm>sea craft>surprise city>discovery care>mountains slowness>solitude partner>friends
-    care>craft slowness>rhythm city>partner care>slowness city>friends mountains>sea care>city
-    slowness>sea partner>solitude surprise>discovery care>partner slowness>city surprise>mountains
-    slowness>partner
-"""
-
-# This game has 17 dilemmas.
-WAVERING = """
-    rhythm>solitude surprise>discovery partner>slowness sea>craft care>friends city>mountains
-    surprise>rhythm sea>city care>partner sea>surprise slowness>care friends>solitude
-    discovery>craft slowness>friends discovery>care partner>rhythm discovery>sea city>partner
-    surprise>slowness friends>partner surprise>city city>friends sea>care discovery>city
-    slowness>city discovery>slowness slowness>sea surprise>partner rhythm>friends discovery>rhythm
-"""
-
-
-def first(count, answers):
-    return " ".join(answers.split()[:count])
-
-
-def saved_game(answers, seed=1):
-    """An answer that ends in a star was changed. The rest are as an older build saved them."""
-    choices = []
-    for turn, answer in enumerate(answers.split(), start=1):
-        chosen, passed = answer.removesuffix("*").split(">")
-        mark = {"history": "changed"} if answer.endswith("*") else {}
-        choices.append({"turn": turn, "chosen": chosen, "passed": passed, **mark})
-    return json.dumps({"seed": seed, "choices": choices})
 
 
 @contextlib.contextmanager

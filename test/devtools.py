@@ -7,7 +7,8 @@ import subprocess
 import sys
 import time
 
-from built_site import chromium, saved_game, serve
+from built_site import chromium, serve
+from games import saved_game
 
 # Chromium reads commands from descriptor 3, and writes replies to 4.
 WITH_PIPES = ["sh", "-c", 'exec "$@" --remote-debugging-pipe 3<&0 4>&1 >/dev/null', "sh"]

@@ -6,8 +6,8 @@ A page test can't force colors. So this takes pictures of the legend, which high
 import pathlib
 import sys
 
-from built_site import CITY, COLORS, SAMPLE, first
 from devtools import open_tab
+from games import CITY, COLORS, SAMPLE
 
 READER = pathlib.Path(__file__).with_suffix(".js")
 
@@ -19,7 +19,7 @@ CASES = {
 
 # Each has a game, and what to click.
 SCREENS = {
-    "a turn": (first(14, SAMPLE), None),
+    "a turn": (SAMPLE[:14], None),
     "the fortune": (SAMPLE, None),
     "a turn brought back": (SAMPLE, ".citation"),
 }

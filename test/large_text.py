@@ -7,36 +7,27 @@ import itertools
 import pathlib
 import sys
 
-from built_site import CITY, CLOSE, SAMPLE, WAVERING, first, saved_game
 from devtools import open_tab
+from games import BOTH_WAYS, CHANGED_SAMPLE, CITY, CLOSE, SAMPLE, WAVERING, saved_game
 
 READER = pathlib.Path(__file__).with_suffix(".js")
 
-# Its title, "The Workbench by the Sea", has the widest word on any screen.
-WORKBENCH = SAMPLE.replace("friends>sea", "sea>friends*")
-
-# This is both_ways_game in site/src/aside.tests.
-BOTH_WAYS = """
-    city>slowness sea>craft partner>care solitude>discovery mountains>surprise rhythm>friends
-    city>sea solitude>partner city>mountains rhythm>solitude surprise>city craft>discovery
-    surprise>rhythm craft>city care>friends solitude>slowness
-"""
-
 # Each has a save, what to click, and something that then shows.
 SCREENS = {
-    "turn 20": (saved_game(first(19, CITY)), None, ".option"),
+    "turn 20": (saved_game(CITY[:19]), None, ".option"),
     "the fortune": (saved_game(CITY), None, ".question"),
     "turn 1 brought back": (saved_game(CITY), '[aria-label^="Turn 1:"]', ".instead"),
     "turn 21": (saved_game(CITY), ".opening .ask", ".back"),
     "the start over question": (saved_game(CITY), ".masthead button:last-of-type", "dialog"),
-    "the first turn": (saved_game(""), None, "kbd"),
-    "a dilemma that was just found": (saved_game(first(14, SAMPLE)), None, ".aside .evidence"),
+    "the first turn": (saved_game([]), None, "kbd"),
+    "a dilemma that was just found": (saved_game(SAMPLE[:14]), None, ".aside .evidence"),
     "a hint that points both ways": (saved_game(BOTH_WAYS, seed=7), None, ".ways"),
-    "a changed turn brought back": (saved_game(WORKBENCH), '[aria-label^="Turn 14:"]', ".instead"),
-    "a choice that was taken back": (saved_game(f"{CITY} solitude>sea"), ".ghost", ".toast"),
+    "a changed turn": (saved_game(CHANGED_SAMPLE), '[aria-label^="Turn 14:"]', ".instead"),
+    "a choice that was taken back": (saved_game([*CITY, "solitude>sea"]), ".ghost", ".toast"),
     "a save that can't be read": (saved_game(SAMPLE)[:300], None, ".alert"),
-    "the widest title": (saved_game(WORKBENCH), None, ".opening"),
-    "a fortune that changed": (saved_game(f"{CLOSE} sea>city"), None, ".revision"),
+    # "Workbench" is the widest word on any screen.
+    "the widest title": (saved_game(CHANGED_SAMPLE), None, ".opening"),
+    "a fortune that changed": (saved_game([*CLOSE, "sea>city"]), None, ".revision"),
     "a fortune with many dilemmas": (saved_game(WAVERING), None, ".dilemma"),
 }
 
@@ -72,7 +63,7 @@ def problems_on_screen(tab):
 
 
 def problems_with_days(tab):
-    tab.open_game(first(19, CITY))
+    tab.open_game(CITY[:19])
     for width, font in [(340, 16), *PHONES]:
         show_in(tab, width, font)
         left, right = tab.middle_of(".option.left"), tab.middle_of(".option.right")

@@ -7,10 +7,10 @@ heard either long after the first, or on its heels because the first was held up
 import sys
 import time
 
-from built_site import CITY, first
 from devtools import open_tab
+from games import CITY
 
-EARLY = first(13, CITY)
+EARLY = CITY[:13]
 TAKE_BACK, START_OVER = ".masthead button", ".masthead button:last-of-type"
 DAY, SETTLE, ANSWER_IT, BEAD = ".option.left", ".opening .ask", ".question .ask", ".citation"
 CLOSE = KEEP_THEM = "dialog button"

@@ -7,7 +7,8 @@ in front of it.
 import pathlib
 import sys
 
-from built_site import SAMPLE, report_from
+from built_site import report_from
+from games import SAMPLE
 
 PRESSER = pathlib.Path(__file__).with_suffix(".js")
 

@@ -7,7 +7,8 @@ import colorsys
 import pathlib
 import sys
 
-from built_site import CITY, COLORS, SAMPLE, WAVERING, report_from
+from built_site import report_from
+from games import CHANGED_SAMPLE, CITY, COLORS, SAMPLE, WAVERING
 
 READER = pathlib.Path(__file__).with_suffix(".js")
 WISHES = {tuple(bytes.fromhex(color)): wish for wish, color in COLORS.items()}
@@ -19,7 +20,7 @@ FLAGS = ["--force-prefers-reduced-motion"]
 CASES = {
     "a game with a dilemma": (SAMPLE, ["friends", "sea", "craft"], ["sea", "craft", "friends"]),
     "a game without one": (CITY, ["solitude", "city", "craft", "rhythm"], []),
-    "a changed game": (SAMPLE.replace("friends>sea", "sea>friends*"), ["sea", "craft"], []),
+    "a changed game": (CHANGED_SAMPLE, ["sea", "craft"], []),
 }
 
 

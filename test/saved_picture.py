@@ -7,38 +7,14 @@ of it, which presses the button and reports each line that it finds in the PNG.
 import pathlib
 import sys
 
-from built_site import CITY, CLOSE, COLORS, SAMPLE, WAVERING, report_from
+from built_site import report_from
+from games import (
+    ANSWERED, CHANGED_SAMPLE, CITY, CLOSE, COLORS, LONGEST, ONLY_PLACES, SAMPLE, WAVERING,
+    WORKBENCH,
+)
 
 READER = pathlib.Path(__file__).with_suffix(".js")
 FOOTER = "A work of fiction, from A Kaleidoscope of Somedays"
-
-# This is workbench_game in site/src/helpers.tests.
-WORKBENCH = """
-    rhythm>mountains care>city discovery>friends sea>craft solitude>surprise partner>slowness
-    care>discovery partner>solitude sea>rhythm care>partner sea>mountains slowness>surprise sea>care
-    rhythm>slowness craft>city partner>friends care>solitude partner>rhythm craft>care sea>partner
-"""
-
-# Only places are ever chosen, so the title names no other wish.
-ONLY_PLACES = """
-    sea>friends sea>partner sea>solitude sea>craft sea>care sea>discovery sea>slowness sea>rhythm
-    sea>surprise city>friends city>partner city>solitude city>craft city>care city>discovery
-    city>slowness city>rhythm city>surprise mountains>friends mountains>partner
-"""
-
-# Turns 9 to 20 go round all twelve wishes, which makes the longest dilemma that there can be.
-LONGEST = """
-    solitude>friends sea>partner city>solitude mountains>sea craft>city care>mountains
-    discovery>craft slowness>care friends>partner partner>solitude solitude>sea sea>city
-    city>mountains mountains>craft craft>care care>discovery discovery>slowness slowness>rhythm
-    rhythm>surprise surprise>friends
-"""
-
-# This is answered_game in site/src/helpers.tests.
-ANSWERED = CITY + """
-    partner>rhythm friends>sea friends>rhythm solitude>friends friends>city partner>sea
-    friends>care partner>craft city>sea rhythm>care
-"""
 
 CASES = {
     "a game with a dilemma": (SAMPLE, [
@@ -51,7 +27,7 @@ CASES = {
         "over the sea. That goes round in a circle. See turns 1, 8, 14.",
         FOOTER,
     ]),
-    "a game that a change left without one": (SAMPLE.replace("friends>sea", "sea>friends*"), [
+    "a game that a change left without one": (CHANGED_SAMPLE, [
         "The Workbench by the Sea",
         "You chose making things on 3 of 4 offers. See turns 8, 10, 17, but not turn 1.",
         "You will tell the time by the tide.",
@@ -93,7 +69,7 @@ CASES = {
         "other answers don't settle it. See turns 3, 9, 11, 16, 19.",
         FOOTER,
     ]),
-    "two extra choices": (CLOSE + "sea>city surprise>slowness", [
+    "two extra choices": ([*CLOSE, "sea>city", "surprise>slowness"], [
         "The Open Door in the Mountains",
         "You chose the mountains on 1 of 3 offers, and never gave it up for another place. "
         "See turn 12, but not turns 4, 19.",
@@ -157,7 +133,7 @@ CASES = {
 
 
 def problems_in(picture, answers, paragraphs):
-    chosen = [COLORS[answer.split(">")[0]] for answer in answers.split()]
+    chosen = [COLORS[answer.split(">")[0]] for answer in answers]
     if picture["rim"] != chosen:
         yield f"its rim has {picture['rim']} in place of {chosen}"
 

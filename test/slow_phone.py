@@ -4,17 +4,17 @@ import itertools
 import sys
 import time
 
-from built_site import CITY, SAMPLE, first
 from devtools import open_tab
+from games import CITY, SAMPLE
 
-FIFTEEN = first(15, SAMPLE)
+FIFTEEN = SAMPLE[:15]
 TAKE_BACK, DAY = ".masthead button", ".option.left"
 
 # Each has a game, the two controls, the seconds between the taps and the answers that are left.
 CASES = [
-    (FIFTEEN, TAKE_BACK, TAKE_BACK, 0.3, first(14, SAMPLE)),
-    (FIFTEEN, DAY, DAY, 0.3, f"{FIFTEEN} rhythm>surprise"),
-    (FIFTEEN, TAKE_BACK, TAKE_BACK, 2, first(13, SAMPLE)),
+    (FIFTEEN, TAKE_BACK, TAKE_BACK, 0.3, SAMPLE[:14]),
+    (FIFTEEN, DAY, DAY, 0.3, [*FIFTEEN, "rhythm>surprise"]),
+    (FIFTEEN, TAKE_BACK, TAKE_BACK, 2, SAMPLE[:13]),
     (CITY, ".opening .ask", DAY, 0.3, CITY),
     (CITY, ".opening .citation", ".instead", 0.3, CITY),
 ]
@@ -47,6 +47,6 @@ with open_tab() as tab:
     tab.resize(390, 844, scale=3, is_phone=True)
     for (answers, one, other, gap, expected), holdup in itertools.product(CASES, HOLDUPS):
         found = answers_after(tab, answers, one, other, gap, holdup)
-        if found != expected.split():
+        if found != expected:
             problems.append(f"{one}, and {other} {gap} s later, left {len(found)}: {found[-8:]}")
 sys.exit("\n".join(problems) if problems else 0)

@@ -7,7 +7,8 @@ serves the site with wiped_canvases.js in front of it.
 import pathlib
 import sys
 
-from built_site import SAMPLE, report_from
+from built_site import report_from
+from games import SAMPLE
 
 WIPER = pathlib.Path(__file__).with_suffix(".js")
 
@@ -15,10 +16,9 @@ WIPER = pathlib.Path(__file__).with_suffix(".js")
 # animation paints over the loss.
 FLAGS = ["--disable-gpu", "--force-prefers-reduced-motion"]
 
-TEN_TURNS = " ".join(SAMPLE.split()[:10])
 RECALLED_TURN = ["picture", "picture"]
 CASES = {
-    "a turn": (TEN_TURNS, ["picture", "kaleidoscope", "picture", *RECALLED_TURN]),
+    "a turn": (SAMPLE[:10], ["picture", "kaleidoscope", "picture", *RECALLED_TURN]),
     "the fortune": (SAMPLE, ["kaleidoscope", "picture", *RECALLED_TURN]),
 }
 

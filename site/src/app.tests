@@ -1,7 +1,8 @@
 import json
 import random
 import test_tabs { BrowserTab, TestColor, css, open_tab, wait }
-import ./helpers { offered, open_after, pick, sample_game, saved_labels, store_game }
+import ./games { sample_game }
+import ./helpers { offered, open_after, pick, saved_labels, store_game }
 import ./session { Session }
 import ./wishes { Wish }
 

@@ -1,5 +1,6 @@
 import test_tabs { css, wait }
-import ./helpers { answers, offered, open_after, pick, sample_game }
+import ./games { answers, both_ways_game, sample_game }
+import ./helpers { offered, open_after, pick }
 import ./probe { next_pair }
 import ./wishes { Wish }
 
@@ -50,26 +51,6 @@ test "a long circle is mentioned on the turn after it closes, and only then" {
   tab.click("Take back")
   expect tab.is_visible("Turn 5 of 20") and not tab.is_visible("You've found a dilemma.")
 }
-
-// With seed 7, the next pair is making things and the mountains, and chains join them both ways.
-const both_ways_game: List<(Wish, Wish)> = [
-  (:city, :slowness),
-  (:sea, :craft),
-  (:partner, :care),
-  (:solitude, :discovery),
-  (:mountains, :surprise),
-  (:rhythm, :friends),
-  (:city, :sea),
-  (:solitude, :partner),
-  (:city, :mountains),
-  (:rhythm, :solitude),
-  (:surprise, :city),
-  (:craft, :discovery),
-  (:surprise, :rhythm),
-  (:craft, :city),
-  (:care, :friends),
-  (:solitude, :slowness),
-]
 
 test "when chains run both ways, the hint shows a shortest one each way, the left day's first" {
   tab = open_after(both_ways_game, seed: 7)

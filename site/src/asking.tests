@@ -1,9 +1,9 @@
 // Extra turns on the page.
 import test_tabs { css, open_tab, wait }
+import ./games { answered_game, city_game, close_game, sample_game, saved_text }
 import ./helpers {
-  answer, answered_game, changes, choose, city_game, close_game, day_with, evidence_at, offered,
-  open_after, pick, press, question, sample_game, saved_labels, saved_text, settle, showing,
-  store_game,
+  answer, changes, choose, day_with, evidence_at, offered, open_after, pick, press, question,
+  saved_labels, settle, showing, store_game,
 }
 import ./wishes { Wish }
 

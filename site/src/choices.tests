@@ -1,4 +1,4 @@
-import ./helpers { answers }
+import ./games { answers }
 
 test "before any answer, every trade-off between two wishes is uncertain" (a: Wish, b: Wish) {
   expect is_uncertain([], a, b) == (a != b)

@@ -1,10 +1,10 @@
 // Changing an old answer on the page.
 import json
 import test_tabs { BrowserTab, css, open_tab, role, wait }
+import ./games { city_game, sample_game, saved_text, session_after }
 import ./helpers {
-  answer, bead, change, changes, choose, city_game, evidence_at, instead, offered, open_after, pick,
-  press, question, sample_game, saved_labels, saved_text, session_after, settle, showing,
-  store_game,
+  answer, bead, change, changes, choose, evidence_at, instead, offered, open_after, pick, press,
+  question, saved_labels, settle, showing, store_game,
 }
 import ./wishes { Wish }
 

@@ -1,4 +1,4 @@
-import ./helpers { answers }
+import ./games { answers }
 
 fn circles(pairs: [(Wish, Wish)]) -> List<List<Int>> {
   dilemmas_in(answers(pairs)).map(dilemma => dilemma.circle.map(choice => choice.turn))

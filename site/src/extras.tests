@@ -1,9 +1,7 @@
 import json
 import random
-import ./helpers {
-  answered_game, answers, city_game, close_game, plain_chains, plain_uncompared, sample_game,
-  session_after,
-}
+import ./games { answered_game, answers, city_game, close_game, sample_game, session_after }
+import ./helpers { plain_chains, plain_uncompared }
 import ./session { Session }
 
 test "close calls go by facet and then by rival, and a facet without a favorite has none" {

@@ -1,4 +1,4 @@
-import ./helpers {
+import ./games {
   answers, city_game, long_afternoon_game, open_door_game, sample_game, workbench_game,
 }
 import ./wishes { Wish }

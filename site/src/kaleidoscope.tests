@@ -1,8 +1,7 @@
 import math { pi, tau }
 import test_tabs { BrowserTab, css, wait }
-import ./helpers {
-  answered_game, change, city_game, open_after, pick, sample_game, solitude_game, store_game,
-}
+import ./games { answered_game, city_game, sample_game, solitude_game }
+import ./helpers { change, open_after, pick, store_game }
 import ./wishes { Wish }
 
 with test_tabs

@@ -1,5 +1,6 @@
 import test_tabs { becomes_true }
-import ./helpers { city_game, open_after, sample_game, solitude_game }
+import ./games { city_game, sample_game, solitude_game }
+import ./helpers { open_after }
 
 with test_tabs
 

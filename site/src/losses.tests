@@ -4,10 +4,8 @@ import random
 import test_tabs { BrowserTab, css, open_blank_tab, open_tab, wait }
 import ./extras { close_calls }
 import ./fortune { open_pairs }
-import ./helpers {
-  change, choose, city_game, offered, open_after, pick, press, sample_game, saved_labels,
-  saved_text, settle, showing,
-}
+import ./games { city_game, sample_game, saved_text }
+import ./helpers { change, choose, offered, open_after, pick, press, saved_labels, settle, showing }
 import ./session { Session }
 import ./wishes { Wish }
 

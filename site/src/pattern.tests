@@ -1,5 +1,5 @@
 import ./fortune { favorites }
-import ./helpers { answered_game, answers, open_door_game, sample_game, solitude_game }
+import ./games { answered_game, answers, open_door_game, sample_game, solitude_game }
 
 fn gem(beads: [Bead], wish: Wish) -> Bead {
   beads.first_where(bead => bead.cut == :gem and bead.wish == wish) else panic("a gem is missing")

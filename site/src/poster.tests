@@ -1,7 +1,7 @@
 import ./dilemmas { Dilemma }
-import ./helpers { answers }
-import ./tallies { tally }
+import ./games { answers }
 import ./passages { passages_for }
+import ./tallies { tally }
 import ./wishes { Wish }
 
 type Word = a | sea | mountains

@@ -1,6 +1,6 @@
 import ./dilemmas { dilemmas_in }
 import ./fortune { favorites, leader }
-import ./helpers { answers }
+import ./games { answers }
 
 // Plays a whole game, in which `takes_left` answers each pair.
 fn play(seed: u32, takes_left: fn(Pair, Int) -> Bool) -> List<Choice> {

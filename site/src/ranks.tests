@@ -2,7 +2,8 @@
 // no code with them.
 import random
 import ./fortune { details, favorites, leader, subject }
-import ./helpers { answers, plain_chains }
+import ./games { answers }
+import ./helpers { plain_chains }
 import ./session { Session }
 import ./wishes { Facet }
 

@@ -1,8 +1,9 @@
 import test_tabs { css, role }
-import ./helpers {
-  city_game, close_game, evidence_at, long_afternoon_game, open_after, open_door_game,
-  own_room_game, pick, sample_game, solitude_game, workbench_game,
+import ./games {
+  city_game, close_game, long_afternoon_game, open_door_game, own_room_game, sample_game,
+  solitude_game, workbench_game,
 }
+import ./helpers { evidence_at, open_after, pick }
 
 with test_tabs
 

@@ -1,6 +1,6 @@
 import random
 import ./fortune { open_pairs }
-import ./helpers { answered_game, answers, city_game, sample_game, saved_text, session_after }
+import ./games { answered_game, answers, city_game, sample_game, saved_text, session_after }
 import ./wishes { Wish }
 
 fn choose_left(edit session: Session) {

@@ -1,5 +1,5 @@
 import ./fortune { details, headlines, unsettled }
-import ./helpers { answers, sample_game }
+import ./games { answers, sample_game }
 import ./session { Session }
 import ./tallies { tally }
 import ./transcript { sourced_note }

@@ -1,4 +1,4 @@
-import ./helpers { answers }
+import ./games { answers }
 import ./wishes { Facet }
 
 test "a tally cites the turns for and against a wish" {

@@ -1,6 +1,7 @@
 // Compares what's said of each finding with a plain reading of the choices, on any answers.
 import ./fortune { favorites, leader }
-import ./helpers { answers, plain_uncompared, sample_game }
+import ./games { answers, sample_game }
+import ./helpers { plain_uncompared }
 import ./wishes { Facet, Wish }
 
 const plain_others = ["other company", "another place", "other work", "another kind of calm"]

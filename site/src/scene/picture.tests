@@ -1,5 +1,6 @@
 import test_tabs { BrowserTab, TestColor, css, wait }
-import ../helpers { city_game, offered, open_after, pick, sample_game, store_game }
+import ../games { city_game, sample_game }
+import ../helpers { offered, open_after, pick, store_game }
 import ../wishes { Wish }
 
 // A spot in the picture that has this color only when the day has this wish.
