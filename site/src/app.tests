@@ -1,10 +1,9 @@
 import json
 import random
 import test_tabs { BrowserTab, TestColor, css, open_tab, wait }
-import ./games { sample_game }
+import ./games { play_at_random, sample_game }
 import ./helpers { offered, open_after, pick, saved_labels, store_game }
 import ./session { Session }
-import ./wishes { Wish }
 
 with test_tabs
 
@@ -254,21 +253,6 @@ test "each day spells out what it gains and what it goes without" {
   expect tab.texts(css(".left .shared")) == tab.texts(css(".right .shared"))
 }
 
-// The answers of someone who takes the left day wherever `sides` is true.
-fn answers_by(sides: [Bool], seed: u32) -> List<(Wish, Wish)> {
-  var session = Session(seed)
-  for is_left in sides {
-    pair = session.pair() else panic("there are twenty pairs")
-    if is_left {
-      session.choose(pair.left, pair.right)
-    } else {
-      session.choose(pair.right, pair.left)
-    }
-  }
-
-  session.choices.map(choice => (choice.chosen, choice.passed))
-}
-
 // The page's words, and a grid of colors from each of its canvases.
 fn appearance(tab: BrowserTab) -> (Text, List<TestColor>) {
   wait(1s)
@@ -302,7 +286,8 @@ test "a tab that hears of another game looks just as it does after a reload" {
   for length in [0, 7, 14, 19, 20] {
     for _ in 0..6 {
       seed = u32(rng.below(1 << 32))
-      store_game(tab, answers_by(List.filled_by(length, _ => rng.chance(0.5)), seed), seed: seed)
+      played = play_at_random(seed, edit rng).choices[..length].map(it => (it.chosen, it.passed))
+      store_game(tab, played, seed: seed)
       heard = appearance(tab)
       tab.reload()
       expect appearance(tab) == heard

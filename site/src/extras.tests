@@ -1,6 +1,8 @@
 import json
 import random
-import ./games { answered_game, answers, city_game, close_game, sample_game, session_after }
+import ./games {
+  answered_game, answers, city_game, close_game, sample_game, session_after, take_day,
+}
 import ./helpers { plain_chains, plain_uncompared }
 import ./session { Session }
 
@@ -38,11 +40,10 @@ fn plain_close_calls(choices: [Choice]) -> List<Pair> {
   calls
 }
 
-// Answers either way, and returns the pair that follows.
-fn answer(edit session: Session, pair: Pair, edit rng: random.Rng) -> Pair? {
+// Takes either day, checks that Take back would undo that, and returns the extra pair that follows.
+fn take_undoably(edit session: Session, pair: Pair, edit rng: random.Rng) -> Pair? {
   before = copy session
-  (chosen, passed) = if rng.chance(0.5) { (pair.left, pair.right) } else { (pair.right, pair.left) }
-  next = session.apply(:choose(chosen, passed)).extra
+  next = take_day(edit session, pair, rng.chance(0.5)).extra
   expect session.choices.size == before.choices.size + 1
 
   var undone = copy session
@@ -53,17 +54,17 @@ fn answer(edit session: Session, pair: Pair, edit rng: random.Rng) -> Pair? {
 
 test "however someone answers, settling ends with each favorite above both its rivals" (seed: u32) {
   var session = Session(seed), rng = random.new(seed)
-  while session.pair() is some(pair) { _ = answer(edit session, pair, edit rng) }
+  while session.pair() is some(pair) { _ = take_undoably(edit session, pair, edit rng) }
   for _ in 0..rng.below(11) {
     question = rng.choice(open_pairs(session.choices)) else break
-    _ = answer(edit session, question, edit rng)
+    _ = take_undoably(edit session, question, edit rng)
   }
 
   start = session.choices.size
   var next = close_calls(session.choices).first()
   while next is some(pair) {
     expect plain_close_calls(session.choices).first() == pair
-    next = answer(edit session, pair, edit rng)
+    next = take_undoably(edit session, pair, edit rng)
   }
 
   expect session.choices.size <= start + 12

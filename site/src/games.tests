@@ -1,7 +1,9 @@
 // Games for tests to use: ones that are worked out by hand, and ways to play others.
 import json
+import random
 import ./choices { Choice }
-import ./session { Session }
+import ./probe { Pair }
+import ./session { Outcome, Session }
 import ./wishes { Wish }
 
 // The scripts read this file too. It says what each game is good for.
@@ -50,3 +52,28 @@ pub fn saved_text(pairs: [(Wish, Wish)], seed: u32 = 1) -> Text {
 }
 
 pub fn session_after(pairs: [(Wish, Wish)]) -> Session { json.decode<Session>(saved_text(pairs)) }
+
+pub fn take_day(edit session: Session, pair: Pair, is_left: Bool) -> Outcome {
+  (chosen, passed) = if is_left { (pair.left, pair.right) } else { (pair.right, pair.left) }
+  session.apply(:choose(chosen, passed))
+}
+
+// Plays a game's twenty turns. `takes_left` is given each pair and its turn.
+pub fn play(seed: u32, takes_left: fn(Pair, Int) -> Bool) -> Session {
+  var session = Session(seed)
+  for turn in 1..=20 {
+    pair = session.pair() else panic("there are twenty pairs")
+    _ = take_day(edit session, pair, takes_left(pair, turn))
+  }
+
+  session
+}
+
+// Takes the left day wherever `sides` is true.
+pub fn play_sides(seed: u32, sides: [Bool; 20]) -> Session {
+  play(seed, (_, turn) => sides[turn - 1])
+}
+
+pub fn play_at_random(seed: u32, edit rng: random.Rng) -> Session {
+  play(seed, (_, _) => rng.chance(0.5))
+}

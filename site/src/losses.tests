@@ -4,7 +4,7 @@ import random
 import test_tabs { BrowserTab, css, open_blank_tab, open_tab, wait }
 import ./extras { close_calls }
 import ./fortune { open_pairs }
-import ./games { city_game, sample_game, saved_text }
+import ./games { city_game, play_at_random, sample_game, saved_text, take_day }
 import ./helpers { change, choose, offered, open_after, pick, press, saved_labels, settle, showing }
 import ./session { Session }
 import ./wishes { Wish }
@@ -70,20 +70,13 @@ test "Take back has no notice when the same pair returns" {
 
 // It has from 20 to 25 turns, and a few of its answers may have been changed.
 fn drawn_game(seed: u32) -> Session {
-  var session = Session(seed), rng = random.new(seed)
-  for _ in 0..20 + rng.below(6) {
-    extra = if session.choices.size < 20 {
-      none
-    } else {
-      rng.choice(close_calls(session.choices) + open_pairs(session.choices))
-    }
-
+  var rng = random.new(seed)
+  extra_count = rng.below(6)
+  var session = play_at_random(seed, edit rng)
+  for _ in 0..extra_count {
+    extra = rng.choice(close_calls(session.choices) + open_pairs(session.choices))
     pair = session.pair(asked: extra) else break
-    if rng.chance(0.5) {
-      session.choose(pair.left, pair.right)
-    } else {
-      session.choose(pair.right, pair.left)
-    }
+    _ = take_day(edit session, pair, rng.chance(0.5))
   }
 
   for _ in 0..rng.below(4) {

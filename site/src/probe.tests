@@ -1,23 +1,6 @@
 import ./dilemmas { dilemmas_in }
 import ./fortune { favorites, leader }
-import ./games { answers }
-
-// Plays a whole game, in which `takes_left` answers each pair.
-fn play(seed: u32, takes_left: fn(Pair, Int) -> Bool) -> List<Choice> {
-  var choices = List<Choice>()
-  for turn in 1..=turn_count {
-    pair = next_pair(choices, seed)
-    (chosen, passed) = if takes_left(pair, turn) {
-      (pair.left, pair.right)
-    } else {
-      (pair.right, pair.left)
-    }
-
-    choices.push(Choice { turn, chosen, passed })
-  }
-
-  choices
-}
+import ./games { answers, play, play_sides }
 
 fn secret_order(seed: u32) -> List<Wish> {
   var order = Wish.all.list(), rng = random.new(i128(seed) + 1000)
@@ -28,11 +11,11 @@ fn secret_order(seed: u32) -> List<Wish> {
 fn rank(order: [Wish], wish: Wish) -> Int { order.find(wish) else panic("every wish is ranked") }
 
 fn play_by(order: [Wish], seed: u32) -> List<Choice> {
-  play(seed, (pair, _) => rank(order, pair.left) < rank(order, pair.right))
+  play(seed, (pair, _) => rank(order, pair.left) < rank(order, pair.right)).choices
 }
 
 test "the first six turns bring in all twelve wishes" (seed: u32, sides: [Bool; 20]) {
-  opening = play(seed, (_, turn) => sides[turn - 1])[..6].list()
+  opening = play_sides(seed, sides).choices[..6].list()
   expect Wish.all.all(wish => tally(opening, wish).offers() == 1)
 }
 

@@ -2,9 +2,8 @@
 // no code with them.
 import random
 import ./fortune { details, favorites, leader, subject }
-import ./games { answers }
+import ./games { answers, play_at_random }
 import ./helpers { plain_chains }
-import ./session { Session }
 import ./wishes { Facet }
 
 // The chosen wishes among `wishes` that none of `judges` outranks.
@@ -66,16 +65,9 @@ fn expect_plain_picks(choices: [Choice]) {
 }
 
 test "on every turn of a game, each of the fortune's picks is as the rules say" (seed: u32) {
-  var session = Session(seed), rng = random.new(seed)
-  while session.pair() is some(pair) {
-    if rng.below(2) == 0 {
-      session.choose(pair.left, pair.right)
-    } else {
-      session.choose(pair.right, pair.left)
-    }
-
-    expect_plain_picks(session.choices)
-  }
+  var rng = random.new(seed)
+  session = play_at_random(seed, edit rng)
+  for turn in 1..=20 { expect_plain_picks(session.choices[..turn]) }
 }
 
 // A saved session needn't have the pairs that would have been asked.

@@ -1,16 +1,12 @@
 import random
 import ./fortune { open_pairs }
-import ./games { answered_game, answers, city_game, sample_game, saved_text, session_after }
+import ./games {
+  answered_game, answers, city_game, play, sample_game, saved_text, session_after, take_day,
+}
 import ./wishes { Wish }
 
-fn choose_left(edit session: Session) {
-  pair = session.pair() else return
-  session.choose(pair.left, pair.right)
-}
-
 test "a session offers twenty pairs unasked, and reads back as it was saved" (seed: u32) {
-  var session = Session(seed)
-  for _ in 0..25 { choose_left(edit session) }
+  session = play(seed, (_, _) => true)
   expect session.choices.size == 20 and session.pair() is none
   expect json.try_decode<Session>(json.encode(session)) == session
 }
@@ -25,8 +21,8 @@ test "answering the same pair twice counts once" {
 
 test "taking a choice back brings its pair back" {
   var session = Session(1)
-  first_pair = session.pair()
-  choose_left(edit session)
+  first_pair = session.pair() else panic("a new session has a pair")
+  _ = take_day(edit session, first_pair, true)
   session.take_back()
   session.take_back()
   expect session.pair() == first_pair

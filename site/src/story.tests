@@ -1,6 +1,5 @@
 import ./fortune { details, headlines, unsettled }
-import ./games { answers, sample_game }
-import ./session { Session }
+import ./games { answers, play_sides, sample_game }
 import ./tallies { tally }
 import ./transcript { sourced_note }
 
@@ -56,17 +55,7 @@ test "any game gives a day from waking to sleep, with no passage blank or repeat
   seed: u32,
   sides: [Bool; 20],
 ) {
-  var session = Session(seed)
-  for is_left in sides {
-    pair = session.pair() else panic("there are twenty pairs")
-    if is_left {
-      session.choose(pair.left, pair.right)
-    } else {
-      session.choose(pair.right, pair.left)
-    }
-  }
-
-  day = details(session.choices)
+  day = details(play_sides(seed, sides).choices)
   hours = day.map(detail => detail.hour)
   expect Hour.all.all(hour => hours.has(hour) or hour is :afternoon | :teatime | :night)
   passages = day.map(fiction)
