@@ -2,7 +2,9 @@ import json
 import random
 import test_tabs { BrowserTab, TestColor, css, open_tab, wait }
 import ./games { play_at_random, sample_game }
-import ./helpers { offered, open_after, pick, saved_labels, store_game }
+import ./helpers {
+  offered, open_after, open_page, pick, saved_labels, store_game, store_save, stored_save,
+}
 import ./session { Session }
 
 with test_tabs
@@ -129,7 +131,7 @@ test "starting over asks first" {
 
 test "two tabs share one session" {
   first = open_after([])
-  second = open_tab("/")
+  second = open_page()
   pick(first, "left")
   pick(second, "right")
   expect offered(first) == offered(second) and first.is_visible("Turn 3 of 20")
@@ -137,7 +139,7 @@ test "two tabs share one session" {
 
 test "a start over that waits for its answer changes nothing, while another tab plays on" {
   first = open_after([(:sea, :craft)])
-  second = open_tab("/")
+  second = open_page()
   first.click("Start over")
   shown = offered(second)
   pick(second, "left")
@@ -156,13 +158,13 @@ test "a start over has a new seed, so that it isn't the same game again" {
   tab = open_after([(:sea, :craft)], seed: 1)
   tab.click("Start over")
   tab.click("Shake them out")
-  expect json.decode<Session>(tab.stored(:local, "somedays") else "").seed != 1
+  expect json.decode<Session>(stored_save(tab)).seed != 1
 }
 
 test "a press on a pair that another tab has already answered doesn't count" {
   tab = open_after([])
   elsewhere = `{"seed":1,"choices":[{"turn":1,"chosen":"sea","passed":"craft"}]}`
-  tab.store(:local, "somedays", elsewhere, is_heard: false)
+  store_save(tab, elsewhere, is_heard: false)
   pick(tab, "left")
   expect saved_labels(tab) == [["the sea", "making things"]]
   expect tab.is_visible("Turn 2 of 20")

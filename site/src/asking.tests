@@ -1,9 +1,9 @@
 // Extra turns on the page.
-import test_tabs { css, open_tab, wait }
+import test_tabs { css, wait }
 import ./games { answered_game, city_game, close_game, sample_game, saved_text }
 import ./helpers {
-  answer, changes, choose, day_with, evidence_at, offered, open_after, pick, press, question,
-  saved_labels, settle, showing, store_game,
+  answer, changes, choose, copied_lines, copied_words, day_with, evidence_at, offered, open_after,
+  open_page, pick, press, question, saved_labels, settle, showing, store_game, stored_save,
 }
 import ./wishes { Wish }
 
@@ -19,7 +19,7 @@ test "a close call can be looked at and left, and the game is as it was" {
   expect showing(tab) == ["Turn 21", "making things", "a big question"]
   expect tab.texts(css(".aside")) == ["Nothing you've chosen so far says how these two compare."]
   tab.click(back)
-  expect tab.screen() == fortune and tab.stored(:local, "somedays") == saved_text(city_game)
+  expect tab.screen() == fortune and stored_save(tab) == saved_text(city_game)
 }
 
 test "a settled close call changes the day, and its bead brings back the days that were seen" {
@@ -50,8 +50,7 @@ test "close calls are worked out afresh after each answer" {
     + "Your favorite calm was slow hours, and is now room for surprise."
   expect changes(tab) == [changed, "21 22"]
 
-  tab.click("Copy the words")
-  lines = (tab.copied() else "").lines().map(line => Text(line))
+  lines = copied_lines(tab)
   expect lines[8] == "{changed} See turns 21, 22."
   expect lines.last() == "22. Room for surprise over slow hours"
 }
@@ -93,7 +92,7 @@ test "a pair that can still be asked stays on offer when another tab answers som
 
 test "a tab that's settling follows another tab's start over" {
   first = open_after(city_game)
-  second = open_tab("/")
+  second = open_page()
   press(first, settle)
   second.click("Start over")
   second.click("Shake them out")
@@ -104,16 +103,11 @@ test "a tab that hasn't heard of a change can't answer a lapsed pair, and takes 
   tab = open_after(city_game)
   press(tab, settle)
   elsewhere = city_game + [(Wish.sea, Wish.partner)]
-  tab.store(:local, "somedays", saved_text(elsewhere), is_heard: false)
+  store_game(tab, elsewhere, is_heard: false)
   choose(tab, :discovery)
   expect saved_labels(tab)[20..] == [["the sea", "one dear person"]] and offered(tab).is_empty()
 
-  tab.store(
-    :local,
-    "somedays",
-    saved_text(city_game + [(Wish.partner, Wish.rhythm)]),
-    is_heard: false,
-  )
+  store_game(tab, city_game + [(Wish.partner, Wish.rhythm)], is_heard: false)
   tab.click("Take back")
   expect showing(tab) == ["Turn 21", "one dear person", "a steady rhythm"]
 }
@@ -224,15 +218,13 @@ test "with nothing left open, neither the page nor the copied words have a headi
   answer(tab, :rhythm, :care)
   expect tab.count(css(".loose-ends")) == 0 and tab.count(css(".prophecy")) == 1
   expect not tab.texts(css(".clock")).has("10:30 pm")
-  tab.click("Copy the words")
-  copied = tab.copied() else ""
+  copied = copied_words(tab)
   expect copied.ends_with("30. A steady rhythm over being needed") and not copied.contains("SETTLE")
 }
 
 test "a close call goes when another tab's answer to an open question settles it" {
   first = open_after(city_game)
-  second = open_tab("/")
-  second.set_frame_rate(4)
+  second = open_page()
   press(first, settle)
   answer(second, :sea, :partner)
   expect offered(first).is_empty() and not first.is_visible(settle)

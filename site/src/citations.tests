@@ -1,22 +1,18 @@
 // Changing an old answer on the page.
 import json
-import test_tabs { BrowserTab, css, open_tab, role, wait }
+import test_tabs { BrowserTab, css, role, wait }
 import ./games { city_game, sample_game, saved_text, session_after }
 import ./helpers {
-  answer, bead, change, changes, choose, evidence_at, instead, offered, open_after, pick, press,
-  question, saved_labels, settle, showing, store_game,
+  answer, bead, change, changes, choose, copied_lines, copied_words, evidence_at, instead, offered,
+  open_after, open_page, pick, press, question, saved_labels, settle, showing, store_game,
+  store_save, stored_save,
 }
 import ./wishes { Wish }
 
 with test_tabs
 
-fn copied_words(tab: BrowserTab) -> Text {
-  press(tab, "Copy the words")
-  tab.copied() else panic("nothing was copied")
-}
-
 fn marked(tab: BrowserTab) -> List<Text> {
-  copied_words(tab).lines().filter(line => line.contains("changed")).map(line => Text(line))
+  copied_lines(tab).filter(line => line.contains("changed"))
 }
 
 fn heading(tab: BrowserTab, turn: Int) -> List<Text> {
@@ -26,9 +22,7 @@ fn heading(tab: BrowserTab, turn: Int) -> List<Text> {
   found
 }
 
-fn is_as_saved(tab: BrowserTab) -> Bool {
-  tab.stored(:local, "somedays") == saved_text(sample_game)
-}
+fn is_as_saved(tab: BrowserTab) -> Bool { stored_save(tab) == saved_text(sample_game) }
 
 test "changing a dilemma's turn gives a new fortune, which a reload keeps, and changing back undoes" {
   tab = open_after(sample_game)
@@ -230,8 +224,7 @@ test "the button can be seen on a laptop without scrolling" {
 
 test "a change closes the turn in another tab, and both show the new fortune" {
   first = open_after(city_game)
-  second = open_tab("/")
-  second.set_frame_rate(4)
+  second = open_page()
   press(second, bead(9))
   change(first, 9)
   expect not second.is_visible(role(:dialog))
@@ -240,8 +233,7 @@ test "a change closes the turn in another tab, and both show the new fortune" {
 
 test "a change in another tab can do away with the close call that's on offer" {
   first = open_after(city_game)
-  second = open_tab("/")
-  second.set_frame_rate(4)
+  second = open_page()
   press(second, settle)
   change(first, 11)
   expect offered(second).is_empty() and not second.is_visible(settle)
@@ -253,9 +245,9 @@ test "a change in another tab can do away with the close call that's on offer" {
 test "a tab that hasn't heard of another's work can't change a turn that's gone, or undo that work" {
   tab = open_after(sample_game)
   press(tab, bead(14))
-  tab.store(:local, "somedays", saved_text(sample_game[..19]), is_heard: false)
+  store_game(tab, sample_game[..19], is_heard: false)
   press(tab, instead)
-  expect tab.stored(:local, "somedays") == saved_text(sample_game[..19])
+  expect stored_save(tab) == saved_text(sample_game[..19])
 
   cases: List<(Int, List<Int>)> = [(14, [14]), (8, [8, 14])]
   for (turn, expected) in cases {
@@ -263,7 +255,7 @@ test "a tab that hasn't heard of another's work can't change a turn that's gone,
     elsewhere.reverse(elsewhere.choices[13])
     store_game(tab, sample_game)
     press(tab, bead(turn))
-    tab.store(:local, "somedays", json.encode(elsewhere), is_heard: false)
+    store_save(tab, json.encode(elsewhere), is_heard: false)
     press(tab, instead)
     expect not tab.is_visible(role(:dialog))
     expect marked(tab).filter_map(line => line.cut('.').0.to_int()) == expected
@@ -272,8 +264,7 @@ test "a tab that hasn't heard of another's work can't change a turn that's gone,
 
 test "an extra pair that a change has settled isn't asked after Take back, or later unasked" {
   first = open_after(city_game + [(Wish.discovery, Wish.craft)])
-  second = open_tab("/")
-  second.set_frame_rate(4)
+  second = open_page()
   change(first, 11)
   press(first, "Take back")
   expect saved_labels(first).size == 20 and offered(first).is_empty()

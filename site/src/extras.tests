@@ -3,7 +3,7 @@ import random
 import ./games {
   answered_game, answers, city_game, close_game, sample_game, session_after, take_day,
 }
-import ./helpers { plain_chains, plain_uncompared }
+import ./plain_chains { plain_chains, plain_uncompared }
 import ./session { Session }
 
 test "close calls go by facet and then by rival, and a facet without a favorite has none" {

@@ -1,52 +1,45 @@
+// How page tests open the page, press things and read it back. Their games are in games.tests.
 import json
 import test_tabs { BrowserTab, css, in_row, open_blank_tab, wait }
-import ./choices { Choice }
 import ./games { saved_text }
 import ./session { Session }
 import ./wishes { Wish }
 import ./words { capitalized }
 
-// Every (upper, lower) pair that a chain of choices joins.
-pub fn plain_chains(choices: [Choice]) -> Set<(Wish, Wish)> {
-  var joined = Set.of(choices.map(choice => (choice.chosen, choice.passed)))
-  for middle in Wish.all {
-    for upper in Wish.all {
-      for lower in Wish.all {
-        if joined.has((upper, middle)) and joined.has((middle, lower)) {
-          joined.add((upper, lower))
-        }
-      }
-    }
-  }
+const save_key = "somedays"
 
-  joined
+// A page that's open takes this for another tab's work, if it hears of it.
+pub fn store_save(tab: BrowserTab, save: Str, is_heard: Bool = true) {
+  tab.store(:local, save_key, save, is_heard: is_heard)
 }
 
-// The other wishes of its facet that no chain joins to `wish`.
-pub fn plain_uncompared(choices: [Choice], wish: Wish) -> List<Wish> {
-  joined = plain_chains(choices)
-  Wish.all
-    .filter(other => other != wish and other.facet == wish.facet)
-    .filter(other => not joined.has((wish, other)) and not joined.has((other, wish)))
+pub fn store_game(tab: BrowserTab, pairs: [(Wish, Wish)], seed: u32 = 1, is_heard: Bool = true) {
+  store_save(tab, saved_text(pairs, seed: seed), is_heard: is_heard)
 }
 
-// Saves a session that has these answers. A page that's open takes it for another tab's work.
-pub fn store_game(tab: BrowserTab, pairs: [(Wish, Wish)], seed: u32 = 1) {
-  tab.store(:local, "somedays", saved_text(pairs, seed: seed))
-}
-
-// Opens the page on a saved session that has these answers.
-pub fn open_after(pairs: [(Wish, Wish)], seed: u32 = 1) -> BrowserTab {
+// Opens the page in a new tab, on this save or else on whatever other tabs have saved.
+pub fn open_page(save: Str? = none) -> BrowserTab {
   tab = open_blank_tab()
+
+  // Every frame paints the kaleidoscope, so fewer make a test quicker.
   tab.set_frame_rate(4)
-  store_game(tab, pairs, seed: seed)
+  if save is some(text) { store_save(tab, text) }
   tab.visit("/")
   tab
 }
 
+// Opens the page on a saved session that has these answers.
+pub fn open_after(pairs: [(Wish, Wish)], seed: u32 = 1) -> BrowserTab {
+  open_page(save: saved_text(pairs, seed: seed))
+}
+
+pub fn stored_save(tab: BrowserTab) -> Text {
+  tab.stored(:local, save_key) else panic("nothing is saved")
+}
+
 // Each saved choice, as the labels of the wish that was taken and the one that was given up.
 pub fn saved_labels(tab: BrowserTab) -> List<List<Text>> {
-  saved = json.decode<Session>(tab.stored(:local, "somedays") else "")
+  saved = json.decode<Session>(stored_save(tab))
   saved.choices.map(choice => [choice.chosen.label, choice.passed.label])
 }
 
@@ -60,12 +53,6 @@ pub fn offered(tab: BrowserTab) -> List<Text> {
   tab.texts(css(".option strong")).map(title => title.lower_ascii())
 }
 
-// Clicks the "left" or the "right" day, and lets the kaleidoscope turn.
-pub fn pick(tab: BrowserTab, side: Str) {
-  tab.click(css(".option.{side}"))
-  wait(500ms)
-}
-
 pub const settle = "Settle the close calls"
 
 // Waits long enough afterward that the next press isn't a slip.
@@ -73,6 +60,9 @@ pub fn press(tab: BrowserTab, target: Str) {
   tab.click(target)
   wait(500ms)
 }
+
+// Presses the "left" or the "right" day.
+pub fn pick(tab: BrowserTab, side: Str) { press(tab, css(".option.{side}")) }
 
 pub fn day_with(tab: BrowserTab, wish: Wish) -> Text {
   expect offered(tab).has(wish.label)
@@ -107,4 +97,13 @@ pub fn bead(turn: Int) -> Text { css(`.legend .won [aria-label^="Turn ` + "{turn
 pub fn change(tab: BrowserTab, turn: Int) {
   press(tab, bead(turn))
   press(tab, instead)
+}
+
+pub fn copied_words(tab: BrowserTab) -> Text {
+  press(tab, "Copy the words")
+  tab.copied() else panic("nothing was copied")
+}
+
+pub fn copied_lines(tab: BrowserTab) -> List<Text> {
+  copied_words(tab).lines().map(line => Text(line))
 }

@@ -1,13 +1,12 @@
 import test_tabs { becomes_true }
 import ./games { city_game, sample_game, solitude_game }
-import ./helpers { open_after }
+import ./helpers { copied_lines, open_after }
 
 with test_tabs
 
 test "the copied words have the fiction, its sources and the choices that they number" {
   tab = open_after(sample_game)
-  tab.click("Copy the words")
-  lines = (tab.copied() else "").lines().map(line => Text(line))
+  lines = copied_lines(tab)
   expect lines[..4] == [
     "The Long Table by the Sea",
     "",
@@ -32,8 +31,7 @@ test "the picture is saved as a PNG that's taller than it is wide" {
 
 test "the copied words lead with a wish that nothing outranks" {
   tab = open_after(solitude_game)
-  tab.click("Copy the words")
-  expect (tab.copied() else "").lines().map(line => Text(line))[..4] == [
+  expect copied_lines(tab)[..4] == [
     "A Room of Your Own above the City",
     "",
     "You will turn out to be excellent company.",
@@ -43,9 +41,8 @@ test "the copied words lead with a wish that nothing outranks" {
 
 test "the copied words say which favorites were never given up within their facet" {
   tab = open_after(city_game)
-  tab.click("Copy the words")
-  notes = (tab.copied() else "").lines().filter(line => line.starts_with("["))
-  expect notes.map(line => Text(line))[2..5] == [
+  notes = copied_lines(tab).filter(line => line.starts_with("["))
+  expect notes[2..5] == [
     "[You chose the city on 2 of 4 offers, and never gave it up for another place. "
       + "See turns 5, 10, but not turns 13, 18.]",
     "[You chose a steady rhythm on 4 of 5 offers. See turns 12, 15, 18, 20, but not turn 6.]",

@@ -1,11 +1,14 @@
 // What the page says when an answer, or a whole game, has gone.
 import json
 import random
-import test_tabs { BrowserTab, css, open_blank_tab, open_tab, wait }
+import test_tabs { BrowserTab, css, open_tab, wait }
 import ./extras { close_calls }
 import ./fortune { open_pairs }
 import ./games { city_game, play_at_random, sample_game, saved_text, take_day }
-import ./helpers { change, choose, offered, open_after, pick, press, saved_labels, settle, showing }
+import ./helpers {
+  change, choose, offered, open_after, open_page, pick, press, saved_labels, settle, showing,
+  store_game, store_save,
+}
 import ./session { Session }
 import ./wishes { Wish }
 
@@ -24,8 +27,7 @@ fn open_with_a_needless_turn() -> BrowserTab {
 
 test "Take back names the choice that it forgot when the fortune stays, in just that tab" {
   tab = open_with_a_needless_turn()
-  other = open_tab("/")
-  other.set_frame_rate(4)
+  other = open_page()
   tab.click("Take back")
   expect showing(tab) == ["The Long Table by the Sea"] and saved_labels(tab).size == 20
   expect toasts(tab) == ["You took back turn 21, one dear person over the city."]
@@ -94,7 +96,7 @@ test "in any game, Take back either asks the pair again or says just which choic
   var outcomes = Set<(Bool, Bool)>()
   for seed in 0..20 {
     session = drawn_game(u32(seed))
-    tab.store(:local, "somedays", json.encode(session), is_heard: seed % 2 == 0)
+    store_save(tab, json.encode(session), is_heard: seed % 2 == 0)
     for gone in session.choices.reversed()[..3] {
       press(tab, "Take back")
       (chosen, passed) = (gone.chosen.label, gone.passed.label)
@@ -117,16 +119,8 @@ test "in any game, Take back either asks the pair again or says just which choic
 
 const unreadable = "Your saved game couldn't be read, so this is a new one."
 
-fn open_on(save: Str) -> BrowserTab {
-  tab = open_blank_tab()
-  tab.set_frame_rate(4)
-  tab.store(:local, "somedays", save)
-  tab.visit("/")
-  tab
-}
-
 test "a save that was cut short gets a notice on each visit, until a pick replaces it" {
-  tab = open_on(saved_text(sample_game)[..300])
+  tab = open_page(save: saved_text(sample_game)[..300])
   expect tab.is_visible("Turn 1 of 20") and tab.is_visible(unreadable)
   tab.reload()
   wait(10s)
@@ -138,14 +132,14 @@ test "a save that was cut short gets a notice on each visit, until a pick replac
 }
 
 test "a save that repeats a pair gets the notice too" {
-  tab = open_on(saved_text(sample_game[..19] + [(Wish.craft, Wish.sea)]))
+  tab = open_page(save: saved_text(sample_game[..19] + [(Wish.craft, Wish.sea)]))
   expect tab.is_visible("Turn 1 of 20") and tab.is_visible(unreadable)
 }
 
 test "a first visit, a sound save and a start over get no notice" {
   tab = open_tab("/")
   expect tab.is_visible("Turn 1 of 20") and not tab.is_visible(unreadable)
-  tab.store(:local, "somedays", saved_text(sample_game))
+  store_game(tab, sample_game)
   tab.reload()
   expect showing(tab) == ["The Long Table by the Sea"] and not tab.is_visible(unreadable)
   tab.click("Start over")
@@ -181,7 +175,7 @@ test "any save either brings its game back or gets the notice" {
       ("The Long Table by the Sea", false)
     }
 
-    tab.store(:local, "somedays", save)
+    store_save(tab, save)
     tab.reload()
     expect (showing(tab)[0][..], tab.is_visible(unreadable)) == expected
   }
@@ -189,7 +183,7 @@ test "any save either brings its game back or gets the notice" {
 
 test "a tab that's open when its save goes bad keeps its game, and doesn't call it a new one" {
   tab = open_after(sample_game)
-  tab.store(:local, "somedays", saved_text(sample_game)[..300], is_heard: each(true, false))
+  store_save(tab, saved_text(sample_game)[..300], is_heard: each(true, false))
   expect showing(tab) == ["The Long Table by the Sea"] and not tab.is_visible(unreadable)
   press(tab, "Take back")
   expect saved_labels(tab).size == 19 and not tab.is_visible(unreadable)

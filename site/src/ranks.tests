@@ -3,7 +3,7 @@
 import random
 import ./fortune { details, favorites, leader, subject }
 import ./games { answers, play_at_random }
-import ./helpers { plain_chains }
+import ./plain_chains { plain_chains }
 import ./wishes { Facet }
 
 // The chosen wishes among `wishes` that none of `judges` outranks.

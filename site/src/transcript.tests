@@ -1,7 +1,7 @@
 // Compares what's said of each finding with a plain reading of the choices, on any answers.
 import ./fortune { favorites, leader }
 import ./games { answers, sample_game }
-import ./helpers { plain_uncompared }
+import ./plain_chains { plain_uncompared }
 import ./wishes { Facet, Wish }
 
 const plain_others = ["other company", "another place", "other work", "another kind of calm"]
