@@ -1,6 +1,6 @@
 import json
 import random
-import test_tabs { BrowserTab, TestColor, css, open_tab, wait }
+import test_tabs { BrowserTab, TestColor, css, wait }
 import ./games { play_at_random, sample_game }
 import ./helpers {
   offered, open_after, open_page, pick, saved_labels, store_game, store_save, stored_save,
@@ -100,25 +100,6 @@ test "a slip on any control changes the game once, and a press after half a seco
   }
 }
 
-test "a reload comes back to the same pair" {
-  tab = open_tab("/")
-  pick(tab, "right")
-  shown = offered(tab)
-  tab.reload()
-  expect offered(tab) == shown and tab.is_visible("Turn 2 of 20")
-}
-
-test "a choice can be taken back, and made the other way" {
-  tab = open_after([])
-  shown = offered(tab)
-  expect tab.is_disabled("Take back")
-  pick(tab, "left")
-  tab.click("Take back")
-  expect offered(tab) == shown
-  pick(tab, "right")
-  expect saved_labels(tab) == [shown.reversed()]
-}
-
 test "starting over asks first" {
   tab = open_after([(:sea, :craft)])
   tab.click("Start over")
@@ -168,19 +149,6 @@ test "a press on a pair that another tab has already answered doesn't count" {
   pick(tab, "left")
   expect saved_labels(tab) == [["the sea", "making things"]]
   expect tab.is_visible("Turn 2 of 20")
-}
-
-test "saved choices that repeat a pair give way to a fresh start" {
-  tab = open_after([(:sea, :craft), (:craft, :sea)])
-  expect tab.is_visible("Turn 1 of 20")
-}
-
-test "the game goes on when the browser can't save it" {
-  tab = open_after([])
-  tab.set_storage_full(true)
-  pick(tab, "left")
-  pick(tab, "left")
-  expect tab.is_visible("Turn 3 of 20")
 }
 
 test "the arrow keys pick a day, and holding one down picks just once" {

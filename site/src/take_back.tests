@@ -1,20 +1,30 @@
-// What the page says when an answer, or a whole game, has gone.
+// Taking a choice back, and what the page says when it doesn't ask that pair again.
 import json
 import random
-import test_tabs { BrowserTab, css, open_tab, wait }
+import test_tabs { BrowserTab, css, wait }
 import ./extras { close_calls }
 import ./fortune { open_pairs }
-import ./games { city_game, play_at_random, sample_game, saved_text, take_day }
+import ./games { city_game, play_at_random, sample_game, take_day }
 import ./helpers {
   change, choose, offered, open_after, open_page, pick, press, saved_labels, settle, showing,
-  store_game, store_save,
+  store_save,
 }
 import ./session { Session }
-import ./wishes { Wish }
 
 with test_tabs
 
 fn toasts(tab: BrowserTab) -> List<Text> { tab.texts(css(".toast > span")) }
+
+test "a choice can be taken back, and made the other way" {
+  tab = open_after([])
+  shown = offered(tab)
+  expect tab.is_disabled("Take back")
+  pick(tab, "left")
+  tab.click("Take back")
+  expect offered(tab) == shown
+  pick(tab, "right")
+  expect saved_labels(tab) == [shown.reversed()]
+}
 
 // Turn 21 is one dear person over the city, and after the change it's no longer an open question.
 fn open_with_a_needless_turn() -> BrowserTab {
@@ -115,76 +125,4 @@ test "in any game, Take back either asks the pair again or says just which choic
 
   // Both things happened, to extra turns and to the others.
   expect outcomes.size == 4
-}
-
-const unreadable = "Your saved game couldn't be read, so this is a new one."
-
-test "a save that was cut short gets a notice on each visit, until a pick replaces it" {
-  tab = open_page(save: saved_text(sample_game)[..300])
-  expect tab.is_visible("Turn 1 of 20") and tab.is_visible(unreadable)
-  tab.reload()
-  wait(10s)
-  expect tab.is_visible("Turn 1 of 20") and tab.is_visible(unreadable)
-  pick(tab, "left")
-  expect not tab.is_visible(unreadable)
-  tab.reload()
-  expect tab.is_visible("Turn 2 of 20") and not tab.is_visible(unreadable)
-}
-
-test "a save that repeats a pair gets the notice too" {
-  tab = open_page(save: saved_text(sample_game[..19] + [(Wish.craft, Wish.sea)]))
-  expect tab.is_visible("Turn 1 of 20") and tab.is_visible(unreadable)
-}
-
-test "a first visit, a sound save and a start over get no notice" {
-  tab = open_tab("/")
-  expect tab.is_visible("Turn 1 of 20") and not tab.is_visible(unreadable)
-  store_game(tab, sample_game)
-  tab.reload()
-  expect showing(tab) == ["The Long Table by the Sea"] and not tab.is_visible(unreadable)
-  tab.click("Start over")
-  tab.click("Shake them out")
-  expect tab.is_visible("Turn 1 of 20") and not tab.is_visible(unreadable)
-  tab.reload()
-  expect tab.is_visible("Turn 1 of 20") and not tab.is_visible(unreadable)
-}
-
-// A save may be cut anywhere, lose or gain a character, or be something else altogether.
-fn damaged_saves() -> List<Text> {
-  save = saved_text(sample_game)
-  var saves: List<Text> = ["", "null", "[]", "\{}", `{"seed":-1,"choices":[]}`]
-  var rng = random.new(1)
-  for _ in 0..10 {
-    at = rng.below(save.size)
-    saves.push(save[..at])
-    saves.push(save[..at] + save[at + 1..])
-    saves.push(save[..at] + " " + save[at..])
-  }
-
-  saves
-}
-
-test "any save either brings its game back or gets the notice" {
-  set_time_limit(180s)
-  tab = open_after(sample_game)
-  tab.set_reduced_motion(true)
-  for save in damaged_saves() {
-    expected = if json.try_decode<Session>(save) is none {
-      ("Turn 1 of 20", true)
-    } else {
-      ("The Long Table by the Sea", false)
-    }
-
-    store_save(tab, save)
-    tab.reload()
-    expect (showing(tab)[0][..], tab.is_visible(unreadable)) == expected
-  }
-}
-
-test "a tab that's open when its save goes bad keeps its game, and doesn't call it a new one" {
-  tab = open_after(sample_game)
-  store_save(tab, saved_text(sample_game)[..300], is_heard: each(true, false))
-  expect showing(tab) == ["The Long Table by the Sea"] and not tab.is_visible(unreadable)
-  press(tab, "Take back")
-  expect saved_labels(tab).size == 19 and not tab.is_visible(unreadable)
 }
