@@ -3,7 +3,7 @@ import random
 import test_tabs { BrowserTab, TestColor, css, wait }
 import ./games { play_at_random, sample_game }
 import ./helpers {
-  offered, open_after, open_page, pick, saved_labels, store_game, store_save, stored_save,
+  offered, open_after, open_page, pick, saved_labels, showing, store_game, store_save, stored_save,
 }
 import ./session { Session }
 
@@ -23,6 +23,49 @@ test "twenty picks are saved as they were shown, and no pair comes twice" {
 
   expect tab.count(css(".option")) == 0
   expect saved_labels(tab) == picked
+}
+
+// This is the example in README.md.
+test "with seed 1, taking the right day every time gives a set game and fortune" {
+  set_time_limit(120s)
+  tab = open_page(save: `{"seed":1,"choices":[]}`)
+  expect offered(tab) == ["being needed", "the mountains"]
+  for side in ["left", "right"] {
+    expect tab.texts(css(".{side} .shared .words")) == [
+      "A door that closes, and nobody to answer to.",
+      "The same walk every morning, and it never wears out.",
+    ]
+  }
+
+  for _ in 0..20 { pick(tab, "right") }
+  expect saved_labels(tab).map(labels => labels.join(" over ")) == [
+    "the mountains over being needed",
+    "a full table over a steady rhythm",
+    "room for surprise over time alone",
+    "the city over one dear person",
+    "the sea over slow hours",
+    "making things over a big question",
+    "the sea over the mountains",
+    "the city over making things",
+    "room for surprise over a full table",
+    "the sea over the city",
+    "a steady rhythm over room for surprise",
+    "one dear person over time alone",
+    "being needed over making things",
+    "one dear person over the sea",
+    "slow hours over a steady rhythm",
+    "a full table over being needed",
+    "slow hours over one dear person",
+    "a full table over the mountains",
+    "a big question over time alone",
+    "being needed over the sea",
+  ]
+  expect showing(tab) == ["The Long Table by the Sea"]
+  expect tab.texts(css(".prophecy"))[0] == "You will never own enough chairs."
+  expect tab.texts(css(".opening :is(.note, .sources)"))[..2]
+    == ["You chose a full table on 3 of 4 offers.", "2 16 18 but not 9"]
+  expect tab.texts(css(".loose-ends h2")) == ["6 dilemmas"]
+  expect tab.texts(css(".dilemma:first-child .citation")) == ["7", "1", "20"]
 }
 
 test "a double click makes one choice" {
@@ -180,6 +223,21 @@ test "the arrow keys do nothing behind a dialog" {
   tab.press("left")
   tab.click("Keep them")
   expect saved_labels(tab).size == 1
+}
+
+test "an arrow key picks nothing while Shift, Ctrl or Command is held, or behind a recalled turn" {
+  tab = open_after(sample_game[..10])
+  for held in ["shift", "ctrl", "meta"] {
+    for arrow in ["left", "right"] { tab.press("{held}+{arrow}") }
+  }
+
+  expect saved_labels(tab).size == 10
+  tab.click(css(".aside .citation", text: "1"))
+  tab.press("left")
+  expect saved_labels(tab).size == 10
+  tab.click("Close")
+  tab.press("left")
+  expect saved_labels(tab)[10..] == [["the sea", "a full table"]]
 }
 
 test "the arrow keys do nothing once the fortune is showing" {

@@ -2,14 +2,13 @@
 import test_tabs { css, wait }
 import ./games { answered_game, city_game, close_game, sample_game, saved_text }
 import ./helpers {
-  answer, changes, choose, copied_lines, copied_words, day_with, evidence_at, offered, open_after,
-  open_page, pick, press, question, saved_labels, settle, showing, store_game, stored_save,
+  answer, back, changes, choose, copied_lines, copied_words, day_with, evidence_at, offered,
+  open_after, open_page, pick, press, question, saved_labels, settle, showing, store_game,
+  stored_save,
 }
 import ./wishes { Wish }
 
 with test_tabs
-
-const back = "Back to my fortune"
 
 test "a close call can be looked at and left, and the game is as it was" {
   tab = open_after(city_game)

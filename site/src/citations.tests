@@ -3,8 +3,8 @@ import json
 import test_tabs { BrowserTab, css, role, wait }
 import ./games { city_game, sample_game, saved_text, session_after }
 import ./helpers {
-  answer, bead, change, changes, choose, copied_lines, copied_words, evidence_at, instead, offered,
-  open_after, open_page, pick, press, question, saved_labels, settle, showing, store_game,
+  answer, back, bead, change, changes, choose, copied_lines, copied_words, evidence_at, instead,
+  offered, open_after, open_page, pick, press, question, saved_labels, settle, showing, store_game,
   store_save, stored_save,
 }
 import ./wishes { Wish }
@@ -92,6 +92,25 @@ test "a change can open a close call, and what changed goes by the first twenty 
   expect showing(tab)[0] == "Turn 22"
   choose(tab, :craft)
   expect changes(tab) == ["Your favorite place was the sea, and is now the city.", "21 22"]
+}
+
+test "changing an answer back can leave a facet's only favorite to an extra turn" {
+  set_time_limit(120s)
+  tab = open_after(sample_game)
+  change(tab, 3)
+  press(tab, settle)
+  expect showing(tab) == ["Turn 21", "slow hours", "a steady rhythm"]
+  choose(tab, :slowness)
+  press(tab, back)
+  expect changes(tab) == ["Your favorite calm was a steady rhythm, and is now slow hours.", "21"]
+
+  change(tab, 3)
+  expect changes(tab) == ["Your favorite calm is now slow hours.", "21"]
+  tab.reload()
+  expect changes(tab) == ["Your favorite calm is now slow hours.", "21"]
+  expect evidence_at(tab, 2)[0]
+    == "You chose slow hours on 1 of 4 offers, and never gave it up for another kind of calm. "
+      + "Nothing yet compares it with room for surprise."
 }
 
 test "an extra turn can be changed, and taking it back forgets its mark and no other" {

@@ -54,6 +54,7 @@ pub fn offered(tab: BrowserTab) -> List<Text> {
 }
 
 pub const settle = "Settle the close calls"
+pub const back = "Back to my fortune"
 
 // Waits long enough afterward that the next press isn't a slip.
 pub fn press(tab: BrowserTab, target: Str) {

@@ -4,6 +4,7 @@ import ./games {
   solitude_game, workbench_game,
 }
 import ./helpers { evidence_at, open_after, pick }
+import ./wishes { Facet, Wish }
 
 with test_tabs
 
@@ -189,6 +190,20 @@ test "when a place leads, the title names the favorite that a chain of choices p
   expect tab.texts(css(".legend .favorite .wish"))
     == ["One dear person", "The sea", "Making things", "A steady rhythm"]
   expect tab.texts(css(".opening h2")) == ["The Workbench by the Sea"]
+}
+
+test "with no place ever chosen, the day could be anywhere, and cites every turn that says so" {
+  winners: List<Wish> = [:friends, :partner, :solitude, :craft, :care, :discovery, :slowness]
+  pairs = winners.flat_map(wish => Facet.place.wishes().map(place => (wish, place)))
+  tab = open_after(pairs[..20])
+  expect tab.texts(css(".opening h2")) == ["The Long Table, Anywhere"]
+  expect tab.texts(css(".detail .fiction"))[0].starts_with("You wake in a flat by the ring road.")
+  expect evidence_at(tab, 1) == [
+    "Whenever place was at stake, you traded it for something else.",
+    "1 2 3 4 5 6 7 8 9 10 11 12 13 14 15 16 17 18 19 20",
+  ]
+  expect tab.texts(css(".legend .favorite .wish"))
+    == ["A full table", "Making things", "Slow hours"]
 }
 
 test "a favorite that was mostly chosen leads over one that wasn't, and ends the day" {

@@ -29,6 +29,16 @@ test "the game goes on when the browser can't save it" {
   expect tab.is_visible("Turn 3 of 20")
 }
 
+test "a pick that couldn't be saved gets a notice, and a reload returns to what was saved" {
+  notice = "Your changes couldn't be saved on this device."
+  tab = open_after(sample_game[..10])
+  tab.set_storage_full(true)
+  pick(tab, "left")
+  expect tab.is_visible("Turn 12 of 20") and tab.is_visible(notice)
+  tab.reload()
+  expect showing(tab) == ["Turn 11 of 20", "the sea", "a full table"] and not tab.is_visible(notice)
+}
+
 test "saved choices that repeat a pair give way to a fresh start" {
   tab = open_after([(:sea, :craft), (:craft, :sea)])
   expect tab.is_visible("Turn 1 of 20")

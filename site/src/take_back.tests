@@ -6,7 +6,7 @@ import ./extras { close_calls }
 import ./fortune { open_pairs }
 import ./games { city_game, play_at_random, sample_game, take_day }
 import ./helpers {
-  change, choose, offered, open_after, open_page, pick, press, saved_labels, settle, showing,
+  back, change, choose, offered, open_after, open_page, pick, press, saved_labels, settle, showing,
   store_save,
 }
 import ./session { Session }
@@ -78,6 +78,27 @@ test "Take back has no notice when the same pair returns" {
   choose(tab, :discovery)
   tab.click("Take back")
   expect showing(tab) == ["Turn 21", "making things", "a big question"] and toasts(tab).is_empty()
+}
+
+test "a pair that returns with its sides swapped is the same pair, and has no notice" {
+  set_time_limit(120s)
+  tab = open_after([])
+  for _ in 0..20 { pick(tab, "left") }
+  expect saved_labels(tab)[19] == ["being needed", "the city"]
+  change(tab, 5)
+  tab.click("Take back")
+  expect showing(tab) == ["Turn 20 of 20", "the city", "being needed"] and toasts(tab).is_empty()
+}
+
+test "taking every choice back returns to the first pair, with nothing left to undo" {
+  tab = open_after([])
+  pick(tab, "right")
+  pick(tab, "left")
+  tab.click("Take back")
+  wait(1s)
+  tab.click("Take back")
+  expect showing(tab) == ["Turn 1 of 20", "being needed", "the mountains"]
+  expect toasts(tab).is_empty() and tab.is_disabled("Take back") and tab.is_disabled("Start over")
 }
 
 // It has from 20 to 25 turns, and a few of its answers may have been changed.
