@@ -1,6 +1,7 @@
 // The pairs that someone can ask for once they have their fortune.
 import ./choices { Choice, is_uncertain, last_open_turn, turn_count }
-import ./fortune { favorites, open_pairs }
+import ./fortune { open_pairs }
+import ./picks { favorites }
 import ./probe { Pair }
 import ./ranks { are_uncompared, uncompared_is_uncertain, uncompared_with }
 import ./wishes { Wish }

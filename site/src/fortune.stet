@@ -7,8 +7,9 @@ import ./hours {
   is_verdict_on, suits,
 }
 import ./probe { Pair, hint_for, uncertain_pairs }
-import ./ranks { is_outranked, is_top, is_top_among, something_is_on_top, summit, uncompared_with }
-import ./tallies { Tally, favorite_among, leader_among, tally, unbeaten_among, was_mostly_chosen }
+import ./picks { favorite_in, favorites, leader, subject, unbeaten_among }
+import ./ranks { uncompared_with }
+import ./tallies { tally }
 import ./wishes { Facet, Wish }
 
 const open_questions_shown = 2
@@ -29,52 +30,6 @@ pub table Hour | clock: Str {
 // One moment of the imagined day, and the finding that put it there.
 pub data Detail { hour: Hour, finding: Finding }
 
-// No other wish of its facet outranks a favorite. Nor does any wish at all, unless that's so of
-// every wish that was chosen in the facet.
-spec fn may_be_favorite(choices: [Choice], wish: Wish) -> Bool {
-  win_count(choices, wish) > 0
-    and is_top_among(choices, wish, wish.facet.wishes())
-    and every other in wish.facet.wishes() {
-      if win_count(choices, other) > 0 and is_top(choices, other) { is_top(choices, wish) }
-    }
-}
-
-// Each facet's favorite, leaving out a facet in which nothing was ever chosen.
-pub fn favorites(choices: [Choice]) -> List<Wish> {
-  claim every wish in result { may_be_favorite(choices, wish) }
-  claim every facet: Facet {
-    if favorite_in(choices, facet) is some(wish) { result.has(wish) }
-  }
-
-  claim every choice in choices {
-    any wish in result { wish.facet == choice.chosen.facet }
-  }
-
-  // No facet has two.
-  claim every a in result {
-    every b in result { a.facet != b.facet or a == b }
-  }
-
-  Facet.all.filter_map(facet => favorite_in(choices, facet))
-}
-
-fn favorite_in(choices: [Choice], facet: Facet) -> Wish? {
-  claim (result is none) == every choice in choices { choice.chosen.facet != facet }
-  claim if result is some(wish) { wish.facet == facet and may_be_favorite(choices, wish) }
-
-  favorite_among(choices, on_top(choices, facet.wishes()))
-    else favorite_among(choices, facet.wishes())
-}
-
-// Those of `wishes` that no wish at all outranks.
-fn on_top(choices: [Choice], wishes: [Wish]) -> List<Wish> {
-  claim every wish: Wish {
-    result.has(wish) == (wishes.has(wish) and is_top(choices, wish))
-  }
-
-  wishes.filter(wish => not is_outranked(choices, wish, Wish.all))
-}
-
 // What a fortune leads with: the thing most wanted, and the first thing left unsettled.
 pub fn headlines(choices: [Choice]) -> List<Finding> {
   claim never panics
@@ -87,58 +42,6 @@ pub fn headlines(choices: [Choice]) -> List<Finding> {
   claim if has_circle(choices) { result.last() is some(:torn(_)) }
 
   [Hour.sleep, Hour.night].filter_map(hour => finding_at(choices, hour))
-}
-
-// The favorite of the favorites. It's none only before the first choice.
-pub fn leader(choices: [Choice]) -> Wish? {
-  claim (result is none) == choices.is_empty()
-  claim if result is some(wish) { favorites(choices).has(wish) and is_top(choices, wish) }
-
-  // A wish that wasn't mostly chosen never leads while one that was could.
-  claim every other in favorites(choices) {
-    if is_top(choices, other) and was_mostly_chosen(choices, other) {
-      result is some(wish) and was_mostly_chosen(choices, wish)
-    }
-  }
-
-  proof some_favorite_is_on_top(choices)
-  leader_among(choices, on_top(choices, favorites(choices)))
-}
-
-// Some chosen wish is on top, and so its facet's favorite is too.
-proof fn some_favorite_is_on_top(choices: [Choice]) {
-  claim choices.is_empty() or any wish in favorites(choices) { is_top(choices, wish) }
-
-  if not choices.is_empty() {
-    something_is_on_top(choices, choices[0].chosen, Wish.all)
-    top = summit(choices, choices[0].chosen, Wish.all)
-    prove is_top(choices, top) and top.facet.wishes().has(top)
-  }
-}
-
-// What a title is about: the leading wish, or if that's a place, the best of the other favorites.
-pub fn subject(choices: [Choice]) -> Wish? {
-  spec others = favorites(choices).filter(wish => wish.facet != :place)
-  claim (result is none) == others.is_empty()
-  claim if result is some(wish) { others.has(wish) and is_top_among(choices, wish, others) }
-  claim if leader(choices) is some(wish) and wish.facet != :place { result == wish }
-  claim if leader(choices) is some(place) and place.facet == :place {
-    every other in others {
-      if is_top_among(choices, other, others) and was_mostly_chosen(choices, other) {
-        result is some(wish) and was_mostly_chosen(choices, wish)
-      }
-    }
-  }
-
-  // Every favorite was chosen, so there's a pick unless there are no others.
-  prove if not others.is_empty() {
-    favorites(choices).has(others[0]) and win_count(choices, others[0]) > 0
-  }
-
-  match leader(choices) {
-    some(wish) if wish.facet != :place => wish
-    else => leader_among(choices, favorites(choices).filter(wish => wish.facet != :place))
-  }
 }
 
 // A title names its subject and the favorite place.

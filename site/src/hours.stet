@@ -3,7 +3,8 @@
 import ./choices { Choice, is_uncertain, loss_count, win_count }
 import ./dilemmas { has_circle }
 import ./findings { Finding }
-import ./fortune { Hour, favorites, leader }
+import ./fortune { Hour }
+import ./picks { favorites, leader }
 import ./ranks { outranks }
 import ./wishes { Facet, Wish }
 

@@ -1,7 +1,7 @@
 // The key to the pattern, which also accounts for every choice.
 import ./choices { Choice }
 import ./citations { Turns }
-import ./fortune { favorites }
+import ./picks { favorites }
 import ./tallies { Tally, tally }
 import ./wishes { Facet }
 import ./words { capitalized }

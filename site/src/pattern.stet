@@ -1,7 +1,7 @@
 // Where the glass lies in the one wedge that the kaleidoscope's mirrors repeat.
 import random
 import ./choices { Choice, turn_count }
-import ./fortune { leader }
+import ./picks { leader }
 import ./tallies { Tally, tally }
 import ./wishes { Wish }
 

@@ -1,5 +1,5 @@
-import ./fortune { favorites }
 import ./games { answered_game, answers, open_door_game, sample_game, solitude_game }
+import ./picks { favorites }
 
 fn gem(beads: [Bead], wish: Wish) -> Bead {
   beads.first_where(bead => bead.cut == :gem and bead.wish == wish) else panic("a gem is missing")

@@ -1,6 +1,6 @@
 import ./dilemmas { dilemmas_in }
-import ./fortune { favorites, leader }
 import ./games { answers, play, play_sides }
+import ./picks { favorites, leader }
 
 fn secret_order(seed: u32) -> List<Wish> {
   var order = Wish.all.list(), rng = random.new(i128(seed) + 1000)

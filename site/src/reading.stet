@@ -3,12 +3,13 @@ import ./asking { Ask }
 import ./choices { Choice }
 import ./citations { Evidence, Turns }
 import ./extras { close_calls }
-import ./fortune { details, favorites, headlines }
+import ./fortune { details, headlines }
 import ./glimpses { Day }
 import ./kaleidoscope { Kaleidoscope }
 import ./keepsakes { Keepsakes }
 import ./legend { Legend }
 import ./loose_ends { LooseEnds }
+import ./picks { favorites }
 import ./revision { revision_of }
 import ./scene/picture { Picture }
 import ./story { disclaimer, fiction, prophecy, title, what_changed }

@@ -1,6 +1,6 @@
 // What the extra choices have changed, next to the fortune of the first twenty.
 import ./choices { Choice, turn_count }
-import ./fortune { favorites, leader }
+import ./picks { favorites, leader }
 import ./wishes { Wish }
 
 // Only a game that was saved by hand can gain a favorite in a facet that had none.

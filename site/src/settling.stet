@@ -5,7 +5,7 @@
 import ./chains { leads_down }
 import ./choices { Choice, beats }
 import ./extras { close_calls, pair_of }
-import ./fortune { favorites }
+import ./picks { favorites }
 import ./probe { Pair }
 import ./ranks { uncompared_is_uncertain }
 import ./wishes { Wish }

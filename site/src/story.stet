@@ -1,8 +1,9 @@
 // Puts the findings into words. The day is fiction, and the notes beside it are fact.
 import ./choices { Choice }
 import ./findings { Finding }
-import ./fortune { Detail, Hour, favorites, subject }
+import ./fortune { Detail, Hour }
 import ./passages { passages_for, plain_passages }
+import ./picks { favorites, subject }
 import ./revision { Revision }
 import ./tallies { Tally }
 import ./wishes { Facet, Wish }

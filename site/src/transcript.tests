@@ -1,6 +1,6 @@
 // Compares what's said of each finding with a plain reading of the choices, on any answers.
-import ./fortune { favorites, leader }
 import ./games { answers, sample_game }
+import ./picks { favorites, leader }
 import ./plain_chains { plain_uncompared }
 import ./wishes { Facet, Wish }
 
