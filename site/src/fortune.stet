@@ -178,8 +178,7 @@ fn runner_up(choices: [Choice]) -> Finding? {
 
   winners = favorites(choices)
   others = Wish.all.filter(wish => not winners.has(wish) and win_count(choices, wish) > 0)
-  best = try unbeaten_among(choices, others)
-    .max_by(wish => (margin(choices, wish), win_count(choices, wish)))
+  best = try unbeaten_among(choices, others).min_by(wish => tally(choices, wish).record_key())
   :runner_up(tally(choices, best))
 }
 

@@ -49,7 +49,7 @@ fn ranked(choices: [Choice], seed: u32) -> List<Tally> {
   rng.shuffle(edit tallies)
   first = leader(choices)
   prove if first is some(wish) { tallies.has(tally(choices, wish)) }
-  tallies.sorted_by(it => (it.wish != first, -it.margin(), -it.won.size))
+  tallies.sorted_by(it => (it.wish != first, it.record_key()))
 }
 
 // Glass grows each time that its wish is chosen, and wears down each time that it's given up.

@@ -142,7 +142,7 @@ fn leader_among(choices: [Choice], rivals: [Wish]) -> Wish? {
   }
 
   unbeaten_among(choices, rivals)
-    .min_by(wish => (tally(choices, wish).margin() <= 0, placing(choices, wish, rivals)))
+    .min_by(wish => (not tally(choices, wish).is_mostly_chosen(), placing(choices, wish, rivals)))
 }
 
 spec fn was_mostly_chosen(choices: [Choice], wish: Wish) -> Bool {
@@ -165,6 +165,6 @@ pub fn unbeaten_among(choices: [Choice], rivals: [Wish]) -> List<Wish> {
 }
 
 // The lowest placing is the best.
-fn placing(choices: [Choice], wish: Wish, rivals: [Wish]) -> (Int, Int, Int) {
-  (defeats(choices, wish, rivals), -tally(choices, wish).margin(), -win_count(choices, wish))
+fn placing(choices: [Choice], wish: Wish, rivals: [Wish]) -> (Int, (Int, Int)) {
+  (defeats(choices, wish, rivals), tally(choices, wish).record_key())
 }

@@ -78,7 +78,7 @@ pub fn note(finding: Finding) -> Text {
 }
 
 fn favorite_note(it: Tally) -> Text {
-  if it.margin() > 0 or not it.held_its_facet() { return "You chose {score(it)}." }
+  if it.is_mostly_chosen() or not it.held_its_facet() { return "You chose {score(it)}." }
   "You chose {score(it)}, and never gave it up for {another(it.wish.facet)}."
 }
 

@@ -29,6 +29,11 @@ pub fn Tally.offers(self) -> Int { @won.size + @lost.size }
 
 pub fn Tally.margin(self) -> Int { @won.size - @lost.size }
 
+pub fn Tally.is_mostly_chosen(self) -> Bool { @margin() > 0 }
+
+// Sorting by this puts the better record first: the wider margin, and then the more wins.
+pub fn Tally.record_key(self) -> (Int, Int) { (-@margin(), -@won.size) }
+
 // Whether its wish was never given up for another of the same facet.
 pub fn Tally.held_its_facet(self) -> Bool {
   @lost.all(choice => choice.chosen.facet != @wish.facet)
