@@ -1,6 +1,6 @@
 // The pairs that someone can ask for once they have their fortune.
 import ./choices { Choice, is_uncertain, last_open_turn, turn_count }
-import ./fortune { open_pairs }
+import ./open_questions { open_pairs }
 import ./picks { favorites }
 import ./probe { Pair }
 import ./ranks { are_uncompared, uncompared_is_uncertain, uncompared_with }

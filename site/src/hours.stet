@@ -1,12 +1,25 @@
-// What each hour of the imagined day has to be about. It's said here apart from the code that fills
-// the hours, so that the claims on `details` don't share that code's slips.
-import ./choices { Choice, is_uncertain, loss_count, win_count }
+// The hours of the imagined day, and what each has to be about. That's said here apart from
+// details.stet, which fills them, so that its claims don't share its mistakes.
+import ./choices { Choice, loss_count, win_count }
 import ./dilemmas { has_circle }
 import ./findings { Finding }
-import ./fortune { Hour }
+import ./open_questions { has_open_question }
 import ./picks { favorites, leader }
 import ./ranks { outranks }
 import ./wishes { Facet, Wish }
+
+pub table Hour | clock: Str {
+  waking       | "6:50 am"
+  breakfast    | "8:10 am"
+  morning      | "10:00 am"
+  noon         | "12:45 pm"
+  afternoon    | "3:20 pm"
+  teatime      | "5:00 pm"
+  dusk         | "6:40 pm"
+  evening      | "8:00 pm"
+  night        | "10:30 pm"
+  sleep        | "11:15 pm"
+}
 
 // Whether the choices give this hour anything to say.
 pub spec fn is_called_for(choices: [Choice], hour: Hour) -> Bool {
@@ -78,14 +91,5 @@ pub spec fn is_refused(choices: [Choice], wish: Wish) -> Bool {
 pub spec fn is_most_refused(choices: [Choice], wish: Wish) -> Bool {
   is_refused(choices, wish) and every other: Wish {
     if is_refused(choices, other) { loss_count(choices, other) <= loss_count(choices, wish) }
-  }
-}
-
-// Whether the trade-off between some two chosen wishes is still uncertain.
-pub spec fn has_open_question(choices: [Choice]) -> Bool {
-  any a: Wish {
-    any b: Wish {
-      win_count(choices, a) > 0 and win_count(choices, b) > 0 and is_uncertain(choices, a, b)
-    }
   }
 }

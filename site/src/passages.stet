@@ -3,7 +3,7 @@
 import ./wishes { Facet, Wish }
 
 pub data Passages {
-  // The start of a title, and a prophecy, for when this is the wish at the heart of a fortune.
+  // The start of a title, and a prophecy, for when this wish leads a fortune.
   title: Text,
   prophecy: Text,
   // The wish at its best. Company and place come twice in a day, and so have a reprise.

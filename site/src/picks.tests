@@ -1,5 +1,5 @@
 import random
-import ./fortune { details }
+import ./details { details }
 import ./games { answers, play_at_random }
 import ./plain_chains { plain_chains }
 

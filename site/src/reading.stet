@@ -2,8 +2,9 @@
 import ./asking { Ask }
 import ./choices { Choice }
 import ./citations { Evidence, Turns }
+import ./details { details }
 import ./extras { close_calls }
-import ./fortune { details, headlines }
+import ./fortune { headlines }
 import ./glimpses { Day }
 import ./kaleidoscope { Kaleidoscope }
 import ./keepsakes { Keepsakes }

@@ -1,8 +1,8 @@
 import random
-import ./fortune { open_pairs }
 import ./games {
   answered_game, answers, city_game, play, sample_game, saved_text, session_after, take_day,
 }
+import ./open_questions { open_pairs }
 import ./wishes { Wish }
 
 test "a session offers twenty pairs unasked, and reads back as it was saved" (seed: u32) {

@@ -1,7 +1,8 @@
 // Puts the findings into words. The day is fiction, and the notes beside it are fact.
 import ./choices { Choice }
+import ./details { Detail }
 import ./findings { Finding }
-import ./fortune { Detail, Hour }
+import ./hours { Hour }
 import ./passages { passages_for, plain_passages }
 import ./picks { favorites, subject }
 import ./revision { Revision }

@@ -1,4 +1,5 @@
-import ./fortune { details, headlines, unsettled }
+import ./details { details }
+import ./fortune { headlines, unsettled }
 import ./games { answers, play_sides, sample_game }
 import ./tallies { tally }
 import ./transcript { sourced_note }

@@ -3,12 +3,12 @@ import json
 import random
 import test_tabs { BrowserTab, css, wait }
 import ./extras { close_calls }
-import ./fortune { open_pairs }
 import ./games { city_game, play_at_random, sample_game, take_day }
 import ./helpers {
   back, change, choose, offered, open_after, open_page, pick, press, saved_labels, settle, showing,
   store_save,
 }
+import ./open_questions { open_pairs }
 import ./session { Session }
 
 with test_tabs

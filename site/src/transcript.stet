@@ -1,7 +1,8 @@
 // The whole reading as plain text, with its citations, to keep or to send to someone.
 import ./choices { Choice }
+import ./details { details }
 import ./findings { Finding }
-import ./fortune { details, headlines, unsettled }
+import ./fortune { headlines, unsettled }
 import ./revision { revision_of }
 import ./story { disclaimer, fiction, note, prophecy, said, title, what_changed }
 import ./words { capitalized }
