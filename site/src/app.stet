@@ -13,30 +13,30 @@ import ./reading { Reading }
 
 const start_over_question = "Shake out the beads?"
 
-// The saved game changes only by a choice, by taking one back or reversing one, or by a start over
+// The saved game changes only by a choice, by taking one back or changing one, or by a start over
 // that the person has agreed to. Session.apply says what each of those does to it.
 claim never uses Storage.set except [game.save]
-claim never uses game.save except [game.choose, game.take_back, game.reverse, game.start_over]
+claim never uses game.save except [game.choose, game.take_back, game.change_answer, game.start_over]
 
-claim before game.save(change) {
-  if change is :start_over(_) { dialog.confirm(start_over_question) returned true }
+claim before game.save(move) {
+  if move is :start_over(_) { dialog.confirm(start_over_question) returned true }
 }
 
-// Nothing answers for the person, or takes back or reverses an answer, but the controls that are
+// Nothing answers for the person, or takes back or changes an answer, but the controls that are
 // there for it.
 claim never uses game.choose except [press, choosing.Option]
 claim never uses game.take_back except [TakeBack]
-claim never uses game.reverse except [citations.TakeInstead]
+claim never uses game.change_answer except [citations.TakeInstead]
 
 // Going on is up to the person.
 claim never uses game.ask except [asking.Ask]
 
-type Move = pick_left | pick_right
+type Side = left | right
 
 // As a constant, this would stall the proof of the rule above on the widget's check of its keys.
 live commands = [
-  shortcuts.Command { id: Move.pick_left, label: "Pick the left day", keys: "left" },
-  shortcuts.Command { id: Move.pick_right, label: "Pick the right day", keys: "right" },
+  shortcuts.Command { id: Side.left, label: "Pick the left day", keys: "left" },
+  shortcuts.Command { id: Side.right, label: "Pick the right day", keys: "right" },
 ]
 
 var listener = shortcuts.Listener()
@@ -63,7 +63,7 @@ view Page() {
     if game.pair is some(pair) {
       <Choosing pair={pair}/>
     } else {
-      <Reading key={game.reversals} choices={game.choices}/>
+      <Reading key={game.answer_changes} choices={game.choices}/>
     }
     <RecalledTurn/>
     <dialog.ConfirmDialog/>
@@ -88,10 +88,10 @@ view TakeBack() {
 fn press(event: KeyEvent) {
   pair = game.pair else return
   if event.repeat { return }
-  move = @listener.press(event, @commands) else return
-  match move {
-    :pick_left => game.choose(pair.left, pair.right, presses.pressed_at(event))
-    :pick_right => game.choose(pair.right, pair.left, presses.pressed_at(event))
+  side = @listener.press(event, @commands) else return
+  match side {
+    :left => game.choose(pair.left, pair.right, presses.pressed_at(event))
+    :right => game.choose(pair.right, pair.left, presses.pressed_at(event))
   }
 }
 

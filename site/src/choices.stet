@@ -22,7 +22,7 @@ pub Choice is Json
 pub fn Choice.is_changed(self) -> Bool { @history == :changed }
 
 // The same turn, with the other day taken.
-pub fn Choice.reversed(self) -> Choice {
+pub fn Choice.with_answer_changed(self) -> Choice {
   claim result.turn == @turn and result.chosen == @passed and result.passed == @chosen
   claim result.is_changed() == not @is_changed()
 

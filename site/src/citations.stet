@@ -90,7 +90,7 @@ pub view TakeInstead(choice: Choice) {
   fn take_instead(pressed_at: F64) {
     if is_slip(pressed_at, @recalled_at) { return }
     @recalled = none
-    game.reverse(choice)
+    game.change_answer(choice)
   }
 
   <button

@@ -3,7 +3,7 @@ import storage
 import widgets/toasts
 import ./choices { Choice }
 import ./probe { Pair }
-import ./session { Change, Outcome, Session }
+import ./session { Move, Outcome, Session }
 import ./slips { is_slip }
 import ./story { said }
 import ./wishes { Wish }
@@ -14,8 +14,8 @@ live saved = storage.slot("somedays", Session(@first_seed))
 // The extra pair to offer in this tab. It isn't saved, so a reload shows the fortune.
 var asked: Pair? = none
 
-// The fortune starts afresh, from its top, each time that this tab reverses an answer.
-pub var reversals = 0
+// The fortune starts afresh, from its top, each time that this tab changes an answer.
+pub var answer_changes = 0
 
 // A pick is a slip just after another pick, or after asking for a pair. Take back is one only just
 // after another Take back.
@@ -42,14 +42,14 @@ pub fn take_back(pressed_at: F64) {
   @taken_back_at = pressed_at
   outcome = save(:take_back)
   @asked = outcome.extra
-  if outcome.unasked is some(choice) {
+  if outcome.not_asked_again is some(choice) {
     toasts.show("You took back turn {choice.turn}, {said(choice)}.")
   }
 }
 
-pub fn reverse(seen: Choice) {
-  @asked = save(:reverse(seen)).extra
-  @reversals += 1
+pub fn change_answer(seen: Choice) {
+  @asked = save(:change_answer(seen)).extra
+  @answer_changes += 1
 }
 
 pub fn start_over() { @asked = save(:start_over(new_seed())).extra }
@@ -71,4 +71,4 @@ task forget_lapsed_pair {
 
 // The claims in app.stet say when this may be called, and that nothing else writes to storage. They
 // let off whatever it does, so keep it to this one line.
-fn save(change: Change) -> Outcome { @saved.change(it => it.apply(change)) }
+fn save(move: Move) -> Outcome { @saved.change(it => it.apply(move)) }

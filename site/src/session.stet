@@ -88,22 +88,22 @@ pub fn Session.take_back(edit self) {
 }
 
 // There's a fortune, and `seen` is still one of its choices.
-spec fn can_reverse(choices: [Choice], seen: Choice) -> Bool {
+spec fn can_change(choices: [Choice], seen: Choice) -> Bool {
   choices.size >= turn_count and choices.has(seen)
 }
 
-spec fn is_reversal(before: [Choice], seen: Choice, after: [Choice]) -> Bool {
+spec fn is_changed_alone(before: [Choice], seen: Choice, after: [Choice]) -> Bool {
   after.size == before.size and every i, choice in before {
-    after[i] == if choice.turn == seen.turn { seen.reversed() } else { choice }
+    after[i] == if choice.turn == seen.turn { seen.with_answer_changed() } else { choice }
   }
 }
 
 // The caller gives the whole choice, so that a press on a turn that has since been changed or taken
-// back, perhaps in another tab, can't reverse an answer that the person hasn't seen.
-pub fn Session.reverse(edit self, seen: Choice) {
+// back, perhaps in another tab, can't change an answer that the person hasn't seen.
+pub fn Session.change_answer(edit self, seen: Choice) {
   claim @seed == old @seed
-  claim if can_reverse(old @choices, seen) {
-    is_reversal(old @choices, seen, @choices)
+  claim if can_change(old @choices, seen) {
+    is_changed_alone(old @choices, seen, @choices)
   } else {
     @choices == old @choices
   }
@@ -117,7 +117,7 @@ pub fn Session.reverse(edit self, seen: Choice) {
   if @choices.size < turn_count { return }
   at = @choices.find(seen) else return
   spec before = @choices
-  @choices[at] = seen.reversed()
+  @choices[at] = seen.with_answer_changed()
   prove every i, choice in @choices {
     is_uncertain(never_changed(@choices[..i]), choice.chosen, choice.passed)
   } by {
@@ -131,42 +131,42 @@ pub fn Session.reverse(edit self, seen: Choice) {
 }
 
 // All that the page can do to a session.
-pub type Change =
+pub type Move =
   | choose(chosen: Wish, passed: Wish)
   | take_back
-  | reverse(seen: Choice)
+  | change_answer(seen: Choice)
   | start_over(seed: u32)
 
 pub data Outcome {
   // The extra pair to ask next.
   extra: Pair? = none,
   // A choice that was taken back, and whose pair isn't the one that's now on offer.
-  unasked: Choice? = none,
+  not_asked_again: Choice? = none,
 }
 
 spec fn is_asked_again(session: Session, extra: Pair?, choice: Choice) -> Bool {
   session.pair(asked: extra) is some(pair) and choice.weighs(pair.left, pair.right)
 }
 
-pub fn Session.apply(edit self, change: Change) -> Outcome {
+pub fn Session.apply(edit self, move: Move) -> Outcome {
   spec earlier = old @choices
-  claim @seed == if change is :start_over(seed) { seed } else { old @seed }
-  claim match change {
+  claim @seed == if move is :start_over(seed) { seed } else { old @seed }
+  claim match move {
     :choose(chosen, passed) => if is_on_offer(old self, chosen, passed) {
       @choices == earlier + [Choice { turn: earlier.size + 1, chosen, passed }]
     } else {
       @choices == earlier
     }
     :take_back => @choices == earlier[..max(0, earlier.size - 1)]
-    :reverse(seen) => if can_reverse(earlier, seen) {
-      is_reversal(earlier, seen, @choices)
+    :change_answer(seen) => if can_change(earlier, seen) {
+      is_changed_alone(earlier, seen, @choices)
     } else {
       @choices == earlier
     }
     :start_over(_) => @choices.is_empty()
   }
 
-  claim result.extra == match change {
+  claim result.extra == match move {
     :choose(chosen, passed)
       if earlier.size >= turn_count and is_close_call(earlier, chosen, passed) =>
         close_calls(@choices).first()
@@ -175,18 +175,20 @@ pub fn Session.apply(edit self, change: Change) -> Outcome {
     else => none
   }
 
-  claim result.unasked == match change {
+  claim result.not_asked_again == match move {
     :take_back if earlier.last() is some(last) and not is_asked_again(self, result.extra, last) =>
       earlier.last()
     else => none
   }
 
   // Short of starting over, no turn goes without being asked again or reported.
-  claim change is :start_over(_) or every i, choice in earlier {
-    i < @choices.size or is_asked_again(self, result.extra, choice) or result.unasked == choice
+  claim move is :start_over(_) or every i, choice in earlier {
+    i < @choices.size
+      or is_asked_again(self, result.extra, choice)
+      or result.not_asked_again == choice
   }
 
-  match change {
+  match move {
     :choose(chosen, passed) => {
       is_settling =
         @choices.size >= turn_count and close_calls(@choices).has(pair_of(chosen, passed))
@@ -198,10 +200,10 @@ pub fn Session.apply(edit self, change: Change) -> Outcome {
       @take_back()
       extra = if last.turn > turn_count { some(pair_of(last.chosen, last.passed)) } else { none }
       is_back = @pair(asked: extra) is some(pair) and last.weighs(pair.left, pair.right)
-      Outcome { extra, unasked: if is_back { none } else { last } }
+      Outcome { extra, not_asked_again: if is_back { none } else { last } }
     }
-    :reverse(seen) => {
-      @reverse(seen)
+    :change_answer(seen) => {
+      @change_answer(seen)
       Outcome {}
     }
     :start_over(seed) => {

@@ -66,7 +66,9 @@ fn reads_back(session: Session) -> Bool {
   json.try_decode<Session>(json.encode(session)) == session
 }
 
-fn reverse_turn(edit session: Session, turn: Int) { session.reverse(session.choices[turn - 1]) }
+fn change_turn(edit session: Session, turn: Int) {
+  session.change_answer(session.choices[turn - 1])
+}
 
 test "a game that was saved before answers could be changed loads, with none changed" {
   text = `{"seed":7,"choices":[{"turn":1,"chosen":"sea","passed":"city"}]}`
@@ -74,38 +76,38 @@ test "a game that was saved before answers could be changed loads, with none cha
   expect session.choices == answers([(:sea, :city)]) and not session.choices[0].is_changed()
 }
 
-test "reversing the same answer twice counts once" {
+test "changing the same answer twice counts once" {
   var session = session_after(sample_game)
   seen = copy session.choices[13]
-  session.reverse(seen)
-  session.reverse(seen)
+  session.change_answer(seen)
+  session.change_answer(seen)
   expect session.choices[13]
     == Choice { turn: 14, chosen: :sea, passed: :friends, history: :changed }
 }
 
-test "an answer can't be reversed before the fortune, or once another has taken its turn" {
+test "an answer can't be changed before the fortune, or once another has taken its turn" {
   var early = session_after(sample_game[..19])
-  reverse_turn(edit early, 14)
+  change_turn(edit early, 14)
   expect early.choices == answers(sample_game[..19])
 
   var session = session_after(city_game + [(Wish.partner, Wish.rhythm)])
-  session.reverse(Choice { turn: 21, chosen: :discovery, passed: :craft })
-  session.reverse(Choice { turn: 22, chosen: :partner, passed: :rhythm })
+  session.change_answer(Choice { turn: 21, chosen: :discovery, passed: :craft })
+  session.change_answer(Choice { turn: 22, chosen: :partner, passed: :rhythm })
   expect session.choices == answers(city_game + [(Wish.partner, Wish.rhythm)])
 }
 
 test "a game still loads when a change has made a later turn needless" {
   var session = session_after(city_game)
-  reverse_turn(edit session, 6)
+  change_turn(edit session, 6)
   expect not is_uncertain(session.choices[..19], :rhythm, :craft)
   expect reads_back(session)
 }
 
 test "a game still loads when changing back has made a later turn needless" {
   var session = session_after(city_game)
-  for turn in [5, 15] { reverse_turn(edit session, turn) }
+  for turn in [5, 15] { change_turn(edit session, turn) }
   session.choose(:slowness, :solitude)
-  for turn in [5, 15] { reverse_turn(edit session, turn) }
+  for turn in [5, 15] { change_turn(edit session, turn) }
   expect session.choices.size == 21 and not session.choices.any(choice => choice.is_changed())
   expect not is_uncertain(session.choices[..20], :slowness, :solitude)
   expect reads_back(session)
@@ -129,7 +131,7 @@ test "any mix of choices, changes and taking back follows a plain model, and alw
       model.push((pair.left, pair.right, false))
     } else {
       at = rng.below(model.size)
-      reverse_turn(edit session, at + 1)
+      change_turn(edit session, at + 1)
       model[at] = (model[at].1, model[at].0, not model[at].2)
     }
 
