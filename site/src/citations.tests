@@ -271,7 +271,7 @@ test "a tab that hasn't heard of another's work can't change a turn that's gone,
   cases: List<(Int, List<Int>)> = [(14, [14]), (8, [8, 14])]
   for (turn, expected) in cases {
     var elsewhere = session_after(sample_game)
-    elsewhere.change_answer(elsewhere.choices[13])
+    _ = elsewhere.apply(:change_answer(elsewhere.choices[13]))
     store_game(tab, sample_game)
     press(tab, bead(turn))
     store_save(tab, json.encode(elsewhere), is_heard: false)

@@ -27,7 +27,7 @@ test "an open question can be the thirtieth choice, and a close call the thirty-
   }
 
   expect session.choices == answers(answered_game)
-  session.choose(:discovery, :craft)
+  _ = session.apply(:choose(:discovery, :craft))
   expect session.choices.size == 31
 }
 

@@ -57,21 +57,83 @@ pub fn Session.pair(self, asked: Pair? = none) -> Pair? {
   if can_ask(@choices, try asked) { asked } else { none }
 }
 
+// All that the page can do to a session.
+pub type Move =
+  | choose(chosen: Wish, passed: Wish)
+  | take_back
+  | change_answer(seen: Choice)
+  | start_over(seed: u32)
+
+// What a move leaves for the page to show.
+pub data Outcome {
+  // The extra pair to ask next.
+  extra: Pair? = none,
+  // A choice that was taken back, and whose pair isn't the one that's now on offer.
+  not_asked_again: Choice? = none,
+}
+
+// Each move's rule is a spec function below, just above the method that makes the move.
+pub fn Session.apply(edit self, move: Move) -> Outcome {
+  claim match move {
+    :choose(chosen, passed) => did_choose(old self, chosen, passed, self, result)
+    :take_back => did_take_back(old self, self, result)
+    :change_answer(seen) => did_change_answer(old self, seen, self) and result == Outcome {}
+    :start_over(seed) => @seed == seed and @choices.is_empty() and result == Outcome {}
+  }
+
+  // Short of starting over, no turn goes without being asked again or reported.
+  claim move is :start_over(_) or every i, choice in old @choices {
+    i < @choices.size
+      or is_asked_again(self, result.extra, choice)
+      or result.not_asked_again == choice
+  }
+
+  match move {
+    :choose(chosen, passed) => return @choose(chosen, passed)
+    :take_back => return @take_back()
+    :change_answer(seen) => @change_answer(seen)
+    :start_over(seed) => self = Session(seed)
+  }
+
+  Outcome {}
+}
+
 spec fn is_on_offer(session: Session, a: Wish, b: Wish) -> Bool {
   session.pair(asked: pair_of(a, b)) is some(pair)
     and (pair == Pair { left: a, right: b } or pair == Pair { left: b, right: a })
 }
 
+// A choice is added only if its pair is on offer. After a close call, the next one is asked.
+spec fn did_choose(
+  before: Session,
+  chosen: Wish,
+  passed: Wish,
+  after: Session,
+  outcome: Outcome,
+) -> Bool {
+  earlier = before.choices
+  was_close_call = earlier.size >= turn_count and is_close_call(earlier, chosen, passed)
+  after.seed == before.seed
+    and outcome
+      == Outcome { extra: if was_close_call { close_calls(after.choices).first() } else { none } }
+    and if is_on_offer(before, chosen, passed) {
+      after.choices == earlier + [Choice { turn: earlier.size + 1, chosen, passed }]
+    } else {
+      after.choices == earlier
+    }
+}
+
 // The caller names both wishes, so that a press on a pair that has since been answered, perhaps in
 // another tab, can't count for a pair that the person hasn't seen.
-pub fn Session.choose(edit self, chosen: Wish, passed: Wish) {
-  claim @seed == old @seed
-  claim if is_on_offer(old self, chosen, passed) {
-    @choices == old @choices + [Choice { turn: old @choices.size + 1, chosen, passed }]
-  } else {
-    @choices == old @choices
-  }
+fn Session.choose(edit self, chosen: Wish, passed: Wish) -> Outcome {
+  claim did_choose(old self, chosen, passed, self, result)
 
+  is_settling = @choices.size >= turn_count and close_calls(@choices).has(pair_of(chosen, passed))
+  @add_if_on_offer(chosen, passed)
+  Outcome { extra: if is_settling { close_calls(@choices).first() } else { none } }
+}
+
+fn Session.add_if_on_offer(edit self, chosen: Wish, passed: Wish) {
   pair = @pair(asked: pair_of(chosen, passed)) else return
   if chosen == passed { return }
   choice = Choice { turn: @choices.size + 1, chosen, passed }
@@ -80,37 +142,56 @@ pub fn Session.choose(edit self, chosen: Wish, passed: Wish) {
   @choices.push(choice)
 }
 
-pub fn Session.take_back(edit self) {
-  claim @seed == old @seed
-  claim @choices == (old @choices)[..max(0, old @choices.size - 1)]
-
-  _ = @choices.pop()
+spec fn is_asked_again(session: Session, extra: Pair?, choice: Choice) -> Bool {
+  session.pair(asked: extra) is some(pair) and choice.weighs(pair.left, pair.right)
 }
 
-// There's a fortune, and `seen` is still one of its choices.
-spec fn can_change(choices: [Choice], seen: Choice) -> Bool {
-  choices.size >= turn_count and choices.has(seen)
+// The last choice goes, and if it was an extra one, its pair is asked for. It's reported unless
+// that pair is then on offer.
+spec fn did_take_back(before: Session, after: Session, outcome: Outcome) -> Bool {
+  earlier = before.choices
+  after.seed == before.seed
+    and after.choices == earlier[..max(0, earlier.size - 1)]
+    and match earlier.last() {
+      none => outcome == Outcome {}
+      some(last) => outcome == Outcome {
+        extra: if earlier.size > turn_count { pair_of(last.chosen, last.passed) } else { none },
+        not_asked_again: if is_asked_again(after, outcome.extra, last) { none } else { last },
+      }
+    }
 }
 
-spec fn is_changed_alone(before: [Choice], seen: Choice, after: [Choice]) -> Bool {
-  after.size == before.size and every i, choice in before {
-    after[i] == if choice.turn == seen.turn { seen.with_answer_changed() } else { choice }
-  }
+fn Session.take_back(edit self) -> Outcome {
+  claim did_take_back(old self, self, result)
+
+  last = @choices.pop() else return Outcome {}
+  extra = if last.turn > turn_count { some(pair_of(last.chosen, last.passed)) } else { none }
+  is_back = @pair(asked: extra) is some(pair) and last.weighs(pair.left, pair.right)
+  Outcome { extra, not_asked_again: if is_back { none } else { last } }
+}
+
+// That turn alone changes, and only if there's a fortune and `seen` is still one of its choices.
+spec fn did_change_answer(before: Session, seen: Choice, after: Session) -> Bool {
+  earlier = before.choices
+  after.seed == before.seed
+    and if earlier.size >= turn_count and earlier.has(seen) {
+      after.choices.size == earlier.size and every i, choice in earlier {
+        after.choices[i]
+          == if choice.turn == seen.turn { seen.with_answer_changed() } else { choice }
+      }
+    } else {
+      after.choices == earlier
+    }
 }
 
 // The caller gives the whole choice, so that a press on a turn that has since been changed or taken
 // back, perhaps in another tab, can't change an answer that the person hasn't seen.
-pub fn Session.change_answer(edit self, seen: Choice) {
-  claim @seed == old @seed
-  claim if can_change(old @choices, seen) {
-    is_changed_alone(old @choices, seen, @choices)
-  } else {
-    @choices == old @choices
-  }
+fn Session.change_answer(edit self, seen: Choice) {
+  claim did_change_answer(old self, seen, self)
 
-  // Nobody loses a turn, or finds that another answer has moved.
-  claim @choices.size == old @choices.size
-  claim every i, choice in old @choices {
+  // Nobody loses a turn, or finds that another answer has moved. The rule implies this today, but
+  // it's said without the rule or its helpers, so that a mistake in those would be caught.
+  claim @choices.size == old @choices.size and every i, choice in old @choices {
     @choices[i].weighs(choice.chosen, choice.passed) and (choice == seen or @choices[i] == choice)
   }
 
@@ -127,88 +208,5 @@ pub fn Session.change_answer(edit self, seen: Choice) {
       choice.chosen,
       choice.passed,
     )
-  }
-}
-
-// All that the page can do to a session.
-pub type Move =
-  | choose(chosen: Wish, passed: Wish)
-  | take_back
-  | change_answer(seen: Choice)
-  | start_over(seed: u32)
-
-pub data Outcome {
-  // The extra pair to ask next.
-  extra: Pair? = none,
-  // A choice that was taken back, and whose pair isn't the one that's now on offer.
-  not_asked_again: Choice? = none,
-}
-
-spec fn is_asked_again(session: Session, extra: Pair?, choice: Choice) -> Bool {
-  session.pair(asked: extra) is some(pair) and choice.weighs(pair.left, pair.right)
-}
-
-pub fn Session.apply(edit self, move: Move) -> Outcome {
-  spec earlier = old @choices
-  claim @seed == if move is :start_over(seed) { seed } else { old @seed }
-  claim match move {
-    :choose(chosen, passed) => if is_on_offer(old self, chosen, passed) {
-      @choices == earlier + [Choice { turn: earlier.size + 1, chosen, passed }]
-    } else {
-      @choices == earlier
-    }
-    :take_back => @choices == earlier[..max(0, earlier.size - 1)]
-    :change_answer(seen) => if can_change(earlier, seen) {
-      is_changed_alone(earlier, seen, @choices)
-    } else {
-      @choices == earlier
-    }
-    :start_over(_) => @choices.is_empty()
-  }
-
-  claim result.extra == match move {
-    :choose(chosen, passed)
-      if earlier.size >= turn_count and is_close_call(earlier, chosen, passed) =>
-        close_calls(@choices).first()
-    :take_back if earlier.size > turn_count =>
-      earlier.last().map(it => pair_of(it.chosen, it.passed))
-    else => none
-  }
-
-  claim result.not_asked_again == match move {
-    :take_back if earlier.last() is some(last) and not is_asked_again(self, result.extra, last) =>
-      earlier.last()
-    else => none
-  }
-
-  // Short of starting over, no turn goes without being asked again or reported.
-  claim move is :start_over(_) or every i, choice in earlier {
-    i < @choices.size
-      or is_asked_again(self, result.extra, choice)
-      or result.not_asked_again == choice
-  }
-
-  match move {
-    :choose(chosen, passed) => {
-      is_settling =
-        @choices.size >= turn_count and close_calls(@choices).has(pair_of(chosen, passed))
-      @choose(chosen, passed)
-      Outcome { extra: if is_settling { close_calls(@choices).first() } else { none } }
-    }
-    :take_back => {
-      last = @choices.last() else return Outcome {}
-      @take_back()
-      extra = if last.turn > turn_count { some(pair_of(last.chosen, last.passed)) } else { none }
-      is_back = @pair(asked: extra) is some(pair) and last.weighs(pair.left, pair.right)
-      Outcome { extra, not_asked_again: if is_back { none } else { last } }
-    }
-    :change_answer(seen) => {
-      @change_answer(seen)
-      Outcome {}
-    }
-    :start_over(seed) => {
-      self = Session(seed)
-      Outcome {}
-    }
   }
 }

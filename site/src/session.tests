@@ -14,8 +14,8 @@ test "a session offers twenty pairs unasked, and reads back as it was saved" (se
 test "answering the same pair twice counts once" {
   var session = Session(1)
   pair = session.pair() else panic("a new session has a pair")
-  session.choose(pair.right, pair.left)
-  session.choose(pair.left, pair.right)
+  _ = session.choose(pair.right, pair.left)
+  _ = session.choose(pair.left, pair.right)
   expect session.choices == [Choice { turn: 1, chosen: pair.right, passed: pair.left }]
 }
 
@@ -23,8 +23,8 @@ test "taking a choice back brings its pair back" {
   var session = Session(1)
   first_pair = session.pair() else panic("a new session has a pair")
   _ = take_day(edit session, first_pair, true)
-  session.take_back()
-  session.take_back()
+  _ = session.take_back()
+  _ = session.take_back()
   expect session.pair() == first_pair
 }
 
@@ -106,7 +106,7 @@ test "a game still loads when a change has made a later turn needless" {
 test "a game still loads when changing back has made a later turn needless" {
   var session = session_after(city_game)
   for turn in [5, 15] { change_turn(edit session, turn) }
-  session.choose(:slowness, :solitude)
+  _ = session.choose(:slowness, :solitude)
   for turn in [5, 15] { change_turn(edit session, turn) }
   expect session.choices.size == 21 and not session.choices.any(choice => choice.is_changed())
   expect not is_uncertain(session.choices[..20], :slowness, :solitude)
@@ -122,12 +122,12 @@ test "any mix of choices, changes and taking back follows a plain model, and alw
   for _ in 0..30 {
     step = rng.below(5)
     if step == 0 {
-      session.take_back()
+      _ = session.take_back()
       _ = model.pop()
     } else if step == 1 or model.size < 20 {
       asked = rng.choice(close_calls(session.choices) + open_pairs(session.choices))
       pair = session.pair(asked: asked) else continue
-      session.choose(pair.left, pair.right)
+      _ = session.choose(pair.left, pair.right)
       model.push((pair.left, pair.right, false))
     } else {
       at = rng.below(model.size)

@@ -113,7 +113,7 @@ fn drawn_game(seed: u32) -> Session {
   }
 
   for _ in 0..rng.below(4) {
-    session.change_answer(session.choices[rng.below(session.choices.size)])
+    _ = session.apply(:change_answer(session.choices[rng.below(session.choices.size)]))
   }
 
   session
