@@ -8,8 +8,9 @@ import ./asking
 import ./choosing { Choosing }
 import ./citations { RecalledTurn }
 import ./game
-import ./presses
+import ./key_times
 import ./reading { Reading }
+import ./slips
 
 const start_over_question = "Shake out the beads?"
 
@@ -24,7 +25,7 @@ claim before game.save(move) {
 
 // Nothing answers for the person, or takes back or changes an answer, but the controls that are
 // there for it.
-claim never uses game.choose except [press, choosing.Option]
+claim never uses game.choose except [pick_by_key, choosing.Option]
 claim never uses game.take_back except [TakeBack]
 claim never uses game.change_answer except [citations.TakeInstead]
 
@@ -42,7 +43,14 @@ live commands = [
 var listener = shortcuts.Listener()
 
 view Page() {
-  <div class="page dark" on.mount={presses.watch(element)} on.keydown={press(event)}>
+  <div
+    class="page dark"
+    on.mount={
+      key_times.watch(element)
+      slips.guard_double_presses(element)
+    }
+    on.keydown={pick_by_key(event)}
+  >
     <header class="masthead">
       <h1>"A Kaleidoscope of " <em>"Somedays"</em></h1>
       <TakeBack/>
@@ -76,6 +84,7 @@ view TakeBack() {
   <button
     class="ghost"
     disabled={game.choices.is_empty()}
+    // Stet's own guard can drop a real tap on a slow phone, so slips.stet guards this instead.
     data-allow-double-press=""
     on.click={game.take_back(event.time_stamp)}
   >
@@ -85,13 +94,13 @@ view TakeBack() {
 }
 
 // A key that's held down would otherwise answer pair after pair.
-fn press(event: KeyEvent) {
+fn pick_by_key(event: KeyEvent) {
   pair = game.pair else return
   if event.repeat { return }
   side = @listener.press(event, @commands) else return
   match side {
-    :left => game.choose(pair.left, pair.right, presses.pressed_at(event))
-    :right => game.choose(pair.right, pair.left, presses.pressed_at(event))
+    :left => game.choose(pair.left, pair.right, key_times.pressed_at(event))
+    :right => game.choose(pair.right, pair.left, key_times.pressed_at(event))
   }
 }
 

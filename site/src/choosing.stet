@@ -40,6 +40,7 @@ pub view Choosing(pair: Pair) {
 view Option(side: Literal, day: Day, offered: Wish, withheld: Wish, turn: Int) {
   <button
     class="plain option {side}"
+    // Stet's own guard can drop a real tap on a slow phone, so slips.stet guards this instead.
     data-allow-double-press=""
     on.click={game.choose(offered, withheld, event.time_stamp)}
     on.keydown.enter={if event.repeat { event.prevent_default() }}

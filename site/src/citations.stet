@@ -6,11 +6,10 @@ import ./findings { Finding }
 import ./game
 import ./glimpse_card { GlimpseCard }
 import ./glimpses { Occasion, days_for }
-import ./slips { is_slip }
+import ./slips
 import ./story { note, said }
 
 var recalled: Choice? = none
-var recalled_at: F64? = none
 
 // Says what a finding is, and cites the turns for and against it.
 pub view Evidence(finding: Finding) {
@@ -48,7 +47,7 @@ pub view Turns(choices: [Choice], is_hollow: Bool = false) {
 
 fn recall(choice: Choice, pressed_at: F64) {
   @recalled = choice
-  @recalled_at = pressed_at
+  slips.note_recall(pressed_at)
 }
 
 // Another tab may change the choice, or take it back, while it's being shown.
@@ -88,7 +87,7 @@ pub view RecalledTurn() {
 
 pub view TakeInstead(choice: Choice) {
   fn take_instead(pressed_at: F64) {
-    if is_slip(pressed_at, @recalled_at) { return }
+    if not slips.admit_take_instead(pressed_at) { return }
     @recalled = none
     game.change_answer(choice)
   }

@@ -4,7 +4,7 @@ import widgets/toasts
 import ./choices { Choice }
 import ./probe { Pair }
 import ./session { Move, Outcome, Session }
-import ./slips { is_slip }
+import ./slips
 import ./story { said }
 import ./wishes { Wish }
 
@@ -17,11 +17,6 @@ var asked: Pair? = none
 // The fortune starts afresh, from its top, each time that this tab changes an answer.
 pub var answer_changes = 0
 
-// A pick is a slip just after another pick, or after asking for a pair. Take back is one only just
-// after another Take back.
-var picked_or_asked_at: F64? = none
-var taken_back_at: F64? = none
-
 pub live current = @saved.value
 pub live choices = @current.choices
 pub live pair = @current.pair(asked: @asked)
@@ -32,14 +27,12 @@ pub live is_save_lost = @saved.is_unreadable and @saved.found is none
 fn new_seed() -> u32 { u32(Random.below(1 << 32)) }
 
 pub fn choose(chosen: Wish, passed: Wish, pressed_at: F64) {
-  if is_slip(pressed_at, @picked_or_asked_at) { return }
-  @picked_or_asked_at = pressed_at
+  if not slips.admit_pick(pressed_at) { return }
   @asked = save(:choose(chosen, passed)).extra
 }
 
 pub fn take_back(pressed_at: F64) {
-  if is_slip(pressed_at, @taken_back_at) { return }
-  @taken_back_at = pressed_at
+  if not slips.admit_take_back(pressed_at) { return }
   outcome = save(:take_back)
   @asked = outcome.extra
   if outcome.not_asked_again is some(choice) {
@@ -55,7 +48,7 @@ pub fn change_answer(seen: Choice) {
 pub fn start_over() { @asked = save(:start_over(new_seed())).extra }
 
 pub fn ask(extra: Pair, pressed_at: F64) {
-  @picked_or_asked_at = pressed_at
+  slips.note_asking(pressed_at)
   @asked = extra
 }
 
