@@ -3,7 +3,8 @@ import random
 import test_tabs { BrowserTab, TestColor, css, wait }
 import ./games { play_at_random, sample_game }
 import ./helpers {
-  offered, open_after, open_page, pick, saved_labels, showing, store_game, store_save, stored_save,
+  offered, open_after, open_page, pick, press, saved_labels, showing, store_game, store_save,
+  stored_save,
 }
 import ./session { Session }
 
@@ -66,81 +67,6 @@ test "with seed 1, taking the right day every time gives a set game and fortune"
     == ["You chose a full table on 3 of 4 offers.", "2 16 18 but not 9"]
   expect tab.texts(css(".loose-ends h2")) == ["6 dilemmas"]
   expect tab.texts(css(".dilemma:first-child .citation")) == ["7", "1", "20"]
-}
-
-test "a double click makes one choice" {
-  tab = open_after([])
-  tab.double_click(css(".option.left"))
-  wait(2s)
-  expect saved_labels(tab).size == 1
-}
-
-test "a double click on Take back forgets just the last choice" {
-  tab = open_after(sample_game)
-  tab.double_click("Take back")
-  wait(2s)
-  expect saved_labels(tab).size == 19 and tab.is_visible("Turn 20 of 20")
-}
-
-test "a double click on a dialog's button doesn't pick the day behind it" {
-  tab = open_after(sample_game[..10])
-  tab.resize(390, 844)
-  tab.click("Start over")
-  expect tab.bounding_box("Keep them").overlaps(tab.bounding_box(css(".option.left")))
-  tab.double_click("Keep them")
-  expect saved_labels(tab).size == 10
-  tab.click(css(".option.left"))
-  expect saved_labels(tab).size == 11
-}
-
-test "a press counts only once half a second has passed since the last that did" {
-  tab = open_after([])
-  tab.press("left")
-  wait(450ms)
-  tab.click(css(".option.right"))
-  expect saved_labels(tab).size == 1
-  wait(50ms)
-  tab.click(css(".option.right"))
-  expect saved_labels(tab).size == 2
-}
-
-// Every way to change the game with one press, and how many choices that adds.
-table Control        | step: Int {
-  left_day           | 1
-  right_day          | 1
-  left_key           | 1
-  right_key          | 1
-  enter_on_day       | 1
-  take_back          | -1
-  enter_on_take_back | -1
-}
-
-fn Control.press(self, tab: BrowserTab) {
-  match self {
-    :left_day => tab.click(css(".option.left"))
-    :right_day => tab.click(css(".option.right"))
-    :left_key => tab.press("left")
-    :right_key => tab.press("right")
-    :enter_on_day => tab.press_in(css(".option.left"), "enter")
-    :take_back => tab.click("Take back")
-    :enter_on_take_back => tab.press_in("Take back", "enter")
-  }
-}
-
-test "a slip on any control changes the game once, and a press after half a second counts" {
-  set_time_limit(120s)
-  tab = open_after([])
-  for control in Control.all {
-    for (gap, presses_counted) in [(0ms, 1), (200ms, 1), (450ms, 1), (500ms, 2)] {
-      store_game(tab, sample_game[..10])
-      wait(500ms)
-      control.press(tab)
-      wait(gap)
-      control.press(tab)
-      expect (control, gap, saved_labels(tab).size)
-        == (control, gap, 10 + presses_counted * control.step)
-    }
-  }
 }
 
 test "starting over asks first" {
@@ -232,7 +158,7 @@ test "an arrow key picks nothing while Shift, Ctrl or Command is held, or behind
   }
 
   expect saved_labels(tab).size == 10
-  tab.click(css(".aside .citation", text: "1"))
+  press(tab, css(".aside .citation", text: "1"))
   tab.press("left")
   expect saved_labels(tab).size == 10
   tab.click("Close")

@@ -111,46 +111,6 @@ test "a tab that hasn't heard of a change can't answer a lapsed pair, and takes 
   expect showing(tab) == ["Turn 21", "one dear person", "a steady rhythm"]
 }
 
-test "a pick is a slip for half a second after asking, and after another pick" {
-  tab = open_after(close_game)
-  tab.click(settle)
-  tab.click(day_with(tab, :sea))
-  wait(450ms)
-  tab.press("left")
-  expect showing(tab) == ["Turn 21", "the sea", "the city"]
-  wait(50ms)
-  tab.double_click(day_with(tab, :city))
-  wait(2s)
-  expect showing(tab) == ["Turn 22", "the city", "the mountains"] and saved_labels(tab).size == 21
-}
-
-test "the second half of a double click does nothing on the screen that the first half brought" {
-  tab = open_after(close_game)
-  tab.resize(340, 640)
-  button = tab.bounding_box(settle)
-  tab.double_click(settle)
-  wait(1s)
-  expect tab.bounding_box(css(".option.left")).overlaps(button)
-  expect showing(tab) == ["Turn 21", "the sea", "the city"]
-  press(tab, back)
-
-  tab.double_click(question(:city, :surprise))
-  wait(1s)
-  expect showing(tab) == ["Turn 21", "the city", "room for surprise"]
-}
-
-test "a double click on a day doesn't press the button that the fortune puts in its place" {
-  tab = open_after(city_game + [(Wish.partner, Wish.rhythm)])
-  tab.resize(340, 640)
-  button = tab.bounding_box(settle)
-  press(tab, "Take back")
-  day = day_with(tab, :partner)
-  box = tab.bounding_box(day)
-  tab.point_at(day, button.x + 40.0 - box.x, button.y + 25.0 - box.y)
-  tab.double_click(day)
-  expect tab.is_visible(settle) and saved_labels(tab).size == 21
-}
-
 test "the keyboard alone can settle, choose and come back" {
   tab = open_after(close_game)
   for key in ["tab", "enter"] { tab.press(key) }

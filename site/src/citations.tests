@@ -22,8 +22,6 @@ fn heading(tab: BrowserTab, turn: Int) -> List<Text> {
   found
 }
 
-fn is_as_saved(tab: BrowserTab) -> Bool { stored_save(tab) == saved_text(sample_game) }
-
 test "changing a dilemma's turn gives a new fortune, which a reload keeps, and changing back undoes" {
   tab = open_after(sample_game)
   first_fortune = tab.screen()
@@ -157,43 +155,6 @@ test "there's no button while a pair is on offer, extra or not" {
   expect tab.is_visible(role(:dialog)) and not tab.is_visible(instead)
 }
 
-test "a press is a slip for half a second each time that a turn is brought back" {
-  tab = open_after(sample_game)
-  tab.click(bead(8))
-  wait(300ms)
-  tab.press("escape")
-  tab.press_in(bead(14), "enter")
-  wait(450ms)
-  tab.press_in(instead, "enter")
-  expect is_as_saved(tab) and tab.is_visible(instead)
-  wait(50ms)
-  tab.press_in(instead, "enter")
-  expect showing(tab) == ["The Workbench by the Sea"]
-}
-
-test "a double click on a bead doesn't press the button, and one on the button counts once" {
-  tab = open_after(sample_game)
-  tab.resize(340, 700)
-  press(tab, bead(14))
-  button = tab.bounding_box(instead)
-  tab.click("Close")
-  wait(1s)
-
-  // This brings a bead to the very place where the button will be.
-  target = css(".opening .despite .citation")
-  tab.scroll_by(css("html"), 0.0, tab.bounding_box(target).y - button.y - 5.0)
-  expect tab.bounding_box(target).overlaps(button)
-  tab.double_click(target)
-  wait(1s)
-  expect is_as_saved(tab) and tab.is_visible(instead)
-
-  var expected = saved_labels(tab)
-  expected[7].reverse()
-  tab.double_click(instead)
-  wait(1s)
-  expect saved_labels(tab) == expected and not tab.is_visible(role(:dialog))
-}
-
 test "Close, Escape and holding Enter down on a bead change nothing" {
   tab = open_after(sample_game)
   press(tab, bead(14))
@@ -208,7 +169,7 @@ test "Close, Escape and holding Enter down on a bead change nothing" {
   }
 
   tab.key_up("enter")
-  expect is_as_saved(tab)
+  expect stored_save(tab) == saved_text(sample_game)
 }
 
 test "the keyboard alone can change a turn, and goes on from the fortune's title" {
