@@ -7,13 +7,7 @@ import sys
 
 from devtools import open_tab
 
-BLOCKER = """
-Object.defineProperty(window, "localStorage", {
-  get() { throw new DOMException("Blocked", "SecurityError"); },
-});
-"""
-
-with open_tab(BLOCKER) as tab:
+with open_tab("blocked_storage.js") as tab:
     words = tab.run("document.body.innerText")
 is_right = "Turn 1 of 20" in words and "couldn't be read" not in words
 sys.exit(0 if is_right else f"The page says: {words}")

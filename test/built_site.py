@@ -1,23 +1,18 @@
-"""Opens the built site in Chromium, for the scripts beside this file."""
+"""Serves the built site and runs Chromium, for devtools.py."""
 import contextlib
 import http.server
-import json
 import os
 import pathlib
-import queue
 import signal
 import subprocess
-import sys
 import tempfile
 import threading
-
-from games import saved_game
 
 SITE = pathlib.Path(os.environ["SITE"])
 
 
 @contextlib.contextmanager
-def serve(reader, reports=None):
+def serve(reader):
     """Serves the site with the script `reader` in front, and gives its address."""
     page = (SITE / "index.html").read_text()
     page = page.replace("<title>", '<script src="/reader.js"></script><title>')
@@ -30,14 +25,7 @@ def serve(reader, reports=None):
         def do_GET(self):
             if self.path not in added:
                 return super().do_GET()
-            self.reply(*added[self.path])
-
-        def do_POST(self):
-            report = json.loads(self.rfile.read(int(self.headers["content-length"])))
-            self.reply("text/plain", "")
-            reports.put(report)
-
-        def reply(self, content_type, text):
+            content_type, text = added[self.path]
             self.send_response(200)
             self.send_header("content-type", f"{content_type}; charset=utf-8")
             self.end_headers()
@@ -74,14 +62,3 @@ def chromium(arguments, launcher=(), **options):
         finally:
             os.killpg(browser.pid, signal.SIGKILL)
             browser.wait()
-
-
-def report_from(script, answers, flags=()):
-    """Runs `script` in front of a page that has these answers, and returns what it posts."""
-    reports = queue.Queue()
-    reader = f"localStorage.somedays = {json.dumps(saved_game(answers))};\n{script.read_text()}"
-    with serve(reader, reports) as address, chromium([*flags, address]):
-        try:
-            return reports.get(timeout=120)
-        except queue.Empty:
-            sys.exit(f"{script.name} didn't report within two minutes.")

@@ -1,7 +1,8 @@
-"""Drives the built site through Chromium's DevTools protocol, on devices that page tests lack."""
+"""Drives the built site through Chromium's DevTools protocol, for the scripts beside this file."""
 import contextlib
 import json
 import os
+import pathlib
 import select
 import subprocess
 import sys
@@ -13,10 +14,13 @@ from games import saved_game
 # Chromium reads commands from descriptor 3, and writes replies to 4.
 WITH_PIPES = ["sh", "-c", 'exec "$@" --remote-debugging-pipe 3<&0 4>&1 >/dev/null', "sh"]
 
+REDUCED_MOTION = "--force-prefers-reduced-motion"
+
 
 @contextlib.contextmanager
-def open_tab(reader="", flags=()):
-    """Gives a tab on the site, which has the script `reader` in front."""
+def open_tab(*scripts, flags=()):
+    """Gives a tab on the site. The `scripts`, from this folder, run before the page's own."""
+    reader = "\n".join(pathlib.Path(__file__).with_name(name).read_text() for name in scripts)
     pipes = {"stdin": subprocess.PIPE, "stdout": subprocess.PIPE, "bufsize": 0}
     with serve(reader) as address, chromium(flags, launcher=WITH_PIPES, **pipes) as browser:
         yield Tab(browser, address)
@@ -60,12 +64,18 @@ class Tab:
             raise RuntimeError(f"{code}: {ran['result'].get('description')}")
         return ran["result"].get("value")
 
-    def wait_for_page(self):
-        deadline = time.monotonic() + 60
-        while not self.run("!window.isLeaving && !!document.querySelector('main')"):
+    def becomes_true(self, seconds, condition):
+        """Waits until some JavaScript is true, and returns False if it isn't in time."""
+        deadline = time.monotonic() + seconds
+        while not self.run(f"!!({condition})"):
             if time.monotonic() > deadline:
-                sys.exit("The page didn't appear within a minute.")
+                return False
             time.sleep(0.02)
+        return True
+
+    def wait_for_page(self):
+        if not self.becomes_true(60, "!window.isLeaving && document.querySelector('main')"):
+            sys.exit("The page didn't appear within a minute.")
 
     def catch_up(self):
         """Waits until the page has drawn what it's been asked to."""

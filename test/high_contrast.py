@@ -3,13 +3,10 @@
 
 A page test can't force colors. So this takes pictures of the legend, which high_contrast.js reads.
 """
-import pathlib
 import sys
 
-from devtools import open_tab
+from devtools import REDUCED_MOTION, open_tab
 from games import CITY, COLORS, SAMPLE
-
-READER = pathlib.Path(__file__).with_suffix(".js")
 
 # Each has a game and its favorites.
 CASES = {
@@ -67,7 +64,7 @@ def problems_in(entries, favorites):
         yield f"{standing_out} stand out in place of {favorites}"
 
 
-with open_tab(READER.read_text(), flags=["--force-prefers-reduced-motion"]) as tab:
+with open_tab("high_contrast.js", flags=[REDUCED_MOTION]) as tab:
     tab.resize(1280, 1000)
     problems = [
         f"{name}, {scheme}: {problem}"

@@ -4,13 +4,10 @@
 A page test can't set the browser's font. So this serves the site with large_text.js in front of it.
 """
 import itertools
-import pathlib
 import sys
 
-from devtools import open_tab
+from devtools import REDUCED_MOTION, open_tab
 from games import BOTH_WAYS, CHANGED_SAMPLE, CITY, CLOSE, SAMPLE, WAVERING, saved_game
-
-READER = pathlib.Path(__file__).with_suffix(".js")
 
 # Each has a save, what to click, and something that then shows.
 SCREENS = {
@@ -77,7 +74,7 @@ def problems_with_days(tab):
         yield "the left arrow didn't pick the upper day"
 
 
-with open_tab(READER.read_text(), flags=["--force-prefers-reduced-motion"]) as tab:
+with open_tab("large_text.js", flags=[REDUCED_MOTION]) as tab:
     problems = list(problems_with_days(tab))
     for name, (save, target, shown) in SCREENS.items():
         tab.open_save(save)

@@ -7,7 +7,7 @@ heard either long after the first, or on its heels because the first was held up
 import sys
 import time
 
-from devtools import open_tab
+from devtools import REDUCED_MOTION, open_tab
 from games import CITY
 
 EARLY = CITY[:13]
@@ -74,7 +74,7 @@ def second_press_counts(tab, case, gap, is_heard_apart):
 
 
 problems = []
-with open_tab(flags=["--force-prefers-reduced-motion"]) as tab:
+with open_tab(flags=[REDUCED_MOTION]) as tab:
     tab.resize(390, 844, is_phone=True)
     tries = [(name, case, 0.48, True, False) for name, case in SLIPS.items()]
     tries += [(name, case, 0.52, False, True) for name, case in SLIPS.items()]

@@ -1,23 +1,17 @@
-// Runs in the page for saved_glass.py. It presses "Save the picture", and reports the colors of the
-// glass in the PNG, and of the kaleidoscope on the page.
-const { toBlob } = HTMLCanvasElement.prototype;
-HTMLCanvasElement.prototype.toBlob = function (_download, ...options) {
-  toBlob.call(this, report, ...options);
-};
+// Runs in the page for saved_glass.py. It finds the colors of the glass in the saved PNG, and of the
+// kaleidoscope on the page.
 
 // A canvas is 300 by 150 until the kaleidoscope has been painted on it.
-const lookForPattern = setInterval(() => {
+function isPatternPainted() {
   const canvas = document.querySelector(".reading .kaleidoscope");
-  if (!canvas || canvas.width !== canvas.height) return;
-  clearInterval(lookForPattern);
-  document.querySelector(".keepsakes .primary").click();
-}, 50);
+  return canvas.width === canvas.height;
+}
 
-async function report(png) {
-  const saved = pattern(await createImageBitmap(png), 100, 80, 1000);
+async function readGlass() {
+  const saved = pattern((await savePicture()).image, 100, 80, 1000);
   const canvas = document.querySelector(".kaleidoscope");
   const shown = pattern(canvas, 0, 0, canvas.width);
-  const found = {
+  return {
     saved: glassOf(saved),
     shown: glassOf(shown),
     center: ring(saved, 45, 128),
@@ -26,7 +20,6 @@ async function report(png) {
     shownThreads: threadsOf(shown),
     circles: circles(),
   };
-  fetch("/", { method: "POST", body: JSON.stringify(found) });
 }
 
 // Copies a square of an image to 1,000 pixels across, and returns a function that gives the color

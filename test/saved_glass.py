@@ -4,17 +4,15 @@
 A page test can't look inside a PNG. So this serves the site with saved_glass.js in front of it.
 """
 import colorsys
-import pathlib
 import sys
 
-from built_site import report_from
+from devtools import REDUCED_MOTION, open_tab
 from games import CHANGED_SAMPLE, CITY, COLORS, SAMPLE, WAVERING
 
-READER = pathlib.Path(__file__).with_suffix(".js")
 WISHES = {tuple(bytes.fromhex(color)): wish for wish, color in COLORS.items()}
 
 # With reduced motion, the kaleidoscope on the page lies just as the saved one does.
-FLAGS = ["--force-prefers-reduced-motion"]
+FLAGS = [REDUCED_MOTION]
 
 # Each has its favorites, with the leading one first, and the wishes on its dilemma.
 CASES = {
@@ -22,6 +20,13 @@ CASES = {
     "a game without one": (CITY, ["solitude", "city", "craft", "rhythm"], []),
     "a changed game": (CHANGED_SAMPLE, ["sea", "craft"], []),
 }
+
+
+def read_glass(tab, answers):
+    tab.open_game(answers)
+    if not tab.becomes_true(60, "isPatternPainted()"):
+        sys.exit("The kaleidoscope wasn't painted within a minute.")
+    return tab.run("readGlass()")
 
 
 def gap(a, b):
@@ -68,13 +73,14 @@ def problems_in_threads(found, count):
                 yield f"its {where} ring {place + 1} is {stitches} in place of {circle}"
 
 
-problems = [
-    f"{name}: {problem}"
-    for name, (answers, favorites, circle) in CASES.items()
-    for problem in problems_in(report_from(READER, answers, FLAGS), favorites, circle)
-]
-problems += [
-    f"a waverer's game: {problem}"
-    for problem in problems_in_threads(report_from(READER, WAVERING, FLAGS), 17)
-]
+with open_tab("saving.js", "saved_glass.js", flags=FLAGS) as tab:
+    problems = [
+        f"{name}: {problem}"
+        for name, (answers, favorites, circle) in CASES.items()
+        for problem in problems_in(read_glass(tab, answers), favorites, circle)
+    ]
+    problems += [
+        f"a waverer's game: {problem}"
+        for problem in problems_in_threads(read_glass(tab, WAVERING), 17)
+    ]
 sys.exit("\n".join(problems) if problems else 0)

@@ -1,6 +1,5 @@
-// Runs in the page for saved_picture.py. It presses "Save the picture", and reports the lines of
-// text on the canvas that's saved, and whether the PNG really shows each of them. It also
-// reports the colors round the pattern's rim.
+// Runs in the page for saved_picture.py. It finds the lines of text on the canvas that's saved,
+// whether the PNG really shows each of them, and the colors round the pattern's rim.
 const linesOn = new Map();
 
 const { fillText } = CanvasRenderingContext2D.prototype;
@@ -12,24 +11,12 @@ CanvasRenderingContext2D.prototype.fillText = function (text, x, y) {
   fillText.apply(this, arguments);
 };
 
-const { toBlob } = HTMLCanvasElement.prototype;
-HTMLCanvasElement.prototype.toBlob = function (_download, ...options) {
-  toBlob.call(this, (png) => report(png, linesOn.get(this) ?? []), ...options);
-};
-
-const lookForButton = setInterval(() => {
-  const button = document.querySelector(".keepsakes .primary");
-  if (!button) return;
-  clearInterval(lookForButton);
-  button.click();
-}, 50);
-
-async function report(png, written) {
-  const image = await createImageBitmap(png);
+async function readSavedPicture() {
+  const { canvas, image } = await savePicture();
   const { width, height } = image;
   const saved = pixels(width, height, (pen) => pen.drawImage(image, 0, 0));
-  const lines = written.map((line) => locate(line, saved));
-  fetch("/", { method: "POST", body: JSON.stringify({ width, height, lines, rim: rimOf(saved) }) });
+  const lines = (linesOn.get(canvas) ?? []).map((line) => locate(line, saved));
+  return { width, height, lines, rim: rimOf(saved) };
 }
 
 // The colors of the sockets round the pattern, clockwise from the top.

@@ -2,18 +2,16 @@
 """Saves the picture from the built site, and compares its words with ones worked out by hand.
 
 A page test can't see the text on a canvas. So this serves the site with saved_picture.js in front
-of it, which presses the button and reports each line that it finds in the PNG.
+of it, which finds each line in the PNG.
 """
-import pathlib
 import sys
 
-from built_site import report_from
+from devtools import open_tab
 from games import (
     ANSWERED, CHANGED_SAMPLE, CITY, CLOSE, COLORS, LONGEST, ONLY_PLACES, SAMPLE, WAVERING,
     WORKBENCH,
 )
 
-READER = pathlib.Path(__file__).with_suffix(".js")
 FOOTER = "A work of fiction, from A Kaleidoscope of Somedays"
 
 CASES = {
@@ -161,9 +159,10 @@ def problems_in(picture, answers, paragraphs):
         bottom_so_far = line["bottom"]
 
 
-problems = [
-    f"{name}: {problem}"
-    for name, (answers, paragraphs) in CASES.items()
-    for problem in problems_in(report_from(READER, answers), answers, paragraphs)
-]
+problems = []
+with open_tab("saving.js", "saved_picture.js") as tab:
+    for name, (answers, paragraphs) in CASES.items():
+        tab.open_game(answers)
+        picture = tab.run("readSavedPicture()")
+        problems += [f"{name}: {problem}" for problem in problems_in(picture, answers, paragraphs)]
 sys.exit("\n".join(problems) if problems else 0)

@@ -4,23 +4,33 @@
 A browser does that when its graphics process restarts. A page test can't wipe a canvas, so this
 serves the site with wiped_canvases.js in front of it.
 """
-import pathlib
 import sys
 
-from built_site import report_from
+from devtools import REDUCED_MOTION, open_tab
 from games import SAMPLE
-
-WIPER = pathlib.Path(__file__).with_suffix(".js")
 
 # Without a GPU, painting the same thing twice gives the same pixels. With reduced motion, no
 # animation paints over the loss.
-FLAGS = ["--disable-gpu", "--force-prefers-reduced-motion"]
+FLAGS = ["--disable-gpu", REDUCED_MOTION]
 
 RECALLED_TURN = ["picture", "picture"]
 CASES = {
     "a turn": (SAMPLE[:10], ["picture", "kaleidoscope", "picture", *RECALLED_TURN]),
     "the fortune": (SAMPLE, ["kaleidoscope", "picture", *RECALLED_TURN]),
 }
+
+
+def wipe_with_a_turn_recalled(tab, answers):
+    """Returns the kind of each canvas, and whether it came back."""
+    tab.open_game(answers)
+    tab.click(".citation")
+    tab.becomes_true(30, "document.querySelector('dialog canvas') && canvases().every(isPainted)")
+
+    # The dialog may have taken the scroll bar away, and the kaleidoscope then needs a frame to fit.
+    tab.catch_up()
+    tab.run("wipeAll()")
+    tab.becomes_true(20, "canvases().every(isBack)")
+    return tab.run("comebacks()")
 
 
 def problems_in(found, expected):
@@ -31,9 +41,10 @@ def problems_in(found, expected):
             yield f"canvas {number}, a {kind}, didn't come back"
 
 
-problems = [
-    f"{name}: {problem}"
-    for name, (answers, expected) in CASES.items()
-    for problem in problems_in(report_from(WIPER, answers, FLAGS), expected)
-]
+with open_tab("wiped_canvases.js", flags=FLAGS) as tab:
+    problems = [
+        f"{name}: {problem}"
+        for name, (answers, expected) in CASES.items()
+        for problem in problems_in(wipe_with_a_turn_recalled(tab, answers), expected)
+    ]
 sys.exit("\n".join(problems) if problems else 0)
