@@ -10,6 +10,9 @@ import threading
 
 SITE = pathlib.Path(os.environ["SITE"])
 
+# Chromium reads commands from descriptor 3, and writes replies to 4.
+WITH_PIPES = ["sh", "-c", 'exec "$@" --remote-debugging-pipe 3<&0 4>&1 >/dev/null', "sh"]
+
 
 @contextlib.contextmanager
 def serve(reader):
@@ -43,19 +46,21 @@ def serve(reader):
 
 
 @contextlib.contextmanager
-def chromium(arguments, launcher=(), **options):
-    """Runs Chromium with a new profile. The options are subprocess.Popen's."""
+def chromium(flags):
+    """Runs Chromium with a new profile, and with DevTools on its stdin and stdout."""
     with tempfile.TemporaryDirectory(ignore_cleanup_errors=True) as profile:
         command = [os.environ.get("CHROME_PATH", "chromium"), "--headless", "--no-first-run"]
         command += ["--disable-background-networking", f"--user-data-dir={profile}"]
         if os.environ.get("STET_NO_BROWSER_SANDBOX"):
             command.append("--no-sandbox")
         browser = subprocess.Popen(
-            [*launcher, *command, *arguments],
+            [*WITH_PIPES, *command, *flags],
             env={**os.environ, "TMPDIR": profile},
+            stdin=subprocess.PIPE,
+            stdout=subprocess.PIPE,
             stderr=subprocess.DEVNULL,
             start_new_session=True,
-            **options,
+            bufsize=0,
         )
         try:
             yield browser

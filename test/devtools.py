@@ -4,15 +4,11 @@ import json
 import os
 import pathlib
 import select
-import subprocess
 import sys
 import time
 
 from built_site import chromium, serve
 from games import saved_game
-
-# Chromium reads commands from descriptor 3, and writes replies to 4.
-WITH_PIPES = ["sh", "-c", 'exec "$@" --remote-debugging-pipe 3<&0 4>&1 >/dev/null', "sh"]
 
 REDUCED_MOTION = "--force-prefers-reduced-motion"
 
@@ -21,8 +17,7 @@ REDUCED_MOTION = "--force-prefers-reduced-motion"
 def open_tab(*scripts, flags=()):
     """Gives a tab on the site. The `scripts`, from this folder, run before the page's own."""
     reader = "\n".join(pathlib.Path(__file__).with_name(name).read_text() for name in scripts)
-    pipes = {"stdin": subprocess.PIPE, "stdout": subprocess.PIPE, "bufsize": 0}
-    with serve(reader) as address, chromium(flags, launcher=WITH_PIPES, **pipes) as browser:
+    with serve(reader) as address, chromium(flags) as browser:
         yield Tab(browser, address)
 
 

@@ -5,6 +5,7 @@ A page test can't force colors. So this takes pictures of the legend, which high
 """
 import sys
 
+from controls import BEAD
 from devtools import REDUCED_MOTION, open_tab
 from games import CITY, COLORS, SAMPLE
 
@@ -18,7 +19,7 @@ CASES = {
 SCREENS = {
     "a turn": (SAMPLE[:14], None),
     "the fortune": (SAMPLE, None),
-    "a turn brought back": (SAMPLE, ".citation"),
+    "a turn brought back": (SAMPLE, BEAD),
 }
 
 

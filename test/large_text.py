@@ -6,6 +6,7 @@ A page test can't set the browser's font. So this serves the site with large_tex
 import itertools
 import sys
 
+from controls import LEFT_DAY, RIGHT_DAY, SETTLE, START_OVER, TAKE_BACK, TAKE_INSTEAD
 from devtools import REDUCED_MOTION, open_tab
 from games import BOTH_WAYS, CHANGED_SAMPLE, CITY, CLOSE, SAMPLE, WAVERING, saved_game
 
@@ -13,14 +14,14 @@ from games import BOTH_WAYS, CHANGED_SAMPLE, CITY, CLOSE, SAMPLE, WAVERING, save
 SCREENS = {
     "turn 20": (saved_game(CITY[:19]), None, ".option"),
     "the fortune": (saved_game(CITY), None, ".question"),
-    "turn 1 brought back": (saved_game(CITY), '[aria-label^="Turn 1:"]', ".instead"),
-    "turn 21": (saved_game(CITY), ".opening .ask", ".back"),
-    "the start over question": (saved_game(CITY), ".masthead button:last-of-type", "dialog"),
+    "turn 1 brought back": (saved_game(CITY), '[aria-label^="Turn 1:"]', TAKE_INSTEAD),
+    "turn 21": (saved_game(CITY), SETTLE, ".back"),
+    "the start over question": (saved_game(CITY), START_OVER, "dialog"),
     "the first turn": (saved_game([]), None, "kbd"),
     "a dilemma that was just found": (saved_game(SAMPLE[:14]), None, ".aside .evidence"),
     "a hint that points both ways": (saved_game(BOTH_WAYS, seed=7), None, ".ways"),
-    "a changed turn": (saved_game(CHANGED_SAMPLE), '[aria-label^="Turn 14:"]', ".instead"),
-    "a choice that was taken back": (saved_game([*CITY, "solitude>sea"]), ".ghost", ".toast"),
+    "a changed turn": (saved_game(CHANGED_SAMPLE), '[aria-label^="Turn 14:"]', TAKE_INSTEAD),
+    "a choice that was taken back": (saved_game([*CITY, "solitude>sea"]), TAKE_BACK, ".toast"),
     "a save that can't be read": (saved_game(SAMPLE)[:300], None, ".alert"),
     # "Workbench" is the widest word on any screen.
     "the widest title": (saved_game(CHANGED_SAMPLE), None, ".opening"),
@@ -63,7 +64,7 @@ def problems_with_days(tab):
     tab.open_game(CITY[:19])
     for width, font in [(340, 16), *PHONES]:
         show_in(tab, width, font)
-        left, right = tab.middle_of(".option.left"), tab.middle_of(".option.right")
+        left, right = tab.middle_of(LEFT_DAY), tab.middle_of(RIGHT_DAY)
         is_above = left["x"] == right["x"] and left["y"] < right["y"]
         is_beside = left["y"] == right["y"] and left["x"] < right["x"]
         if not (is_beside if font == 16 else is_above):

@@ -7,36 +7,36 @@ heard either long after the first, or on its heels because the first was held up
 import sys
 import time
 
+from controls import (
+    ANSWER_IT, BEAD, CLOSE_TURN, KEEP_THEM, LEFT_DAY, RIGHT_DAY, SETTLE, SHAKE_THEM_OUT,
+    START_OVER, TAKE_BACK, TAKE_INSTEAD,
+)
 from devtools import REDUCED_MOTION, open_tab
 from games import CITY
 
 EARLY = CITY[:13]
-TAKE_BACK, START_OVER = ".masthead button", ".masthead button:last-of-type"
-DAY, SETTLE, ANSWER_IT, BEAD = ".option.left", ".opening .ask", ".question .ask", ".citation"
-CLOSE = KEEP_THEM = "dialog button"
-SHAKE_THEM_OUT = "dialog button:last-of-type"
 
 # Each has a game, what to open first, and two presses. The second changes the answers if it counts.
 # A press is a tap on a control, a key, a key on a control, or a tap where the first one was.
 AGAIN = "again"
 SLIPS = {
-    "two taps on a day": (EARLY, None, DAY, DAY),
+    "two taps on a day": (EARLY, None, LEFT_DAY, LEFT_DAY),
     "two arrow keys": (EARLY, None, "ArrowLeft", "ArrowRight"),
-    "an arrow key, and Enter on a day": (EARLY, None, "ArrowRight", (DAY, "Enter")),
+    "an arrow key, and Enter on a day": (EARLY, None, "ArrowRight", (LEFT_DAY, "Enter")),
     "two taps on Take back": (EARLY, None, TAKE_BACK, TAKE_BACK),
     "Enter on Take back, and a tap": (EARLY, None, (TAKE_BACK, "Enter"), TAKE_BACK),
     "two taps on Settle the close calls": (CITY, None, SETTLE, AGAIN),
     "Answer it, and an arrow key": (CITY, None, (ANSWER_IT, "Enter"), "ArrowLeft"),
-    "a bead, and Take this day instead": (CITY, None, (BEAD, "Enter"), ".instead"),
+    "a bead, and Take this day instead": (CITY, None, (BEAD, "Enter"), TAKE_INSTEAD),
     "two taps on Keep them": (EARLY, START_OVER, KEEP_THEM, AGAIN),
     "two taps on Shake them out": (EARLY, START_OVER, SHAKE_THEM_OUT, AGAIN),
-    "two taps on Close": (EARLY, BEAD, CLOSE, AGAIN),
+    "two taps on Close": (EARLY, BEAD, CLOSE_TURN, AGAIN),
     "two taps outside a turn, over Take back": (EARLY, BEAD, TAKE_BACK, AGAIN),
 }
 NEVER_SLIPS = {
-    "Take back, and a day": (EARLY, None, TAKE_BACK, DAY),
-    "a day, and Take back": (EARLY, None, DAY, TAKE_BACK),
-    "Keep them, and the other day": (EARLY, START_OVER, KEEP_THEM, ".option.right"),
+    "Take back, and a day": (EARLY, None, TAKE_BACK, LEFT_DAY),
+    "a day, and Take back": (EARLY, None, LEFT_DAY, TAKE_BACK),
+    "Keep them, and the other day": (EARLY, START_OVER, KEEP_THEM, RIGHT_DAY),
 }
 KEY_CODES = {"ArrowLeft": 37, "ArrowRight": 39, "Enter": 13}
 

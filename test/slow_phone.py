@@ -4,19 +4,19 @@ import itertools
 import sys
 import time
 
+from controls import BEAD, LEFT_DAY, SETTLE, TAKE_BACK, TAKE_INSTEAD
 from devtools import open_tab
 from games import CITY, SAMPLE
 
 FIFTEEN = SAMPLE[:15]
-TAKE_BACK, DAY = ".masthead button", ".option.left"
 
 # Each has a game, the two controls, the seconds between the taps and the answers that are left.
 CASES = [
     (FIFTEEN, TAKE_BACK, TAKE_BACK, 0.3, SAMPLE[:14]),
-    (FIFTEEN, DAY, DAY, 0.3, [*FIFTEEN, "rhythm>surprise"]),
+    (FIFTEEN, LEFT_DAY, LEFT_DAY, 0.3, [*FIFTEEN, "rhythm>surprise"]),
     (FIFTEEN, TAKE_BACK, TAKE_BACK, 2, SAMPLE[:13]),
-    (CITY, ".opening .ask", DAY, 0.3, CITY),
-    (CITY, ".opening .citation", ".instead", 0.3, CITY),
+    (CITY, SETTLE, LEFT_DAY, 0.3, CITY),
+    (CITY, BEAD, TAKE_INSTEAD, 0.3, CITY),
 ]
 
 # A slowed CPU only sometimes keeps the second tap waiting long enough, so one try makes sure of it.

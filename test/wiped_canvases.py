@@ -6,6 +6,7 @@ serves the site with wiped_canvases.js in front of it.
 """
 import sys
 
+from controls import BEAD
 from devtools import REDUCED_MOTION, open_tab
 from games import SAMPLE
 
@@ -23,7 +24,7 @@ CASES = {
 def wipe_with_a_turn_recalled(tab, answers):
     """Returns the kind of each canvas, and whether it came back."""
     tab.open_game(answers)
-    tab.click(".citation")
+    tab.click(BEAD)
     tab.becomes_true(30, "document.querySelector('dialog canvas') && canvases().every(isPainted)")
 
     # The dialog may have taken the scroll bar away, and the kaleidoscope then needs a frame to fit.
