@@ -45,6 +45,11 @@ p.eyebrow {
   text-transform: uppercase;
 }
 
+/* The page's own buttons are round, and most are just an outline, in the color --outline-color. */
+.round { min-height: 2.6rem; padding-inline: 1.1rem; border-radius: 2rem; }
+.outlined { background: none; box-shadow: inset 0 0 0 1px var(--outline-color, #ffffff44); }
+.outlined:hover { background: var(--panel); }
+
 /* A dot in a wish's color, which comes from --bead. */
 .bead {
   display: inline-block;
@@ -68,6 +73,7 @@ p.eyebrow {
   .page { overflow-wrap: anywhere; }
   .masthead { flex-wrap: wrap; padding-inline: 0.4rem; }
   .masthead h1 { flex: 1 1 7rem; }
+  .round { padding: 0.3rem 0.8rem; white-space: normal; }
   .confirm { width: calc(100% - 0.8rem); max-width: none; padding-inline: 0.7rem; }
   .confirm button { max-width: 100%; white-space: normal; }
 }

@@ -37,18 +37,13 @@
 .passed :global(.picture) { filter: saturate(0.35) brightness(0.8); }
 
 .instead {
+  --outline-color: var(--bead);
   grid-column: 2;
   justify-self: center;
-  min-height: 2.6rem;
   margin: 0;
-  padding-inline: 1.1rem;
-  border-radius: 2rem;
-  background: none;
-  box-shadow: inset 0 0 0 1px var(--bead);
   color: var(--bead);
   white-space: normal;
 }
-.instead:hover { background: var(--panel); }
 
 @media (width < 40rem) {
   .recalled { column-gap: 0.5rem; }
@@ -64,5 +59,5 @@
 @media (width < 17.5rem) {
   .recalled { grid-template-columns: 100%; width: calc(100% - 0.4rem); padding-inline: 0.3rem; }
   .recalled header { flex-wrap: wrap; gap: 0.4rem; }
-  .instead { grid-column: 1; }
+  .instead { grid-column: 1; padding-block: 0; }
 }

@@ -93,7 +93,7 @@ pub view TakeInstead(choice: Choice) {
   }
 
   <button
-    class="instead"
+    class="round outlined instead"
     style.--bead={choice.passed.color}
     on.click={take_instead(event.time_stamp)}
   >

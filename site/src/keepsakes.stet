@@ -9,11 +9,13 @@ import ./transcript { transcript }
 
 pub view Keepsakes() {
   <div class="keepsakes row">
-    <button class="primary" on.click={await save_poster()}>
+    <button class="round primary" on.click={await save_poster()}>
       <Icon name={icons.download}/>
       "Save the picture"
     </button>
-    <button on.click={await copy_words()}><Icon name={icons.clipboard}/>"Copy the words"</button>
+    <button class="round outlined" on.click={await copy_words()}>
+      <Icon name={icons.clipboard}/>"Copy the words"
+    </button>
   </div>
 }
 
