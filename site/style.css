@@ -68,7 +68,8 @@ p.eyebrow {
 }
 
 /* A phone is this narrow only when its text is large. The words keep their size, so each sheet
-   stacks its columns and gives up its margins. A word that's still too wide goes on below. */
+   stacks its columns and gives up its margins. A word that's still too wide goes on below.
+   A media query can't read a variable, so each sheet repeats this width. */
 @media (width < 17.5rem) {
   .page { overflow-wrap: anywhere; }
   .masthead { flex-wrap: wrap; padding-inline: 0.4rem; }

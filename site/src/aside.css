@@ -7,6 +7,7 @@ strong { display: block; margin-bottom: 0.15rem; font: italic 1.1rem var(--serif
 .way p { margin-bottom: 0.35rem; color: var(--cream); font-size: 0.8rem; line-height: 1.25; }
 .way :global(.turns) { justify-content: center; }
 
+/* This is a phone with large text, as style.css explains. */
 @media (width < 17.5rem) {
   .ways { grid-template-columns: 1fr; }
 }

@@ -58,9 +58,11 @@ hgroup p { margin: 0.5rem 0 0; color: var(--dim); font-size: 1rem; }
   .option { margin: 0.7rem 0; }
 }
 
+/* This is a phone with large text, as style.css explains. */
 @media (width < 17.5rem) {
   .choosing { grid-template: "scope" "ask" "turn" "left" "right" "aside" / 100%; padding-inline: 0.4rem; }
   .middle :global(.kaleidoscope) { justify-self: center; width: 40%; margin-bottom: 0.5rem; }
+  /* This lifts the question over the kaleidoscope's shadow, which would dim it. */
   hgroup { position: relative; }
   .option.left { margin-bottom: 0; }
 }

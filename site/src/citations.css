@@ -56,6 +56,7 @@
   .recalled:has(.instead) :global(.picture) { max-height: 12rem; object-fit: cover; object-position: bottom; }
 }
 
+/* This is a phone with large text, as style.css explains. */
 @media (width < 17.5rem) {
   .recalled { grid-template-columns: 100%; width: calc(100% - 0.4rem); padding-inline: 0.3rem; }
   .recalled header { flex-wrap: wrap; gap: 0.4rem; }

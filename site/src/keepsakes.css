@@ -5,6 +5,7 @@
 button:hover { filter: brightness(1.12); }
 .outlined:hover { background: none; }
 
+/* This is a phone with large text, as style.css explains. */
 @media (width < 17.5rem) {
   button { max-width: 100%; }
 }

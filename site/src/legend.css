@@ -16,6 +16,7 @@ small { color: var(--dim); font-size: 0.75rem; }
   ul { grid-auto-rows: auto; }
 }
 
+/* This is a phone with large text, as style.css explains. */
 @media (width < 17.5rem) {
   li { padding-inline: 0.5rem; }
   li .won, li .lost { grid-template-columns: 1fr; }

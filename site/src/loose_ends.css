@@ -25,6 +25,7 @@ text { fill: var(--dim); font: italic 34px var(--serif); }
 
 @keyframes go-round { to { rotate: 1turn; } }
 
+/* This is a phone with large text, as style.css explains. */
 @media (width < 17.5rem) {
   article { grid-template-columns: 1fr; padding-inline: 0.5rem; }
   svg { width: 4.5rem; }

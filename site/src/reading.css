@@ -39,6 +39,7 @@ ol { max-width: 64rem; margin: 0 auto; padding: 0; list-style: none; }
   .fiction { font-size: 1.15rem; }
 }
 
+/* This is a phone with large text, as style.css explains. */
 @media (width < 17.5rem) {
   .reading { padding-inline: 0.4rem; }
   /* This makes room for "Workbench," at its full size. */

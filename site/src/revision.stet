@@ -3,7 +3,8 @@ import ./choices { Choice, turn_count }
 import ./picks { favorites, leader }
 import ./wishes { Wish }
 
-// Only a game that was saved by hand can gain a favorite in a facet that had none.
+// `was` is none if the first twenty choices, as they now stand, never chose from this facet.
+// Changing an answer can bring that about.
 pub data NewFavorite { was: Wish?, now: Wish }
 
 pub data Revision { new_favorites: List<NewFavorite>, new_leader: Wish?, cited: List<Choice> }
