@@ -21,6 +21,9 @@ pub fn headlines(choices: [Choice]) -> List<Finding> {
 
   claim if has_circle(choices) { result.last() is some(:torn(_)) }
 
+  // `prophecy` has words for just these kinds.
+  claim every finding in result { finding is :favored(_, _) | :torn(_) | :left_open(_, _) }
+
   [lead_finding(choices), unsettled(choices).first()].filter_map(finding => finding)
 }
 

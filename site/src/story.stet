@@ -20,16 +20,16 @@ pub fn title(choices: [Choice]) -> Text {
   if place is some(wish) { "{start} {passages_for(wish).title}" } else { "{start}, Anywhere" }
 }
 
+// The words for one of a fortune's `headlines`.
 pub fn prophecy(finding: Finding) -> Text {
   match finding {
-    :favored(it, _) | :runner_up(it) => passages_for(it.wish).prophecy
-    :refused(it) => "You will not miss {it.wish.label}."
-    :let_go(facet, _) => "You will not fuss about {facet.name}."
+    :favored(it, _) => passages_for(it.wish).prophecy
     :torn(dilemma) => {
       wishes = dilemma.circle.map(choice => Text(choice.chosen.label))
       "You will never quite decide between {listed(wishes)}."
     }
     :left_open(a, b) => "You may yet have to choose between {a.wish.label} and {b.wish.label}."
+    :runner_up(_) | :refused(_) | :let_go(_, _) => panic("no headline is of this kind")
   }
 }
 

@@ -23,9 +23,7 @@ fn plain_note(choices: [Choice], finding: Finding) -> Text {
       lost = choices.filter(choice => choice.passed == it.wish)
       score = "{it.wish.label} on {won.size} of {plain_offers(won.size + lost.size)}"
       lost_at_home = lost.any(choice => choice.chosen.facet == choice.passed.facet)
-      start = if won.size > lost.size {
-        "You chose {score}"
-      } else if favorites(choices).has(it.wish) and not lost_at_home {
+      start = if won.size <= lost.size and favorites(choices).has(it.wish) and not lost_at_home {
         "You chose {score}, and never gave it up for {plain_others[Int(it.wish.facet)]}"
       } else {
         "You chose {score}"
