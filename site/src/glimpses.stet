@@ -1,5 +1,5 @@
 // Composes the two days that put a trade-off to someone.
-import random
+import ./streams { Chance }
 import ./wishes { Facet, Wish }
 
 // A day has at most one wish in each facet. Where it has none, it makes do with something plain.
@@ -35,7 +35,7 @@ pub fn days_for(a: Wish, b: Wish, occasion: Occasion) -> (Day, Day) {
 }
 
 fn backdrop(occasion: Occasion) -> List<Wish> {
-  var rng = random.stream(occasion.seed, 100 + occasion.turn)
+  var rng = Chance.backdrops.stream(occasion.seed, occasion.turn)
   Facet.all.filter_map(facet => rng.choice(facet.wishes()))
 }
 

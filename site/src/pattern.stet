@@ -2,6 +2,7 @@
 import random
 import ./choices { Choice, turn_count }
 import ./picks { leader }
+import ./streams { Chance }
 import ./tallies { Tally, tally }
 import ./wishes { Wish }
 
@@ -16,7 +17,7 @@ pub data Bead { wish: Wish, cut: Cut, distance: F64, across: F64, size: F64, til
 // one can glide into the next, and those that don't show have no size. Extra choices' pearls come
 // last.
 pub fn beads_for(choices: [Choice], seed: u32) -> List<Bead> {
-  var rng = random.stream(seed, 200 + choices.size)
+  var rng = Chance.beads.stream(seed, choices.size)
   tallies = ranked(choices, seed)
   var panes = List<Bead>(), gems = List<Bead>()
   for wish in Wish.all {
@@ -45,6 +46,7 @@ pub fn beads_for(choices: [Choice], seed: u32) -> List<Bead> {
 fn ranked(choices: [Choice], seed: u32) -> List<Tally> {
   claim if leader(choices) is some(wish) { not result.is_empty() and result[0].wish == wish }
 
+  // The shuffle breaks ties. It has the same numbers on every turn, so that tied wishes stay put.
   var tallies = Wish.all.map(wish => tally(choices, wish)), rng = random.new(seed)
   rng.shuffle(edit tallies)
   first = leader(choices)

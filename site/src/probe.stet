@@ -1,9 +1,9 @@
 // Picks the next trade-off to ask about. The rule is that it has to be uncertain. The weights here
 // only say which of the uncertain ones would teach the most.
-import random
 import ./chains { chains_from, found_chain_is_shortest, is_chain, leads_down }
 import ./choices { Choice, is_uncertain, turn_count }
 import ./enough_questions { something_is_uncertain }
+import ./streams { Chance }
 import ./tallies { defeats, tally }
 import ./wishes { Wish }
 
@@ -35,7 +35,7 @@ pub fn next_pair(choices: [Choice], seed: u32) -> Pair {
   var candidates = uncertain_pairs(choices)
 
   // The shuffle breaks ties, and decides which side each wish appears on.
-  var rng = random.stream(seed, choices.size)
+  var rng = Chance.pairs.stream(seed, choices.size)
   rng.shuffle(edit candidates)
   standings = Wish.all.map(wish => standing(choices, wish))
   turn = choices.size + 1

@@ -1,3 +1,4 @@
+import random
 import ./dilemmas { dilemmas_in }
 import ./games { answers, play, play_sides }
 import ./picks { favorites, leader }
