@@ -1,5 +1,5 @@
-// Runs in the page for saved_glass.py. It finds the colors of the glass in the saved PNG, and of the
-// kaleidoscope on the page.
+// Runs in the page for saved_glass.py. It finds the colors of the glass in the saved PNG, and of
+// the kaleidoscope on the page.
 
 // A canvas is 300 by 150 until the kaleidoscope has been painted on it.
 function isPatternPainted() {
